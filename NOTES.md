@@ -1,0 +1,19 @@
+# Notes
+
+## Open questions about the spec
+- **Should a token be secret?** Here it's an ordinary word that a program can copy, store and even
+  guess. A guess can only name a stack or a mark that's really waiting, and uses up its token.
+- **May a program read the protected stack?** Here it has no address, so it can't.
+- **May unwinding cross from one stack to another?** Here it may not. A coroutine catches its own
+  exception and swaps back, and its caller throws again.
+- **Is "call history" the calls in progress, or the latest ones?** A violation gives both.
+
+## Rules that must always hold
+1. No store, to any address, changes my protected stack.
+2. A return goes ahead only if both copies of its address agree exactly, and it goes there.
+3. A computed call or jump only ever arrives at a landing with the label that it asked for.
+4. A token resumes a suspended stack at most once, however many copies of it there are.
+5. Unwinding never brings back a frame that has ended.
+6. Control flow that keeps these rules is never refused.
+7. A violation changes nothing, and tells me the expected target, the actual one and the calls that
+   led there.

@@ -1,0 +1,3 @@
+# shadowcore
+
+An invented processor core that guards calls and returns, as a Stet package. SPEC.md describes it.

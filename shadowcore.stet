@@ -1,0 +1,3 @@
+// An invented processor core that guards calls and returns.
+
+pub module
