@@ -1,3 +1,24 @@
 // An invented processor core that guards calls and returns.
 
 pub module
+
+import ./core/builder
+import ./core/code
+import ./core/machine
+import ./core/violation
+
+pub type Word = code.Word
+pub type Register = code.Register
+pub type Program = code.Program
+pub type Site = code.Site
+
+pub type Builder = builder.Builder
+pub type BuildError = builder.BuildError
+
+pub type Machine = machine.Machine
+pub type Outcome = machine.Outcome
+
+pub type Violation = violation.Violation
+pub type Kind = violation.Kind
+pub type Expected = violation.Expected
+pub type Actual = violation.Actual

@@ -1,0 +1,138 @@
+// Builds a program, with one call for each instruction.
+
+import ./code { Address, Instruction, Place, Program, Register, Word }
+
+pub type BuildError = undefined_place(Text) | duplicate_place(Text)
+
+BuildError is Shown {
+  fn text(self) -> Text {
+    match self {
+      :undefined_place(name) => "the place {name} is used, but never defined"
+      :duplicate_place(name) => "the place {name} is defined twice"
+    }
+  }
+}
+
+// An instruction that names a place, whose address isn't known until the program is finished.
+type Reference { at: Address, place: Text }
+
+pub type Builder {
+  instructions: List<Instruction> = [],
+  places: List<Place> = [],
+  references: List<Reference> = [],
+}
+
+pub fn Builder.new() -> Builder { Builder {} }
+
+// Names the next instruction. A name may be used before it's defined.
+pub fn Builder.place(edit self, name: Str) {
+  @places.push(Place { name, address: @instructions.size })
+}
+
+// Returns the program, which starts at its first instruction.
+pub fn Builder.finish(self) -> Program fails BuildError {
+  var addresses = Map<Text, Address>()
+  for place in @places {
+    if addresses.has(place.name) { fail :duplicate_place(place.name) }
+    addresses[place.name] = place.address
+  }
+
+  var instructions = copy @instructions
+  for reference in @references {
+    address = addresses.get(reference.place) else fail :undefined_place(reference.place)
+    instructions[reference.at] = with_address(instructions[reference.at], address)
+  }
+
+  Program { instructions, places: @places }
+}
+
+// Adds an instruction whose address `finish` will fill in.
+fn Builder.add_referring(edit self, place: Str, instruction: Instruction) {
+  @references.push(Reference { at: @instructions.size, place })
+  @instructions.push(instruction)
+}
+
+fn with_address(instruction: Instruction, address: Address) -> Instruction {
+  match instruction {
+    :set(into, _) => :set(into, address)
+    :jump(_) => :jump(address)
+    :jump_if_equal(a, b, _) => :jump_if_equal(a, b, address)
+    :jump_if_different(a, b, _) => :jump_if_different(a, b, address)
+    :jump_if_less(a, b, _) => :jump_if_less(a, b, address)
+    else => panic("only an instruction with an address refers to a place")
+  }
+}
+
+// Stops the machine, which then stays at this instruction.
+pub fn Builder.halt(edit self) { @instructions.push(:halt) }
+
+pub fn Builder.set(edit self, into: Register, value: Word) { @instructions.push(:set(into, value)) }
+
+// Puts a place's address in a register.
+pub fn Builder.set_address(edit self, into: Register, place: Str) {
+  @add_referring(place, :set(into, 0))
+}
+
+pub fn Builder.move(edit self, into: Register, from: Register) { @add_constant(into, from, 0) }
+
+pub fn Builder.add_constant(edit self, into: Register, a: Register, constant: Word) {
+  @instructions.push(:add_constant(into, a, constant))
+}
+
+pub fn Builder.add(edit self, into: Register, a: Register, b: Register) {
+  @instructions.push(:add(into, a, b))
+}
+
+pub fn Builder.subtract(edit self, into: Register, a: Register, b: Register) {
+  @instructions.push(:subtract(into, a, b))
+}
+
+pub fn Builder.multiply(edit self, into: Register, a: Register, b: Register) {
+  @instructions.push(:multiply(into, a, b))
+}
+
+pub fn Builder.bit_and(edit self, into: Register, a: Register, b: Register) {
+  @instructions.push(:bit_and(into, a, b))
+}
+
+pub fn Builder.bit_or(edit self, into: Register, a: Register, b: Register) {
+  @instructions.push(:bit_or(into, a, b))
+}
+
+pub fn Builder.bit_xor(edit self, into: Register, a: Register, b: Register) {
+  @instructions.push(:bit_xor(into, a, b))
+}
+
+// Reads the word at base + offset. Memory is addressed in words.
+pub fn Builder.load(edit self, into: Register, base: Register, offset: Word = 0) {
+  @instructions.push(:load(into, base, offset))
+}
+
+// Writes the word at base + offset.
+pub fn Builder.store(edit self, value: Register, base: Register, offset: Word = 0) {
+  @instructions.push(:store(value, base, offset))
+}
+
+// Writes the word below sp, and then lowers sp.
+pub fn Builder.push(edit self, value: Register) { @instructions.push(:push(value)) }
+
+// Reads the word at sp, raises sp, and then sets the register.
+pub fn Builder.pop(edit self, into: Register) { @instructions.push(:pop(into)) }
+
+// Adds a word to the machine's output.
+pub fn Builder.output(edit self, value: Register) { @instructions.push(:output(value)) }
+
+pub fn Builder.jump(edit self, place: Str) { @add_referring(place, :jump(0)) }
+
+pub fn Builder.jump_if_equal(edit self, a: Register, b: Register, place: Str) {
+  @add_referring(place, :jump_if_equal(a, b, 0))
+}
+
+pub fn Builder.jump_if_different(edit self, a: Register, b: Register, place: Str) {
+  @add_referring(place, :jump_if_different(a, b, 0))
+}
+
+// Jumps if a < b, as signed numbers.
+pub fn Builder.jump_if_less(edit self, a: Register, b: Register, place: Str) {
+  @add_referring(place, :jump_if_less(a, b, 0))
+}

@@ -1,0 +1,19 @@
+// Turns a refused instruction into a Violation. The instruction changed nothing, so the machine's
+// state is still the one that it was refused in.
+
+part of machine
+
+import hint
+
+fn Machine.outcome_of(self, stop: Stop) -> Outcome {
+  hint.no_inline()
+  match stop {
+    :halt => :halted
+    :bad_address(address) => @refusal(:bad_address, :memory(@memory.size), :outside_memory(address))
+    :end_of_code => @refusal(:end_of_code, :instruction, :code(@program.site(@pc)))
+  }
+}
+
+fn Machine.refusal(self, kind: Kind, take expected: Expected, take actual: Actual) -> Outcome {
+  :violation(Violation { kind, at: @program.site(@pc), step: @steps, expected, actual })
+}

@@ -1,0 +1,96 @@
+// The core itself, which runs a program.
+
+import ./code { Address, Instruction, Program, Register, Site, Word }
+import ./violation { Actual, Expected, Kind, Violation }
+
+part explaining
+
+pub type Machine {
+  // The host may change memory and registers between runs, just as a bug or an attacker could.
+  pub memory: List<Word>,
+  registers: [Word; 16] = [0; 16],
+  pub readonly output: List<Word> = [],
+  // The next instruction to run, and how many have run so far.
+  pub readonly pc: Address = 0,
+  pub readonly steps: Int = 0,
+  pub readonly program: Program,
+}
+
+pub type Outcome = halted | out_of_steps | violation(Violation)
+
+// Why an instruction didn't run. It's small, so that the loop stays fast, and `outcome_of` works
+// out the rest from the machine's state.
+type Stop = halt | bad_address(Word) | end_of_code
+
+// Memory and registers start at zero, except for sp, which is just past the end of memory.
+pub fn Machine.new(take program: Program, memory_words: Size = 65_536) -> Machine {
+  var machine = Machine { program, memory: List.filled(memory_words, 0) }
+  machine.set_register(:sp, memory_words)
+  machine
+}
+
+pub fn Machine.register(self, register: Register) -> Word { @registers[Int(register)] }
+
+pub fn Machine.set_register(edit self, register: Register, value: Word) {
+  @registers[Int(register)] = value
+}
+
+// Runs at most max_steps instructions. Another call carries on from where this one stopped, and
+// after a violation it tries the same instruction again.
+pub fn Machine.run(edit self, max_steps: Size) -> Outcome {
+  for _ in 0..max_steps {
+    @step() catch stop { return @outcome_of(stop) }
+  }
+
+  :out_of_steps
+}
+
+// Runs one instruction, or fails and changes nothing.
+inline fn Machine.step(edit self) fails Stop {
+  instruction = @program.instructions.get(@pc) else fail :end_of_code
+  var next: Address = @pc + 1
+  match instruction {
+    :halt => fail :halt
+    :set(into, value) => @set_register(into, value)
+    :add_constant(into, a, constant) => @set_register(into, @register(a) +% constant)
+    :add(into, a, b) => @set_register(into, @register(a) +% @register(b))
+    :subtract(into, a, b) => @set_register(into, @register(a) -% @register(b))
+    :multiply(into, a, b) => @set_register(into, @register(a) *% @register(b))
+    :bit_and(into, a, b) => @set_register(into, @register(a) & @register(b))
+    :bit_or(into, a, b) => @set_register(into, @register(a) | @register(b))
+    :bit_xor(into, a, b) => @set_register(into, @register(a) ^ @register(b))
+    :load(into, base, offset) => @set_register(into, @load(@register(base) +% offset))
+    :store(value, base, offset) => @store(@register(base) +% offset, @register(value))
+    :push(value) => @push(@register(value))
+    :pop(into) => @set_register(into, @pop())
+    :output(value) => @output.push(@register(value))
+    :jump(target) => next = target
+    :jump_if_equal(a, b, target) => if @register(a) == @register(b) { next = target }
+    :jump_if_different(a, b, target) => if @register(a) != @register(b) { next = target }
+    :jump_if_less(a, b, target) => if @register(a) < @register(b) { next = target }
+  }
+
+  @pc = next
+  @steps += 1
+}
+
+inline fn Machine.load(self, address: Word) -> Word fails Stop {
+  @memory.get(address) else fail :bad_address(address)
+}
+
+inline fn Machine.store(edit self, address: Word, value: Word) fails Stop {
+  if not 0 <= address < @memory.size { fail :bad_address(address) }
+  @memory[address] = value
+}
+
+inline fn Machine.push(edit self, value: Word) fails Stop {
+  address = @register(:sp) -% 1
+  @store(address, value)
+  @set_register(:sp, address)
+}
+
+inline fn Machine.pop(edit self) -> Word fails Stop {
+  value = @load(@register(:sp))
+  @set_register(:sp, @register(:sp) + 1)
+  value
+}

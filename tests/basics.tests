@@ -1,0 +1,64 @@
+import shadowcore { Builder, Site }
+import ./helpers { machine_for, output_of, violation_of }
+
+fn countdown() -> Builder {
+  var code = Builder.new()
+  code.set(:r0, 3)
+  code.place("again")
+  code.output(:r0)
+  code.add_constant(:r0, :r0, -1)
+  code.jump_if_less(:r1, :r0, "again")
+  code.halt()
+  code
+}
+
+expect output_of(countdown()) == [3, 2, 1]
+
+test "a run that's out of steps carries on in the next" {
+  var machine = machine_for(countdown())
+  expect machine.run(0) == :out_of_steps and machine.steps == 0
+  expect machine.run(5) == :out_of_steps and machine.output == [3, 2]
+  expect machine.run(100) == :halted and machine.output == [3, 2, 1] and machine.steps == 10
+  expect machine.run(100) == :halted and machine.steps == 10
+}
+
+test "arithmetic wraps at 64 bits" {
+  var code = Builder.new()
+  code.set(:r0, Int.max_value())
+  code.set(:r1, 2)
+  code.add(:r2, :r0, :r1)
+  code.subtract(:r3, :r2, :r1)
+  code.multiply(:r4, :r0, :r1)
+  code.output(:r2)
+  code.output(:r3)
+  code.output(:r4)
+  code.halt()
+  expect output_of(code) == [Int.min_value() + 1, Int.max_value(), -2]
+}
+
+test "a load or a store outside memory is refused" {
+  address = each(-1, 64, Int.min_value(), Int.max_value())
+  var code = Builder.new()
+  code.place("main")
+  code.set(:r0, address)
+  if each(true, false) { code.load(:r1, :r0) } else { code.store(:r1, :r0) }
+  violation = violation_of(code)
+  expect violation.kind == :bad_address and violation.at == Site { address: 1, name: "main+1" }
+  expect violation.expected == :memory(64) and violation.actual == :outside_memory(address)
+}
+
+test "running off the end of the code is refused" {
+  violation = violation_of(Builder.new())
+  expect violation.kind == :end_of_code
+  expect violation.actual == :code(Site { address: 0, name: "outside the program" })
+}
+
+test "a place has to be defined exactly once" {
+  var code = Builder.new()
+  code.jump("end")
+  expect code.finish() fails :undefined_place("end")
+  code.place("end")
+  expect code.finish().address_of("end") == 1 and code.finish().address_of("other") is none
+  code.place("end")
+  expect code.finish() fails :duplicate_place("end")
+}

@@ -1,0 +1,22 @@
+import shadowcore { Builder, Machine, Violation }
+
+// Returns a machine with 64 words of memory, ready to run the program.
+pub fn machine_for(code: Builder) -> Machine { Machine.new(code.finish(), memory_words: 64) }
+
+// Runs a program that should halt, and returns its output.
+pub fn output_of(code: Builder) -> List<Int> {
+  var machine = machine_for(code)
+  expect machine.run(100_000) == :halted
+  machine.output
+}
+
+// Runs a program that should be refused.
+pub fn violation_of(code: Builder) -> Violation {
+  var machine = machine_for(code)
+  next_violation(edit machine)
+}
+
+pub fn next_violation(edit machine: Machine) -> Violation {
+  :violation(violation) = machine.run(100_000) else panic("the program wasn't refused")
+  violation
+}
