@@ -22,3 +22,4 @@ pub type Violation = violation.Violation
 pub type Kind = violation.Kind
 pub type Expected = violation.Expected
 pub type Actual = violation.Actual
+pub type Call = violation.Call

@@ -59,6 +59,7 @@ fn with_address(instruction: Instruction, address: Address) -> Instruction {
     :jump_if_equal(a, b, _) => :jump_if_equal(a, b, address)
     :jump_if_different(a, b, _) => :jump_if_different(a, b, address)
     :jump_if_less(a, b, _) => :jump_if_less(a, b, address)
+    :call(_) => :call(address)
     else => panic("only an instruction with an address refers to a place")
   }
 }
@@ -136,3 +137,9 @@ pub fn Builder.jump_if_different(edit self, a: Register, b: Register, place: Str
 pub fn Builder.jump_if_less(edit self, a: Register, b: Register, place: Str) {
   @add_referring(place, :jump_if_less(a, b, 0))
 }
+
+// Pushes the return address on both the ordinary stack and the protected one, and jumps.
+pub fn Builder.call(edit self, place: Str) { @add_referring(place, :call(0)) }
+
+// Pops the return address from both stacks, and jumps there if the two copies are equal.
+pub fn Builder.ret(edit self) { @instructions.push(:ret) }

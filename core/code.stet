@@ -45,6 +45,8 @@ pub type Instruction =
   | jump_if_equal(Register, Register, Address)
   | jump_if_different(Register, Register, Address)
   | jump_if_less(Register, Register, Address)
+  | call(Address)
+  | ret
 
 pub data Place { name: Text, address: Address }
 

@@ -11,9 +11,29 @@ fn Machine.outcome_of(self, stop: Stop) -> Outcome {
     :halt => :halted
     :bad_address(address) => @refusal(:bad_address, :memory(@memory.size), :outside_memory(address))
     :end_of_code => @refusal(:end_of_code, :instruction, :code(@program.site(@pc)))
+    :bad_return => @refused_return()
+  }
+}
+
+fn Machine.refused_return(self) -> Outcome {
+  actual: Actual = match @memory.get(@register(:sp)) {
+    some(address) => :code(@program.site(address))
+    none => :outside_memory(@register(:sp))
+  }
+
+  match @stack.frames.last() {
+    some(frame) => @refusal(:return_mismatch, :code(@program.site(frame.return_to)), actual)
+    none => @refusal(:return_without_call, :no_return, actual)
   }
 }
 
 fn Machine.refusal(self, kind: Kind, take expected: Expected, take actual: Actual) -> Outcome {
-  :violation(Violation { kind, at: @program.site(@pc), step: @steps, expected, actual })
+  :violation(Violation {
+    kind,
+    at: @program.site(@pc),
+    step: @steps,
+    expected,
+    actual,
+    calls: @calls(),
+  })
 }

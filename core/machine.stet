@@ -1,7 +1,8 @@
 // The core itself, which runs a program.
 
 import ./code { Address, Instruction, Program, Register, Site, Word }
-import ./violation { Actual, Expected, Kind, Violation }
+import ./stack { Frame, Stack }
+import ./violation { Actual, Call, Expected, Kind, Violation }
 
 part explaining
 
@@ -14,13 +15,14 @@ pub type Machine {
   pub readonly pc: Address = 0,
   pub readonly steps: Int = 0,
   pub readonly program: Program,
+  stack: Stack = Stack.new(),
 }
 
 pub type Outcome = halted | out_of_steps | violation(Violation)
 
 // Why an instruction didn't run. It's small, so that the loop stays fast, and `outcome_of` works
 // out the rest from the machine's state.
-type Stop = halt | bad_address(Word) | end_of_code
+type Stop = halt | bad_address(Word) | end_of_code | bad_return
 
 // Memory and registers start at zero, except for sp, which is just past the end of memory.
 pub fn Machine.new(take program: Program, memory_words: Size = 65_536) -> Machine {
@@ -68,6 +70,8 @@ inline fn Machine.step(edit self) fails Stop {
     :jump_if_equal(a, b, target) => if @register(a) == @register(b) { next = target }
     :jump_if_different(a, b, target) => if @register(a) != @register(b) { next = target }
     :jump_if_less(a, b, target) => if @register(a) < @register(b) { next = target }
+    :call(target) => next = @call(target)
+    :ret => next = @ret()
   }
 
   @pc = next
@@ -93,4 +97,28 @@ inline fn Machine.pop(edit self) -> Word fails Stop {
   value = @load(@register(:sp))
   @set_register(:sp, @register(:sp) + 1)
   value
+}
+
+// Each method from here on carries out one transfer of control, and returns where it leads.
+
+inline fn Machine.call(edit self, callee: Address) -> Address fails Stop {
+  return_to = @pc + 1
+  @push(return_to)
+  @stack.enter(Frame { callee, return_to })
+  callee
+}
+
+inline fn Machine.ret(edit self) -> Address fails Stop {
+  frame = @stack.frames.last() else fail :bad_return
+  if @memory.get(@register(:sp)) != frame.return_to { fail :bad_return }
+  @set_register(:sp, @register(:sp) + 1)
+  @stack.leave()
+  frame.return_to
+}
+
+// Returns the calls in progress on the protected stack, with the innermost first.
+pub fn Machine.calls(self) -> List<Call> {
+  @stack.frames.reversed().map(frame => {
+    Call { from: @program.site(frame.return_to - 1), to: @program.site(frame.callee) }
+  })
 }

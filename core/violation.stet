@@ -2,15 +2,24 @@
 
 import ./code { Site, Word }
 
-pub type Kind = bad_address | end_of_code
+pub type Kind =
+  | return_mismatch      // The two copies of a return address aren't equal.
+  | return_without_call  // The protected stack is empty.
+  | bad_address          // A load, a store, a push, a pop or a call reached outside memory.
+  | end_of_code          // The program ran past its last instruction.
 
 // What the core would have accepted.
 pub type Expected =
+  | code(Site)
+  | no_return
   | memory(Size)  // An address in a memory of this many words.
   | instruction
 
 // What the instruction asked for.
 pub type Actual = code(Site) | outside_memory(Word)
+
+// A call that hasn't ended yet.
+pub data Call { from: Site, to: Site }
 
 pub data Violation {
   kind: Kind,
@@ -18,4 +27,5 @@ pub data Violation {
   step: Int,  // How many instructions had run before it.
   expected: Expected,
   actual: Actual,
+  calls: List<Call>,  // The innermost is first.
 }
