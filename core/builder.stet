@@ -1,6 +1,6 @@
 // Builds a program, with one call for each instruction.
 
-import ./code { Address, Instruction, Place, Program, Register, Word }
+import ./code { Address, Instruction, Label, Place, Program, Register, Word }
 
 pub type BuildError = undefined_place(Text) | duplicate_place(Text)
 
@@ -20,6 +20,7 @@ pub type Builder {
   instructions: List<Instruction> = [],
   places: List<Place> = [],
   references: List<Reference> = [],
+  labels: Map<Text, Label> = Map(),
 }
 
 pub fn Builder.new() -> Builder { Builder {} }
@@ -43,13 +44,19 @@ pub fn Builder.finish(self) -> Program fails BuildError {
     instructions[reference.at] = with_address(instructions[reference.at], address)
   }
 
-  Program { instructions, places: @places }
+  Program { instructions, places: @places, labels: @labels.keys() }
 }
 
 // Adds an instruction whose address `finish` will fill in.
 fn Builder.add_referring(edit self, place: Str, instruction: Instruction) {
   @references.push(Reference { at: @instructions.size, place })
   @instructions.push(instruction)
+}
+
+// Numbers the labels in the order that they're first used.
+fn Builder.label(edit self, name: Str) -> Label {
+  unused = @labels.size
+  @labels.get_or_insert(name, unused)
 }
 
 fn with_address(instruction: Instruction, address: Address) -> Instruction {
@@ -143,3 +150,16 @@ pub fn Builder.call(edit self, place: Str) { @add_referring(place, :call(0)) }
 
 // Pops the return address from both stacks, and jumps there if the two copies are equal.
 pub fn Builder.ret(edit self) { @instructions.push(:ret) }
+
+// Lets computed calls and jumps that ask for this label arrive here. Running it does nothing.
+pub fn Builder.landing(edit self, label: Str) { @instructions.push(:landing(@label(label))) }
+
+// Calls the address in a register, which has to be that of a landing with this label.
+pub fn Builder.call_computed(edit self, target: Register, label: Str) {
+  @instructions.push(:call_computed(target, @label(label)))
+}
+
+// Jumps to the address in a register, which has to be that of a landing with this label.
+pub fn Builder.jump_computed(edit self, target: Register, label: Str) {
+  @instructions.push(:jump_computed(target, @label(label)))
+}

@@ -6,6 +6,9 @@ pub type Word = Int
 // The position of an instruction. Code is kept apart from memory, so no store can reach it.
 pub type Address = Size
 
+// The position of a landing label's name in a program's list of them.
+pub type Label = Size
+
 // sp points to the last word that was pushed on the ordinary stack, which grows downward.
 pub type Register =
   | r0
@@ -47,11 +50,18 @@ pub type Instruction =
   | jump_if_less(Register, Register, Address)
   | call(Address)
   | ret
+  | landing(Label)
+  | call_computed(Register, Label)
+  | jump_computed(Register, Label)
 
 pub data Place { name: Text, address: Address }
 
 // The places are in order of address.
-pub type Program { internal instructions: List<Instruction>, internal places: List<Place> }
+pub type Program {
+  internal instructions: List<Instruction>,
+  internal places: List<Place>,
+  internal labels: List<Text>,
+}
 
 // A code address, with a name such as "parse+3". It needn't be inside the program.
 pub data Site { address: Word, name: Text }

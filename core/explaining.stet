@@ -12,6 +12,7 @@ fn Machine.outcome_of(self, stop: Stop) -> Outcome {
     :bad_address(address) => @refusal(:bad_address, :memory(@memory.size), :outside_memory(address))
     :end_of_code => @refusal(:end_of_code, :instruction, :code(@program.site(@pc)))
     :bad_return => @refused_return()
+    :bad_landing(target, label) => @refused_landing(target, label)
   }
 }
 
@@ -25,6 +26,16 @@ fn Machine.refused_return(self) -> Outcome {
     some(frame) => @refusal(:return_mismatch, :code(@program.site(frame.return_to)), actual)
     none => @refusal(:return_without_call, :no_return, actual)
   }
+}
+
+fn Machine.refused_landing(self, target: Word, label: Label) -> Outcome {
+  site = @program.site(target)
+  actual: Actual = match @program.instructions.get(target) {
+    some(:landing(found)) => :landing(site, @program.labels[found])
+    else => :code(site)
+  }
+
+  @refusal(:bad_landing, :landing(@program.labels[label]), actual)
 }
 
 fn Machine.refusal(self, kind: Kind, take expected: Expected, take actual: Actual) -> Outcome {

@@ -1,6 +1,6 @@
 // The core itself, which runs a program.
 
-import ./code { Address, Instruction, Program, Register, Site, Word }
+import ./code { Address, Instruction, Label, Program, Register, Site, Word }
 import ./stack { Frame, Stack }
 import ./violation { Actual, Call, Expected, Kind, Violation }
 
@@ -22,7 +22,7 @@ pub type Outcome = halted | out_of_steps | violation(Violation)
 
 // Why an instruction didn't run. It's small, so that the loop stays fast, and `outcome_of` works
 // out the rest from the machine's state.
-type Stop = halt | bad_address(Word) | end_of_code | bad_return
+type Stop = halt | bad_address(Word) | end_of_code | bad_return | bad_landing(Word, Label)
 
 // Memory and registers start at zero, except for sp, which is just past the end of memory.
 pub fn Machine.new(take program: Program, memory_words: Size = 65_536) -> Machine {
@@ -72,6 +72,9 @@ inline fn Machine.step(edit self) fails Stop {
     :jump_if_less(a, b, target) => if @register(a) < @register(b) { next = target }
     :call(target) => next = @call(target)
     :ret => next = @ret()
+    :landing(_) => {}
+    :call_computed(target, label) => next = @call(@landing_at(@register(target), label))
+    :jump_computed(target, label) => next = @landing_at(@register(target), label)
   }
 
   @pc = next
@@ -97,6 +100,12 @@ inline fn Machine.pop(edit self) -> Word fails Stop {
   value = @load(@register(:sp))
   @set_register(:sp, @register(:sp) + 1)
   value
+}
+
+// Every computed target passes through here to become an address.
+inline fn Machine.landing_at(self, target: Word, label: Label) -> Address fails Stop {
+  if @program.instructions.get(target) is some(:landing(found)) and found == label { return target }
+  fail :bad_landing(target, label)
 }
 
 // Each method from here on carries out one transfer of control, and returns where it leads.
