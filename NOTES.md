@@ -17,3 +17,8 @@
 6. Control flow that keeps these rules is never refused.
 7. A violation changes nothing, and tells me the expected target, the actual one and the calls that
    led there.
+
+## Other rules
+- Using or dropping a mark also ends the marks that were made after it on that stack, as leaving a
+  `try` leaves those inside it.
+- A mark belongs to the frame that made it, so `setjmp` has to be inlined, and can't be a function.

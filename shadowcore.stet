@@ -23,3 +23,4 @@ pub type Kind = violation.Kind
 pub type Expected = violation.Expected
 pub type Actual = violation.Actual
 pub type Call = violation.Call
+pub type Waiting = violation.Waiting

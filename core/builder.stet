@@ -67,6 +67,7 @@ fn with_address(instruction: Instruction, address: Address) -> Instruction {
     :jump_if_different(a, b, _) => :jump_if_different(a, b, address)
     :jump_if_less(a, b, _) => :jump_if_less(a, b, address)
     :call(_) => :call(address)
+    :mark(into, _) => :mark(into, address)
     else => panic("only an instruction with an address refers to a place")
   }
 }
@@ -163,3 +164,16 @@ pub fn Builder.call_computed(edit self, target: Register, label: Str) {
 pub fn Builder.jump_computed(edit self, target: Register, label: Str) {
   @instructions.push(:jump_computed(target, @label(label)))
 }
+
+// Begins a `try`: marks the current frame, and puts a token for unwinding to it in a register. The
+// mark ends when it's used or dropped, when an earlier mark is, or when its frame ends.
+pub fn Builder.mark(edit self, into: Register, handler: Str) {
+  @add_referring(handler, :mark(into, 0))
+}
+
+// Ends a `try` in which nothing was thrown.
+pub fn Builder.drop_mark(edit self, token: Register) { @instructions.push(:drop_mark(token)) }
+
+// Throws: ends the frames that were entered since the mark, restores the sp that it was made with,
+// and jumps to its handler. The other registers keep their values.
+pub fn Builder.unwind(edit self, token: Register) { @instructions.push(:unwind(token)) }

@@ -53,6 +53,9 @@ pub type Instruction =
   | landing(Label)
   | call_computed(Register, Label)
   | jump_computed(Register, Label)
+  | mark(Register, Address)
+  | drop_mark(Register)
+  | unwind(Register)
 
 pub data Place { name: Text, address: Address }
 

@@ -13,6 +13,7 @@ fn Machine.outcome_of(self, stop: Stop) -> Outcome {
     :end_of_code => @refusal(:end_of_code, :instruction, :code(@program.site(@pc)))
     :bad_return => @refused_return()
     :bad_landing(target, label) => @refused_landing(target, label)
+    :bad_mark(token) => @refused_mark(token)
   }
 }
 
@@ -36,6 +37,15 @@ fn Machine.refused_landing(self, target: Word, label: Label) -> Outcome {
   }
 
   @refusal(:bad_landing, :landing(@program.labels[label]), actual)
+}
+
+fn Machine.refused_mark(self, token: Word) -> Outcome {
+  kind: Kind = if tokens.first_mark <= token < @next_mark { :expired_mark } else { :not_a_token }
+  marks = @stack.marks.reversed().map(mark => {
+    Waiting { token: mark.token, target: @program.site(mark.handler) }
+  })
+
+  @refusal(kind, :marks(marks), :token(token))
 }
 
 fn Machine.refusal(self, kind: Kind, take expected: Expected, take actual: Actual) -> Outcome {

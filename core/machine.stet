@@ -2,7 +2,8 @@
 
 import ./code { Address, Instruction, Label, Program, Register, Site, Word }
 import ./stack { Frame, Stack }
-import ./violation { Actual, Call, Expected, Kind, Violation }
+import ./token as tokens
+import ./violation { Actual, Call, Expected, Kind, Violation, Waiting }
 
 part explaining
 
@@ -16,13 +17,20 @@ pub type Machine {
   pub readonly steps: Int = 0,
   pub readonly program: Program,
   stack: Stack = Stack.new(),
+  next_mark: Word = tokens.first_mark,
 }
 
 pub type Outcome = halted | out_of_steps | violation(Violation)
 
 // Why an instruction didn't run. It's small, so that the loop stays fast, and `outcome_of` works
 // out the rest from the machine's state.
-type Stop = halt | bad_address(Word) | end_of_code | bad_return | bad_landing(Word, Label)
+type Stop =
+  | halt
+  | bad_address(Word)
+  | end_of_code
+  | bad_return
+  | bad_landing(Word, Label)
+  | bad_mark(Word)
 
 // Memory and registers start at zero, except for sp, which is just past the end of memory.
 pub fn Machine.new(take program: Program, memory_words: Size = 65_536) -> Machine {
@@ -75,6 +83,9 @@ inline fn Machine.step(edit self) fails Stop {
     :landing(_) => {}
     :call_computed(target, label) => next = @call(@landing_at(@register(target), label))
     :jump_computed(target, label) => next = @landing_at(@register(target), label)
+    :mark(into, handler) => @set_register(into, @mark(handler))
+    :drop_mark(token) => @drop_mark(@register(token))
+    :unwind(token) => next = @unwind(@register(token))
   }
 
   @pc = next
@@ -108,7 +119,7 @@ inline fn Machine.landing_at(self, target: Word, label: Label) -> Address fails 
   fail :bad_landing(target, label)
 }
 
-// Each method from here on carries out one transfer of control, and returns where it leads.
+// The methods from here on use the protected stack. Those that transfer control return where to.
 
 inline fn Machine.call(edit self, callee: Address) -> Address fails Stop {
   return_to = @pc + 1
@@ -123,6 +134,24 @@ inline fn Machine.ret(edit self) -> Address fails Stop {
   @set_register(:sp, @register(:sp) + 1)
   @stack.leave()
   frame.return_to
+}
+
+// Returns the new mark's token.
+inline fn Machine.mark(edit self, handler: Address) -> Word {
+  token = @next_mark
+  @next_mark += 1
+  @stack.mark(token, handler, @register(:sp))
+  token
+}
+
+inline fn Machine.drop_mark(edit self, token: Word) fails Stop {
+  _ = @stack.drop_mark(token) else fail :bad_mark(token)
+}
+
+inline fn Machine.unwind(edit self, token: Word) -> Address fails Stop {
+  mark = @stack.unwind(token) else fail :bad_mark(token)
+  @set_register(:sp, mark.sp)
+  mark.handler
 }
 
 // Returns the calls in progress on the protected stack, with the innermost first.

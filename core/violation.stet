@@ -6,6 +6,8 @@ pub type Kind =
   | return_mismatch      // The two copies of a return address aren't equal.
   | return_without_call  // The protected stack is empty.
   | bad_landing          // A computed target isn't a landing with the right label.
+  | expired_mark         // The mark was used or dropped, or its frame has ended.
+  | not_a_token          // The word was never given out as a token for this instruction.
   | bad_address          // A load, a store, a push, a pop or a call reached outside memory.
   | end_of_code          // The program ran past its last instruction.
 
@@ -13,15 +15,19 @@ pub type Kind =
 pub type Expected =
   | code(Site)
   | no_return
-  | landing(Text)  // Any landing with this label.
-  | memory(Size)   // An address in a memory of this many words.
+  | landing(Text)         // Any landing with this label.
+  | marks(List<Waiting>)  // One of the running stack's marks. The newest is first.
+  | memory(Size)          // An address in a memory of this many words.
   | instruction
 
 // What the instruction asked for.
-pub type Actual = code(Site) | landing(Site, Text) | outside_memory(Word)
+pub type Actual = code(Site) | landing(Site, Text) | token(Word) | outside_memory(Word)
 
 // A call that hasn't ended yet.
 pub data Call { from: Site, to: Site }
+
+// A token that can still be used, and where it leads.
+pub data Waiting { token: Word, target: Site }
 
 pub data Violation {
   kind: Kind,
