@@ -22,3 +22,6 @@
 - Using or dropping a mark also ends the marks that were made after it on that stack, as leaving a
   `try` leaves those inside it.
 - A mark belongs to the frame that made it, so `setjmp` has to be inlined, and can't be a function.
+- A new stack has no frame to return from, so it finishes with `end_stack`.
+- A machine holds at most 2^30 suspended stacks, which is all that a token can name. Going past that
+  would take about 100 GB, and panics as running out of memory does.

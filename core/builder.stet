@@ -177,3 +177,22 @@ pub fn Builder.drop_mark(edit self, token: Register) { @instructions.push(:drop_
 // Throws: ends the frames that were entered since the mark, restores the sp that it was made with,
 // and jumps to its handler. The other registers keep their values.
 pub fn Builder.unwind(edit self, token: Register) { @instructions.push(:unwind(token)) }
+
+// Makes a suspended stack with no frames, and puts its token in a register. It will start with
+// this sp at the address in `entry`, which has to be that of a landing with this label.
+pub fn Builder.new_stack(edit self, into: Register, entry: Register, label: Str, sp: Register) {
+  @instructions.push(:new_stack(into, entry, sp, @label(label)))
+}
+
+// Suspends the running stack, and resumes the one whose token is in the register. That spends the
+// token, and replaces it with one for the stack that was just suspended. Each stack has its own
+// sp, and the other registers keep their values.
+pub fn Builder.swap_stack(edit self, token: Register) { @instructions.push(:swap_stack(token)) }
+
+// Like swap_stack, but ends the running stack with all its frames, and sets the register to 0.
+pub fn Builder.end_stack(edit self, token: Register) { @instructions.push(:end_stack(token)) }
+
+// Spends a token, and ends its stack without running it.
+pub fn Builder.discard_stack(edit self, token: Register) {
+  @instructions.push(:discard_stack(token))
+}

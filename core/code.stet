@@ -56,6 +56,10 @@ pub type Instruction =
   | mark(Register, Address)
   | drop_mark(Register)
   | unwind(Register)
+  | new_stack(Register, Register, Register, Label)
+  | swap_stack(Register)
+  | end_stack(Register)
+  | discard_stack(Register)
 
 pub data Place { name: Text, address: Address }
 

@@ -14,6 +14,7 @@ fn Machine.outcome_of(self, stop: Stop) -> Outcome {
     :bad_return => @refused_return()
     :bad_landing(target, label) => @refused_landing(target, label)
     :bad_mark(token) => @refused_mark(token)
+    :bad_resume(token) => @refused_resume(token)
   }
 }
 
@@ -40,7 +41,14 @@ fn Machine.refused_landing(self, target: Word, label: Label) -> Outcome {
 }
 
 fn Machine.refused_mark(self, token: Word) -> Outcome {
-  kind: Kind = if tokens.first_mark <= token < @next_mark { :expired_mark } else { :not_a_token }
+  kind: Kind = if not tokens.first_mark <= token < @next_mark {
+    :not_a_token
+  } else if @parking.handler_of(token) is not none {
+    :foreign_mark
+  } else {
+    :expired_mark
+  }
+
   marks = @stack.marks.reversed().map(mark => {
     Waiting { token: mark.token, target: @program.site(mark.handler) }
   })
@@ -48,11 +56,19 @@ fn Machine.refused_mark(self, token: Word) -> Outcome {
   @refusal(kind, :marks(marks), :token(token))
 }
 
+fn Machine.refused_resume(self, token: Word) -> Outcome {
+  kind: Kind = if @parking.is_spent(token) { :spent_token } else { :not_a_token }
+  stacks =
+    @parking.waiting().map(((live, pc)) => Waiting { token: live, target: @program.site(pc) })
+  @refusal(kind, :suspended_stacks(stacks), :token(token))
+}
+
 fn Machine.refusal(self, kind: Kind, take expected: Expected, take actual: Actual) -> Outcome {
   :violation(Violation {
     kind,
     at: @program.site(@pc),
     step: @steps,
+    stack: @stack.number,
     expected,
     actual,
     calls: @calls(),

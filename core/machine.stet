@@ -1,6 +1,7 @@
 // The core itself, which runs a program.
 
 import ./code { Address, Instruction, Label, Program, Register, Site, Word }
+import ./parking { Parking, Suspended }
 import ./stack { Frame, Stack }
 import ./token as tokens
 import ./violation { Actual, Call, Expected, Kind, Violation, Waiting }
@@ -16,7 +17,10 @@ pub type Machine {
   pub readonly pc: Address = 0,
   pub readonly steps: Int = 0,
   pub readonly program: Program,
-  stack: Stack = Stack.new(),
+  // The protected state: the running stack, and the suspended ones.
+  stack: Stack = Stack.new(0),
+  parking: Parking = Parking.new(),
+  next_stack: Int = 1,
   next_mark: Word = tokens.first_mark,
 }
 
@@ -31,6 +35,7 @@ type Stop =
   | bad_return
   | bad_landing(Word, Label)
   | bad_mark(Word)
+  | bad_resume(Word)
 
 // Memory and registers start at zero, except for sp, which is just past the end of memory.
 pub fn Machine.new(take program: Program, memory_words: Size = 65_536) -> Machine {
@@ -86,6 +91,12 @@ inline fn Machine.step(edit self) fails Stop {
     :mark(into, handler) => @set_register(into, @mark(handler))
     :drop_mark(token) => @drop_mark(@register(token))
     :unwind(token) => next = @unwind(@register(token))
+    :new_stack(into, entry, top, label) => {
+      @set_register(into, @new_stack(@landing_at(@register(entry), label), @register(top)))
+    }
+    :swap_stack(token) => next = @swap_stack(token)
+    :end_stack(token) => next = @end_stack(token)
+    :discard_stack(token) => _ = @redeem(@register(token))
   }
 
   @pc = next
@@ -154,7 +165,34 @@ inline fn Machine.unwind(edit self, token: Word) -> Address fails Stop {
   mark.handler
 }
 
-// Returns the calls in progress on the protected stack, with the innermost first.
+// Returns the new stack's token.
+fn Machine.new_stack(edit self, entry: Address, sp: Word) -> Word {
+  stack = Stack.new(@next_stack)
+  @next_stack += 1
+  @parking.park(Suspended { stack, pc: entry, sp })
+}
+
+inline fn Machine.redeem(edit self, token: Word) -> Suspended fails Stop {
+  @parking.redeem(token) else fail :bad_resume(token)
+}
+
+inline fn Machine.swap_stack(edit self, register: Register) -> Address fails Stop {
+  Suspended { stack, pc, sp } = take @redeem(@register(register))
+  left = Suspended { stack: replace(edit @stack, stack), pc: @pc + 1, sp: @register(:sp) }
+  @set_register(:sp, sp)
+  @set_register(register, @parking.park(left))
+  pc
+}
+
+inline fn Machine.end_stack(edit self, register: Register) -> Address fails Stop {
+  Suspended { stack, pc, sp } = take @redeem(@register(register))
+  @stack = stack
+  @set_register(:sp, sp)
+  @set_register(register, 0)
+  pc
+}
+
+// Returns the calls in progress on the running stack, with the innermost first.
 pub fn Machine.calls(self) -> List<Call> {
   @stack.frames.reversed().map(frame => {
     Call { from: @program.site(frame.return_to - 1), to: @program.site(frame.callee) }

@@ -11,9 +11,13 @@ pub data Mark { token: Word, depth: Size, handler: Address, sp: Word }
 
 // The innermost frame and the newest mark are last. A mark is removed as its frame ends, so that it
 // can't be mistaken for a mark of a later frame at the same depth.
-pub type Stack { pub readonly frames: List<Frame> = [], pub readonly marks: List<Mark> = [] }
+pub type Stack {
+  pub readonly number: Int,
+  pub readonly frames: List<Frame> = [],
+  pub readonly marks: List<Mark> = [],
+}
 
-pub fn Stack.new() -> Stack { Stack {} }
+pub fn Stack.new(number: Int) -> Stack { Stack { number } }
 
 pub inline fn Stack.enter(edit self, frame: Frame) { @frames.push(frame) }
 

@@ -6,3 +6,22 @@ import ./code { Word }
 // A mark's token is this plus the number of marks that the machine made before it. A machine would
 // have to run for decades to use up the 2^61 of them.
 pub const first_mark: Word = 0x2000_0000_0000_0000
+
+// A suspended stack's token is this, plus its slot in the next 30 bits, plus the slot's generation
+// in the low 32.
+const first_resume: Word = 0x4000_0000_0000_0000
+
+pub const max_slots = 1 << 30
+const generations = 1 << 32
+
+pub type SlotIndex = Int where 0 <= it < max_slots
+
+pub inline fn for_resuming(slot: SlotIndex, generation: u32) -> Word {
+  first_resume + slot * generations + Int(generation)
+}
+
+// Returns none if the word isn't written as a suspended stack's token.
+pub inline fn slot_and_generation(token: Word) -> (SlotIndex, u32)? {
+  if token < first_resume { return none }
+  ((token - first_resume) / generations, u32(token % generations))
+}

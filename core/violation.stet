@@ -7,6 +7,8 @@ pub type Kind =
   | return_without_call  // The protected stack is empty.
   | bad_landing          // A computed target isn't a landing with the right label.
   | expired_mark         // The mark was used or dropped, or its frame has ended.
+  | foreign_mark         // The mark is on a stack that's suspended.
+  | spent_token          // The token has already resumed or discarded its stack.
   | not_a_token          // The word was never given out as a token for this instruction.
   | bad_address          // A load, a store, a push, a pop or a call reached outside memory.
   | end_of_code          // The program ran past its last instruction.
@@ -17,7 +19,8 @@ pub type Expected =
   | no_return
   | landing(Text)         // Any landing with this label.
   | marks(List<Waiting>)  // One of the running stack's marks. The newest is first.
-  | memory(Size)          // An address in a memory of this many words.
+  | suspended_stacks(List<Waiting>)
+  | memory(Size)  // An address in a memory of this many words.
   | instruction
 
 // What the instruction asked for.
@@ -31,8 +34,9 @@ pub data Waiting { token: Word, target: Site }
 
 pub data Violation {
   kind: Kind,
-  at: Site,   // The instruction that was refused.
-  step: Int,  // How many instructions had run before it.
+  at: Site,    // The instruction that was refused.
+  step: Int,   // How many instructions had run before it.
+  stack: Int,  // The first stack is 0, and the rest are numbered as they're made.
   expected: Expected,
   actual: Actual,
   calls: List<Call>,  // The innermost is first.

@@ -1,0 +1,74 @@
+// The stacks that aren't running. Each waits in a slot, and its token names the slot and the slot's
+// generation. Taking a stack out moves the generation on, which spends every copy of the token.
+
+import ./code { Address, Word }
+import ./stack { Stack }
+import ./token as tokens { SlotIndex }
+
+// A slot that reaches this generation is never filled again, since starting over at 0 would revive
+// its old tokens.
+const retired: u32 = 0xffff_ffff
+
+// Where a stack carries on is kept here with it, out of the program's reach.
+pub data Suspended { stack: Stack, pc: Address, sp: Word }
+
+type Slot { generation: u32, suspended: Suspended? }
+
+pub type Parking { slots: List<Slot> = [], vacant: List<SlotIndex> = [] }
+
+pub fn Parking.new() -> Parking { Parking {} }
+
+// Keeps a stack, and returns a token that has never been given out before.
+pub inline fn Parking.park(edit self, take suspended: Suspended) -> Word {
+  index = @vacant.pop() else { @add_slot() }
+  edit slot = @slots[index]
+  slot.suspended = suspended
+  tokens.for_resuming(index, slot.generation)
+}
+
+fn Parking.add_slot(edit self) -> SlotIndex {
+  // That many slots take about 100 GB, so this is treated like running out of memory.
+  index = SlotIndex.of(@slots.size) else panic("a machine can't hold more than 2^30 stacks")
+  @slots.push(Slot { generation: 0, suspended: none })
+  index
+}
+
+// Spends a token and returns its stack, or returns none if no stack is waiting for that token.
+pub inline fn Parking.redeem(edit self, token: Word) -> Suspended? {
+  (index, generation) = try tokens.slot_and_generation(token)
+  edit slot = try @slots.get(index)
+  if slot.generation != generation { return none }
+  suspended = try slot.suspended.take()
+  slot.generation += 1
+  if slot.generation < retired { @vacant.push(index) }
+  suspended
+}
+
+pub fn Parking.is_spent(self, token: Word) -> Bool {
+  (index, generation) = tokens.slot_and_generation(token) else return false
+  @slots.get(index) is some(slot) and generation < slot.generation
+}
+
+// Returns each token that can be redeemed, and the address where its stack carries on.
+pub fn Parking.waiting(self) -> List<(Word, Address)> {
+  var waiting = List<(Word, Address)>()
+  for index, slot in @slots {
+    if slot.suspended is some(suspended) {
+      waiting.push((tokens.for_resuming(index, slot.generation), suspended.pc))
+    }
+  }
+
+  waiting
+}
+
+// Returns the address of a mark's handler, if that mark is on one of these stacks.
+pub fn Parking.handler_of(self, mark_token: Word) -> Address? {
+  for slot in @slots {
+    suspended = slot.suspended else continue
+    if suspended.stack.marks.first_where(mark => mark.token == mark_token) is some(mark) {
+      return mark.handler
+    }
+  }
+
+  none
+}

@@ -1,0 +1,145 @@
+import shadowcore { Builder, Site, Waiting }
+import ./helpers { machine_for, next_violation, output_of, violation_of }
+
+// Begins a program whose r1 holds the token of a new stack. That stack starts at "coroutine", and
+// has the lower half of memory for its ordinary stack.
+fn with_coroutine() -> Builder {
+  var code = Builder.new()
+  code.place("main")
+  code.set_address(:r1, "coroutine")
+  code.set(:r2, 32)
+  code.new_stack(:r1, entry: :r1, label: "entry", sp: :r2)
+  code
+}
+
+fn begin_coroutine(edit code: Builder) {
+  code.place("coroutine")
+  code.landing("entry")
+}
+
+test "two stacks take turns from inside calls, and each keeps its own frames and sp" {
+  var code = with_coroutine()
+  code.call("switch")
+  code.call("switch")
+  code.output(:r1)
+  code.halt()
+  begin_coroutine(edit code)
+  code.call("switch")
+  code.end_stack(:r1)
+  code.place("switch")
+  code.swap_stack(:r1)
+  code.output(:sp)
+  code.ret()
+  expect output_of(code) == [63, 31, 63, 0]
+}
+
+test "a copy of a token is spent with the original, even when its stack is suspended again" {
+  var code = with_coroutine()
+  code.move(:r3, :r1)
+  code.swap_stack(:r1)
+  match each(0..3) {
+    0 => code.swap_stack(:r3)
+    1 => code.end_stack(:r3)
+    else => code.discard_stack(:r3)
+  }
+
+  begin_coroutine(edit code)
+  code.swap_stack(:r1)
+  code.halt()
+  var machine = machine_for(code)
+  violation = next_violation(edit machine)
+  expect violation.kind == :spent_token and violation.stack == 0
+  expect violation.expected == :suspended_stacks([
+    Waiting { token: machine.register(:r1), target: Site { address: 8, name: "coroutine+2" } },
+  ])
+}
+
+test "a discarded stack's token doesn't resume the stack that takes its place" {
+  var code = with_coroutine()
+  code.discard_stack(:r1)
+  code.set_address(:r3, "coroutine")
+  code.new_stack(:r3, entry: :r3, label: "entry", sp: :r2)
+  code.swap_stack(:r1)
+  begin_coroutine(edit code)
+  code.halt()
+  expect violation_of(code).kind == :spent_token
+}
+
+test "a stack that ends leaves no token to come back with" {
+  var code = with_coroutine()
+  code.swap_stack(:r1)
+  code.swap_stack(:r1)
+  begin_coroutine(edit code)
+  code.end_stack(:r1)
+  violation = violation_of(code)
+  expect violation.kind == :not_a_token and violation.expected == :suspended_stacks([])
+}
+
+test "a new stack has to start at a matching landing" {
+  var code = with_coroutine()
+  code.place("coroutine")
+  code.landing("something else")
+  expect violation_of(code).kind == :bad_landing
+}
+
+test "changing only sp to another coroutine's memory is caught at the next return" {
+  var code = with_coroutine()
+  code.swap_stack(:r1)
+  code.call("switch by hand")
+  code.place("switch by hand")
+  code.set(:sp, 31)
+  code.ret()
+  begin_coroutine(edit code)
+  code.call("yield")
+  code.place("yield")
+  code.swap_stack(:r1)
+  expect violation_of(code).kind == :return_mismatch
+}
+
+test "a coroutine can't return into the stack that started it" {
+  var code = with_coroutine()
+  code.call("start")
+  code.place("start")
+  code.swap_stack(:r1)
+  begin_coroutine(edit code)
+  code.set(:sp, 63)
+  code.ret()
+  violation = violation_of(code)
+  expect violation.kind == :return_without_call and violation.stack == 1
+}
+
+test "a coroutine can't unwind to a mark of another stack" {
+  var code = with_coroutine()
+  code.mark(:r3, "main")
+  code.swap_stack(:r1)
+  begin_coroutine(edit code)
+  code.unwind(:r3)
+  expect violation_of(code).kind == :foreign_mark
+}
+
+test "a mark survives while its stack is suspended, and ends when that stack does" {
+  is_ended = each(true, false)
+  var code = with_coroutine()
+  code.swap_stack(:r1)
+  if is_ended { code.discard_stack(:r1) } else { code.swap_stack(:r1) }
+  code.unwind(:r3)
+  begin_coroutine(edit code)
+  code.mark(:r3, "caught")
+  code.swap_stack(:r1)
+  code.unwind(:r3)
+  code.place("caught")
+  code.halt()
+  if is_ended {
+    expect violation_of(code).kind == :expired_mark
+  } else {
+    expect output_of(code) == []
+  }
+}
+
+test "one kind of token can't be used as the other" {
+  var code = with_coroutine()
+  code.mark(:r3, "main")
+  if each(true, false) { code.swap_stack(:r3) } else { code.unwind(:r1) }
+  begin_coroutine(edit code)
+  expect violation_of(code).kind == :not_a_token
+}
