@@ -4,6 +4,7 @@ pub module
 
 import ./core/builder
 import ./core/code
+import ./core/history
 import ./core/machine
 import ./core/violation
 
@@ -24,3 +25,5 @@ pub type Expected = violation.Expected
 pub type Actual = violation.Actual
 pub type Call = violation.Call
 pub type Waiting = violation.Waiting
+pub type Event = violation.Event
+pub type Action = history.Action

@@ -53,14 +53,21 @@ fn Machine.refused_mark(self, token: Word) -> Outcome {
     Waiting { token: mark.token, target: @program.site(mark.handler) }
   })
 
-  @refusal(kind, :marks(marks), :token(token))
+  @refusal(kind, :marks(marks), :token(token, @former_target(token)))
 }
 
 fn Machine.refused_resume(self, token: Word) -> Outcome {
   kind: Kind = if @parking.is_spent(token) { :spent_token } else { :not_a_token }
   stacks =
     @parking.waiting().map(((live, pc)) => Waiting { token: live, target: @program.site(pc) })
-  @refusal(kind, :suspended_stacks(stacks), :token(token))
+  @refusal(kind, :suspended_stacks(stacks), :token(token, @former_target(token)))
+}
+
+// Returns where a refused token led. The core forgets a token once it's dead, so only the history
+// can say.
+fn Machine.former_target(self, token: Word) -> Site? {
+  if @parking.handler_of(token) is some(handler) { return @program.site(handler) }
+  @history().last_where(event => event.token == token)?.to
 }
 
 fn Machine.refusal(self, kind: Kind, take expected: Expected, take actual: Actual) -> Outcome {
@@ -72,5 +79,6 @@ fn Machine.refusal(self, kind: Kind, take expected: Expected, take actual: Actua
     expected,
     actual,
     calls: @calls(),
+    history: @history(),
   })
 }

@@ -1,10 +1,11 @@
 // The core itself, which runs a program.
 
 import ./code { Address, Instruction, Label, Program, Register, Site, Word }
+import ./history { Action, Entry, History }
 import ./parking { Parking, Suspended }
 import ./stack { Frame, Stack }
 import ./token as tokens
-import ./violation { Actual, Call, Expected, Kind, Violation, Waiting }
+import ./violation { Actual, Call, Event, Expected, Kind, Violation, Waiting }
 
 part explaining
 
@@ -22,6 +23,7 @@ pub type Machine {
   parking: Parking = Parking.new(),
   next_stack: Int = 1,
   next_mark: Word = tokens.first_mark,
+  recent: History,
 }
 
 pub type Outcome = halted | out_of_steps | violation(Violation)
@@ -37,9 +39,19 @@ type Stop =
   | bad_mark(Word)
   | bad_resume(Word)
 
-// Memory and registers start at zero, except for sp, which is just past the end of memory.
-pub fn Machine.new(take program: Program, memory_words: Size = 65_536) -> Machine {
-  var machine = Machine { program, memory: List.filled(memory_words, 0) }
+// Memory and registers start at zero, except for sp, which is just past the end of memory. The
+// machine remembers its last history_size events, to explain a violation with.
+pub fn Machine.new(
+  take program: Program,
+  memory_words: Size = 65_536,
+  history_size: Size = 32,
+) -> Machine {
+  var machine = Machine {
+    program,
+    memory: List.filled(memory_words, 0),
+    recent: History.new(history_size),
+  }
+
   machine.set_register(:sp, memory_words)
   machine
 }
@@ -87,7 +99,8 @@ inline fn Machine.step(edit self) fails Stop {
     :ret => next = @ret()
     :landing(_) => {}
     :call_computed(target, label) => next = @call(@landing_at(@register(target), label))
-    :jump_computed(target, label) => next = @landing_at(@register(target), label)
+    :jump_computed(target, label) =>
+      next = @record(:jump_computed, @landing_at(@register(target), label))
     :mark(into, handler) => @set_register(into, @mark(handler))
     :drop_mark(token) => @drop_mark(@register(token))
     :unwind(token) => next = @unwind(@register(token))
@@ -96,7 +109,7 @@ inline fn Machine.step(edit self) fails Stop {
     }
     :swap_stack(token) => next = @swap_stack(token)
     :end_stack(token) => next = @end_stack(token)
-    :discard_stack(token) => _ = @redeem(@register(token))
+    :discard_stack(token) => _ = @redeem(:discard_stack, @register(token))
   }
 
   @pc = next
@@ -130,13 +143,24 @@ inline fn Machine.landing_at(self, target: Word, label: Label) -> Address fails 
   fail :bad_landing(target, label)
 }
 
+// Adds the current instruction to the history, and returns its target.
+inline fn Machine.record(
+  edit self,
+  action: Action,
+  to: Address,
+  token: Word = 0,
+) -> ignorable Address {
+  @recent.add(Entry { step: @steps, stack: @stack.number, action, from: @pc, to, token })
+  to
+}
+
 // The methods from here on use the protected stack. Those that transfer control return where to.
 
 inline fn Machine.call(edit self, callee: Address) -> Address fails Stop {
   return_to = @pc + 1
   @push(return_to)
   @stack.enter(Frame { callee, return_to })
-  callee
+  @record(:call, callee)
 }
 
 inline fn Machine.ret(edit self) -> Address fails Stop {
@@ -144,7 +168,7 @@ inline fn Machine.ret(edit self) -> Address fails Stop {
   if @memory.get(@register(:sp)) != frame.return_to { fail :bad_return }
   @set_register(:sp, @register(:sp) + 1)
   @stack.leave()
-  frame.return_to
+  @record(:ret, frame.return_to)
 }
 
 // Returns the new mark's token.
@@ -152,32 +176,38 @@ inline fn Machine.mark(edit self, handler: Address) -> Word {
   token = @next_mark
   @next_mark += 1
   @stack.mark(token, handler, @register(:sp))
+  @record(:mark, handler, token)
   token
 }
 
 inline fn Machine.drop_mark(edit self, token: Word) fails Stop {
-  _ = @stack.drop_mark(token) else fail :bad_mark(token)
+  mark = @stack.drop_mark(token) else fail :bad_mark(token)
+  @record(:drop_mark, mark.handler, token)
 }
 
 inline fn Machine.unwind(edit self, token: Word) -> Address fails Stop {
   mark = @stack.unwind(token) else fail :bad_mark(token)
   @set_register(:sp, mark.sp)
-  mark.handler
+  @record(:unwind, mark.handler, token)
 }
 
 // Returns the new stack's token.
 fn Machine.new_stack(edit self, entry: Address, sp: Word) -> Word {
   stack = Stack.new(@next_stack)
   @next_stack += 1
-  @parking.park(Suspended { stack, pc: entry, sp })
+  token = @parking.park(Suspended { stack, pc: entry, sp })
+  @record(:new_stack, entry, token)
+  token
 }
 
-inline fn Machine.redeem(edit self, token: Word) -> Suspended fails Stop {
-  @parking.redeem(token) else fail :bad_resume(token)
+inline fn Machine.redeem(edit self, action: Action, token: Word) -> Suspended fails Stop {
+  suspended = @parking.redeem(token) else fail :bad_resume(token)
+  @record(action, suspended.pc, token)
+  suspended
 }
 
 inline fn Machine.swap_stack(edit self, register: Register) -> Address fails Stop {
-  Suspended { stack, pc, sp } = take @redeem(@register(register))
+  Suspended { stack, pc, sp } = take @redeem(:swap_stack, @register(register))
   left = Suspended { stack: replace(edit @stack, stack), pc: @pc + 1, sp: @register(:sp) }
   @set_register(:sp, sp)
   @set_register(register, @parking.park(left))
@@ -185,7 +215,7 @@ inline fn Machine.swap_stack(edit self, register: Register) -> Address fails Sto
 }
 
 inline fn Machine.end_stack(edit self, register: Register) -> Address fails Stop {
-  Suspended { stack, pc, sp } = take @redeem(@register(register))
+  Suspended { stack, pc, sp } = take @redeem(:end_stack, @register(register))
   @stack = stack
   @set_register(:sp, sp)
   @set_register(register, 0)
@@ -196,5 +226,17 @@ inline fn Machine.end_stack(edit self, register: Register) -> Address fails Stop
 pub fn Machine.calls(self) -> List<Call> {
   @stack.frames.reversed().map(frame => {
     Call { from: @program.site(frame.return_to - 1), to: @program.site(frame.callee) }
+  })
+}
+
+// Returns the latest events on all stacks, with the oldest first.
+pub fn Machine.history(self) -> List<Event> {
+  @recent.oldest_first().map(entry => Event {
+    step: entry.step,
+    stack: entry.stack,
+    action: entry.action,
+    from: @program.site(entry.from),
+    to: @program.site(entry.to),
+    token: if entry.token == 0 { none } else { entry.token },
   })
 }

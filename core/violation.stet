@@ -1,6 +1,7 @@
 // What the core reports when it refuses an instruction.
 
 import ./code { Site, Word }
+import ./history { Action }
 
 pub type Kind =
   | return_mismatch      // The two copies of a return address aren't equal.
@@ -24,13 +25,21 @@ pub type Expected =
   | instruction
 
 // What the instruction asked for.
-pub type Actual = code(Site) | landing(Site, Text) | token(Word) | outside_memory(Word)
+pub type Actual =
+  | code(Site)
+  | landing(Site, Text)  // A landing with some other label.
+  | token(Word, Site?)   // With where it led, unless that's no longer known.
+  | outside_memory(Word)
 
 // A call that hasn't ended yet.
 pub data Call { from: Site, to: Site }
 
 // A token that can still be used, and where it leads.
 pub data Waiting { token: Word, target: Site }
+
+// An instruction that ran. If it made or used a token, `to` is where that token leads. A swap's
+// token is the one that it spent.
+pub data Event { step: Int, stack: Int, action: Action, from: Site, to: Site, token: Word? }
 
 pub data Violation {
   kind: Kind,
@@ -39,5 +48,6 @@ pub data Violation {
   stack: Int,  // The first stack is 0, and the rest are numbered as they're made.
   expected: Expected,
   actual: Actual,
-  calls: List<Call>,  // The innermost is first.
+  calls: List<Call>,     // The innermost is first.
+  history: List<Event>,  // The oldest is first.
 }
