@@ -25,3 +25,4 @@
 - A new stack has no frame to return from, so it finishes with `end_stack`.
 - A machine holds at most 2^30 suspended stacks, which is all that a token can name. Going past that
   would take about 100 GB, and panics as running out of memory does.
+- A violation's text lists at most 20 calls and 20 live tokens. Its fields have them all.

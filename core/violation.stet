@@ -3,16 +3,19 @@
 import ./code { Site, Word }
 import ./history { Action }
 
+part wording
+
+// `meaning`, in wording.stet, has a sentence for each.
 pub type Kind =
-  | return_mismatch      // The two copies of a return address aren't equal.
-  | return_without_call  // The protected stack is empty.
-  | bad_landing          // A computed target isn't a landing with the right label.
-  | expired_mark         // The mark was used or dropped, or its frame has ended.
-  | foreign_mark         // The mark is on a stack that's suspended.
-  | spent_token          // The token has already resumed or discarded its stack.
-  | not_a_token          // The word was never given out as a token for this instruction.
-  | bad_address          // A load, a store, a push, a pop or a call reached outside memory.
-  | end_of_code          // The program ran past its last instruction.
+  | return_mismatch
+  | return_without_call
+  | bad_landing
+  | expired_mark
+  | foreign_mark
+  | spent_token
+  | not_a_token
+  | bad_address
+  | end_of_code
 
 // What the core would have accepted.
 pub type Expected =

@@ -1,0 +1,84 @@
+// Writes a Violation for a person to read.
+
+part of violation
+
+// A list of calls or tokens is cut to this many lines. The Violation itself has them all.
+const max_lines = 20
+
+pub Violation is Shown {
+  fn text(self) -> Text {
+    var lines: List<Text> = [
+      "{@kind.name} at {site_text(@at)}, step {@step}, stack {@stack}: {meaning(@kind)}",
+      "  expected: {expected_text(@expected)}",
+      "  actual:   {actual_text(@actual)}",
+    ]
+
+    lines.push("  calls in progress, innermost first:{shortened(@calls, call_text)}")
+    lines.push("  history, oldest first:{indented(@history.map(event_text))}")
+    lines.join("\n")
+  }
+}
+
+table meaning(kind: Kind) -> Str {
+  :return_mismatch     => "the two copies of the return address differ"
+  :return_without_call => "this stack has no call to return from"
+  :bad_landing         => "the target isn't a landing with the right label"
+  :expired_mark        => "the mark was used or dropped, or its frame or an earlier mark has ended"
+  :foreign_mark        => "the mark is on a suspended stack"
+  :spent_token         => "the token has already been used"
+  :not_a_token         => "the word was never given out as a token of this kind"
+  :bad_address         => "the address is outside memory"
+  :end_of_code         => "the program ran past its last instruction"
+}
+
+fn expected_text(expected: Expected) -> Text {
+  match expected {
+    :code(site) => site_text(site)
+    :no_return => "no return"
+    :landing(label) => "a landing labeled \"{label}\""
+    :marks(marks) => "one of this stack's marks:{shortened(marks, waiting_text)}"
+    :suspended_stacks(stacks) => "one of the suspended stacks:{shortened(stacks, waiting_text)}"
+    :memory(size) => "an address in a memory of {size.with_noun("word")}"
+    :instruction => "an instruction"
+  }
+}
+
+fn actual_text(actual: Actual) -> Text {
+  match actual {
+    :code(site) => site_text(site)
+    :landing(site, label) => "{site_text(site)}, a landing labeled \"{label}\""
+    :token(token, some(site)) => "{token_text(token)}, which led to {site_text(site)}"
+    :token(token, none) => "{token_text(token)}, which isn't in the history"
+    :outside_memory(address) => "memory address {address}, which doesn't exist"
+  }
+}
+
+fn site_text(site: Site) -> Text { "{site.name} ({site.address})" }
+
+fn token_text(token: Word) -> Text { "token 0x{u64.wrap(token).hex(1)}" }
+
+fn call_text(call: Call) -> Text { "{site_text(call.to)}, called from {site_text(call.from)}" }
+
+fn waiting_text(waiting: Waiting) -> Text {
+  "{token_text(waiting.token)}, which leads to {site_text(waiting.target)}"
+}
+
+fn event_text(event: Event) -> Text {
+  token = event.token.map(word => ", {token_text(word)}") else ""
+  route = "{event.from.name} -> {event.to.name}"
+  "step {event.step}, stack {event.stack}: {event.action.name} {route}{token}"
+}
+
+fn shortened<T>(items: [T], text_of: fn(T) -> Text) -> Text {
+  var lines = items.first_items(max_lines).map(item => text_of(item))
+  if items.size > max_lines {
+    lines.push("and {(items.size - max_lines).with_commas()} more")
+  }
+
+  indented(lines)
+}
+
+// Returns the lines as they go after a heading.
+fn indented(lines: [Text]) -> Text {
+  if lines.is_empty() { " none" } else { lines.map(line => "\n    {line}").join("") }
+}

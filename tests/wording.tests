@@ -1,0 +1,76 @@
+import shadowcore { Builder }
+import ./helpers { violation_of }
+
+test "a smashed return address" {
+  var code = Builder.new()
+  code.place("main")
+  code.call("parse")
+  code.place("admin")
+  code.halt()
+  code.place("parse")
+  code.set(:r0, 0x4141)
+  code.store(:r0, :sp)
+  code.ret()
+  expect "{violation_of(code)}" == """
+    return_mismatch at parse+2 (4), step 3, stack 0: the two copies of the return address differ
+      expected: admin (1)
+      actual:   outside the program (16705)
+      calls in progress, innermost first:
+        parse (2), called from main (0)
+      history, oldest first:
+        step 0, stack 0: call main -> parse
+    """
+}
+
+test "a landing with another label" {
+  var code = Builder.new()
+  code.landing("destructor")
+  code.call_computed(:r0, "getter")
+  expect "{violation_of(code)}" == """
+    bad_landing at start+1 (1), step 1, stack 0: the target isn't a landing with the right label
+      expected: a landing labeled "getter"
+      actual:   start+0 (0), a landing labeled "destructor"
+      calls in progress, innermost first: none
+      history, oldest first: none
+    """
+}
+
+test "a token that's used twice" {
+  var code = Builder.new()
+  code.set_address(:r0, "worker")
+  code.new_stack(:r0, entry: :r0, label: "entry", sp: :sp)
+  code.move(:r1, :r0)
+  code.swap_stack(:r0)
+  code.place("worker")
+  code.landing("entry")
+  code.swap_stack(:r1)
+  expect "{violation_of(code)}" == """
+    spent_token at worker+1 (5), step 5, stack 1: the token has already been used
+      expected: one of the suspended stacks:
+        token 0x4000000000000001, which leads to worker (4)
+      actual:   token 0x4000000000000000, which led to worker (4)
+      calls in progress, innermost first: none
+      history, oldest first:
+        step 1, stack 0: new_stack start+1 -> worker, token 0x4000000000000000
+        step 3, stack 0: swap_stack start+3 -> worker, token 0x4000000000000000
+    """
+}
+
+test "a word that isn't a token" {
+  var code = Builder.new()
+  code.set(:r0, -1)
+  code.unwind(:r0)
+  text = "{violation_of(code)}"
+  expect text.lines()[1] == "  expected: one of this stack's marks: none"
+  expect text.lines()[2] == "  actual:   token 0xffffffffffffffff, which isn't in the history"
+}
+
+test "a long list of calls is cut short, and says so" {
+  var code = Builder.new()
+  code.place("forever")
+  code.call("forever")
+  text = "{violation_of(code)}"
+  expect text.count("called from") == 20 and text.contains("\n    and 44 more\n")
+  expect text.lines()[1] == "  expected: an address in a memory of 64 words"
+  expect text.lines()[2] == "  actual:   memory address -1, which doesn't exist"
+}
