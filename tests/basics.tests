@@ -1,4 +1,4 @@
-import shadowcore { Builder, Site }
+import shadowcore { Builder, Register, Site }
 import ./helpers { machine_for, output_of, violation_of }
 
 fn countdown() -> Builder {
@@ -61,4 +61,57 @@ test "a place has to be defined exactly once" {
   expect code.finish().address_of("end") == 1 and code.finish().address_of("other") is none
   code.place("end")
   expect code.finish() fails :duplicate_place("end")
+}
+
+test "bitwise operations and moves" (a: Int, b: Int) {
+  var code = Builder.new()
+  code.set(:r0, a)
+  code.set(:r1, b)
+  code.bit_and(:r2, :r0, :r1)
+  code.bit_or(:r3, :r0, :r1)
+  code.bit_xor(:r4, :r0, :r1)
+  code.move(:r5, :r0)
+  for register in [Register.r2, :r3, :r4, :r5] { code.output(register) }
+  code.halt()
+  expect output_of(code) == [a & b, a | b, a ^ b, a]
+}
+
+test "conditional jumps compare signed numbers" {
+  a = each(Int.min_value(), -1, 0, 1)
+  b = each(-1, 0, Int.max_value())
+  var code = Builder.new()
+  code.set(:r0, a)
+  code.set(:r1, b)
+  is_taken = match each(0..3) {
+    0 => {
+      code.jump_if_equal(:r0, :r1, "taken")
+      a == b
+    }
+    1 => {
+      code.jump_if_different(:r0, :r1, "taken")
+      a != b
+    }
+    else => {
+      code.jump_if_less(:r0, :r1, "taken")
+      a < b
+    }
+  }
+
+  code.output(:r0)
+  code.place("taken")
+  code.halt()
+  expect output_of(code).is_empty() == is_taken
+}
+
+test "the ordinary stack is memory, which loads and stores reach by an offset" {
+  var code = Builder.new()
+  code.push(:sp)
+  code.push(:sp)
+  code.load(:r0, :sp, 1)
+  code.store(:r0, :sp, -2)
+  code.pop(:sp)
+  code.halt()
+  var machine = machine_for(code)
+  expect machine.run(10) == :halted
+  expect machine.memory[60..] == [64, 0, 63, 64] and machine.register(:sp) == 63
 }
