@@ -15,11 +15,31 @@ pub data Suspended { stack: Stack, pc: Address, sp: Word }
 type Slot { generation: u32, suspended: Suspended? }
 
 pub type Parking { slots: List<Slot> = [], vacant: List<SlotIndex> = [] }
+  claim @slots.size <= tokens.max_slots
+  claim every slot in @slots { slot.generation < retired or slot.suspended is none }
+  claim every index in @vacant {
+    index < @slots.size and @slots[index].suspended is none and @slots[index].generation < retired
+  }
+  claim every j in 0..@vacant.size {
+    every i in 0..j { @vacant[i] != @vacant[j] }
+  }
+  // A token that's spent stays spent.
+  claim every method {
+    every token: Word {
+      if (old self).is_spent(token) { @is_spent(token) }
+    }
+  }
 
 pub fn Parking.new() -> Parking { Parking {} }
 
 // Keeps a stack, and returns a token that has never been given out before.
 pub inline fn Parking.park(edit self, take suspended: Suspended) -> Word {
+  claim (old self).stack_for(result) is none and not (old self).is_spent(result)
+  claim identical(@stack_for(result), some(old suspended))
+  claim every other: Word {
+    other == result or identical(@stack_for(other), (old self).stack_for(other))
+  }
+
   index = @vacant.pop() else { @add_slot() }
   edit slot = @slots[index]
   slot.suspended = suspended
@@ -35,6 +55,13 @@ fn Parking.add_slot(edit self) -> SlotIndex {
 
 // Spends a token and returns its stack, or returns none if no stack is waiting for that token.
 pub inline fn Parking.redeem(edit self, token: Word) -> Suspended? {
+  claim identical(result, (old self).stack_for(token))
+  claim if result is none { identical(self, old self) } else { @is_spent(token) }
+  claim if (old self).is_spent(token) { result is none }
+  claim every other: Word {
+    other == token or identical(@stack_for(other), (old self).stack_for(other))
+  }
+
   (index, generation) = try tokens.slot_and_generation(token)
   edit slot = try @slots.get(index)
   if slot.generation != generation { return none }
@@ -71,4 +98,11 @@ pub fn Parking.handler_of(self, mark_token: Word) -> Address? {
   }
 
   none
+}
+
+// The stack that a token would resume.
+pub spec fn Parking.stack_for(self, token: Word) -> Suspended? {
+  (index, generation) = try tokens.slot_and_generation(token)
+  slot = try @slots.get(index)
+  if slot.generation == generation { slot.suspended } else { none }
 }

@@ -7,7 +7,14 @@ pub data Frame { callee: Address, return_to: Address }
 
 // A point to unwind to. It belongs to the frame that was innermost when there were `depth` frames,
 // and a depth of 0 stands for the code at the bottom of the stack, which nothing called.
-pub data Mark { token: Word, depth: Size, handler: Address, sp: Word }
+pub data Mark {
+  token: Word,
+  depth: Size,
+  handler: Address,
+  sp: Word,
+  // The frames that were live when the mark was made.
+  frames_then: ProofOnly<List<Frame>>,
+}
 
 // The innermost frame and the newest mark are last. A mark is removed as its frame ends, so that it
 // can't be mistaken for a mark of a later frame at the same depth.
@@ -16,6 +23,13 @@ pub type Stack {
   pub readonly frames: List<Frame> = [],
   pub readonly marks: List<Mark> = [],
 }
+  // For as long as a mark exists, so does every frame that was live when it was made.
+  claim every mark in @marks {
+    mark.depth <= @frames.size and @frames[..mark.depth] == mark.frames_then
+  }
+  claim every j in 0..@marks.size {
+    every i in 0..j { @marks[i].depth <= @marks[j].depth }
+  }
 
 pub fn Stack.new(number: Int) -> Stack { Stack { number } }
 
@@ -25,18 +39,33 @@ pub inline fn Stack.enter(edit self, frame: Frame) { @frames.push(frame) }
 pub inline fn Stack.leave(edit self) {
   require not @frames.is_empty()
 
+  claim @frames == (old @frames)[..old @frames.size - 1]
+
+  // The marks of the other frames are all kept.
+  claim @marks.size <= old @marks.size and identical(@marks[..], (old @marks)[..@marks.size])
+  claim every i in @marks.size..old @marks.size { (old @marks)[i].depth == old @frames.size }
+
   @frames.pop()
   while @marks.last() is some(mark) and mark.depth > @frames.size { @marks.pop() }
 }
 
 // Marks the innermost frame.
 pub inline fn Stack.mark(edit self, token: Word, handler: Address, sp: Word) {
-  @marks.push(Mark { token, depth: @frames.size, handler, sp })
+  @marks.push(Mark { token, depth: @frames.size, handler, sp, frames_then: proof_only(@frames) })
 }
 
 // Removes the mark with this token and all that were made after it, and returns that mark. The
 // search passes only marks that are then removed, so it takes amortized constant time.
 pub inline fn Stack.drop_mark(edit self, token: Word) -> Mark? {
+  claim (result is not none) == (old self).has_mark(token)
+  claim if result is some(mark) {
+    mark.token == token
+      and @marks.size < old @marks.size
+      and identical(mark, (old @marks)[@marks.size])
+  }
+
+  claim @frames == old @frames
+
   position = try @marks.find_last_where(mark => mark.token == token)
   mark = @marks[position]
   @marks.truncate(position)
@@ -45,7 +74,15 @@ pub inline fn Stack.drop_mark(edit self, token: Word) -> Mark? {
 
 // Drops a mark, and ends every frame that was entered after it was made.
 pub inline fn Stack.unwind(edit self, token: Word) -> Mark? {
+  claim (result is not none) == (old self).has_mark(token)
+  claim if result is some(mark) { @frames == mark.frames_then } else { identical(self, old self) }
+  claim @frames.is_prefix_of(old @frames)
+
   mark = try @drop_mark(token)
   @frames.truncate(mark.depth)
   mark
+}
+
+pub spec fn Stack.has_mark(self, token: Word) -> Bool {
+  any mark in @marks { mark.token == token }
 }
