@@ -7,7 +7,7 @@ import ./stack { Frame, Stack }
 import ./token as tokens
 import ./violation { Actual, Call, Event, Expected, Kind, Violation, Waiting }
 
-part explaining
+part explaining, rules
 
 pub type Machine {
   // The host may change memory and registers between runs, just as a bug or an attacker could.
@@ -25,6 +25,13 @@ pub type Machine {
   next_mark: Word = tokens.first_mark,
   recent: History,
 }
+  // Nothing that a program or its host does makes a spent token good again, or changes the code.
+  claim every pub method {
+    every token: Word {
+      if (old @parking).is_spent(token) { @parking.is_spent(token) }
+    }
+  }
+  claim every pub method { identical(@program, old @program) }
 
 pub type Outcome = halted | out_of_steps | violation(Violation)
 
@@ -76,6 +83,19 @@ pub fn Machine.run(edit self, max_steps: Size) -> Outcome {
 // Runs one instruction and returns the new @pc, or fails and changes nothing. The caller passes @pc
 // back in, since keeping it in a local saves a quarter of the time.
 inline fn Machine.step(edit self, pc: Address) -> Address fails Stop {
+  proved require pc == @pc
+
+  claim succeeds == (old self).may_step()
+  claim if succeeds { result == @pc } else { identical(self, old self) }
+  claim if succeeds { protects_stacks(old self, self) }
+  claim if succeeds { calls_keep_both_copies(old self, self) }
+  claim if succeeds { returns_agree(old self, self) }
+  claim if succeeds { lands_on_labels(old self, self) }
+  claim if succeeds { spends_tokens(old self, self) }
+  claim if succeeds { resumes_as_left(old self, self) }
+  claim if succeeds { marks_keep_frames(old self, self) }
+  claim if succeeds { revives_no_frame(old self, self) }
+
   instruction = @program.instructions.get(pc) else fail :end_of_code
   var next: Address = pc + 1
   match instruction {

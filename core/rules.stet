@@ -1,0 +1,132 @@
+// The rules in NOTES.md, each as a relation between the machine before one instruction and after
+// it. `Machine.step` claims them all. They're written without the helpers that `step` uses.
+
+part of machine
+
+// No instruction changes a protected stack, apart from those that are meant to.
+spec fn protects_stacks(before: Machine, after: Machine) -> Bool {
+  match before.next_instruction() {
+    :call(_) | :call_computed(_, _) | :ret | :mark(_, _) | :drop_mark(_) | :unwind(_) => {
+      identical(after.parking, before.parking)
+    }
+    :new_stack(_, _, _, _) | :discard_stack(_) => identical(after.stack, before.stack)
+    :swap_stack(_) | :end_stack(_) => true
+    else => identical(after.stack, before.stack) and identical(after.parking, before.parking)
+  }
+}
+
+// A call adds one frame, and both copies of its return address are that of the next instruction.
+spec fn calls_keep_both_copies(before: Machine, after: Machine) -> Bool {
+  if before.next_instruction() is not (:call(_) | :call_computed(_, _)) { return true }
+  depth = before.stack.frames.size
+  after.stack.frames.size == depth + 1
+    and after.stack.frames[..depth] == before.stack.frames
+    and after.stack.frames[depth].return_to == before.pc + 1
+    and after.memory.get(after.value(:sp)) is some(copied)
+    and copied == before.pc + 1
+}
+
+// A return goes to the address that's in both copies, and ends just that frame.
+spec fn returns_agree(before: Machine, after: Machine) -> Bool {
+  if before.next_instruction() is not :ret { return true }
+  frame = before.stack.frames.last() else return false
+  after.pc == frame.return_to
+    and before.memory.get(before.value(:sp)) == after.pc
+    and after.stack.frames + [frame] == before.stack.frames
+}
+
+// A computed call or jump arrives at its target, which is a landing with its label. A new stack
+// will start at one.
+spec fn lands_on_labels(before: Machine, after: Machine) -> Bool {
+  match before.next_instruction() {
+    :call_computed(target, label) | :jump_computed(target, label) => {
+      after.pc == before.value(target) and before.is_landing(after.pc, label)
+    }
+    :new_stack(into, _, _, label) => {
+      after.parking.stack_for(after.value(into)) is some(made)
+        and before.is_landing(made.pc, label)
+        and made.stack.frames.size == 0
+    }
+    else => true
+  }
+}
+
+// Using a token spends it, and it wasn't spent before.
+spec fn spends_tokens(before: Machine, after: Machine) -> Bool {
+  match before.next_instruction() {
+    :swap_stack(token) | :end_stack(token) | :discard_stack(token) => {
+      not before.parking.is_spent(before.value(token))
+        and after.parking.is_spent(before.value(token))
+    }
+    else => true
+  }
+}
+
+// A token resumes its stack as it was left. A swap gives a token for the stack that it leaves.
+spec fn resumes_as_left(before: Machine, after: Machine) -> Bool {
+  (:swap_stack(token) | :end_stack(token)) = before.next_instruction() else return true
+  resumed = before.parking.stack_for(before.value(token)) else return false
+  if not identical(after.stack, resumed.stack) or after.pc != resumed.pc { return false }
+  if before.next_instruction() is :end_stack(_) { return true }
+  left = after.parking.stack_for(after.value(token)) else return false
+  identical(left.stack, before.stack) and left.pc == before.pc + 1 and left.sp == before.value(:sp)
+}
+
+// Making or dropping a mark changes no frame, and a new mark records where it was made.
+spec fn marks_keep_frames(before: Machine, after: Machine) -> Bool {
+  match before.next_instruction() {
+    :mark(into, handler) => {
+      mark = after.stack.marks.last() else return false
+      after.stack.frames == before.stack.frames
+        and mark.frames_then == before.stack.frames
+        and (mark.token, mark.handler, mark.sp) == (after.value(into), handler, before.value(:sp))
+    }
+    :drop_mark(_) => after.stack.frames == before.stack.frames
+    else => true
+  }
+}
+
+// Unwinding only removes frames. It leaves just those that were live at the mark, and goes to the
+// mark's handler.
+spec fn revives_no_frame(before: Machine, after: Machine) -> Bool {
+  :unwind(token) = before.next_instruction() else return true
+  after.stack.frames.is_prefix_of(before.stack.frames) and any mark in before.stack.marks {
+    mark.token == before.value(token)
+      and after.stack.frames == mark.frames_then
+      and after.pc == mark.handler
+      and after.value(:sp) == mark.sp
+  }
+}
+
+// Whether the next instruction keeps the rules, and so has to be run.
+spec fn Machine.may_step(self) -> Bool {
+  match @next_instruction() {
+    :halt => false
+    :load(_, base, offset) | :store(_, base, offset) => @is_in_memory(@value(base) +% offset)
+    :push(_) | :call(_) => @is_in_memory(@value(:sp) - 1)
+    :pop(_) => @is_in_memory(@value(:sp))
+    :ret => @stack.frames.last() is some(frame) and @memory.get(@value(:sp)) == frame.return_to
+    :call_computed(target, label) => {
+      @is_landing(@value(target), label) and @is_in_memory(@value(:sp) - 1)
+    }
+    :jump_computed(target, label) | :new_stack(_, target, _, label) => {
+      @is_landing(@value(target), label)
+    }
+    :drop_mark(token) | :unwind(token) => @stack.has_mark(@value(token))
+    :swap_stack(token) | :end_stack(token) | :discard_stack(token) => {
+      @parking.stack_for(@value(token)) is not none
+    }
+    else => true
+  }
+}
+
+// Past the end of the code nothing runs, as at a halt.
+spec fn Machine.next_instruction(self) -> Instruction { @program.instructions.get(@pc) else :halt }
+
+spec fn Machine.value(self, register: Register) -> Word { @registers[Int(register)] }
+
+spec fn Machine.is_in_memory(self, address: Int) -> Bool { 0 <= address < @memory.size }
+
+spec fn Machine.is_landing(self, address: Int, label: Label) -> Bool {
+  0 <= address < @program.instructions.size and @program.instructions[address] == :landing(label)
+}
