@@ -2,6 +2,9 @@
 
 pub module
 
+// The programs that this runs are often hostile, and none may crash the host by accident.
+must only panic explicitly
+
 import ./core/builder
 import ./core/code
 import ./core/history

@@ -22,6 +22,7 @@ pub type Builder {
   references: List<Reference> = [],
   labels: Map<Text, Label> = Map(),
 }
+  claim every reference in @references { reference.at < @instructions.size }
 
 pub fn Builder.new() -> Builder { Builder {} }
 
@@ -49,8 +50,8 @@ pub fn Builder.finish(self) -> Program fails BuildError {
 
 // Adds an instruction whose address `finish` will fill in.
 fn Builder.add_referring(edit self, place: Str, instruction: Instruction) {
-  @references.push(Reference { at: @instructions.size, place })
   @instructions.push(instruction)
+  @references.push(Reference { at: @instructions.size - 1, place })
 }
 
 // Numbers the labels in the order that they're first used.

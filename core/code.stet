@@ -86,3 +86,7 @@ pub fn Program.site(self, address: Word) -> Site {
   offset = address - place.address
   Site { address, name: if offset == 0 { place.name } else { "{place.name}+{offset}" } }
 }
+
+internal fn Program.label_name(self, label: Label) -> Str {
+  @labels.get(label) else panic("the builder names every label")
+}

@@ -33,11 +33,11 @@ fn Machine.refused_return(self) -> Outcome {
 fn Machine.refused_landing(self, target: Word, label: Label) -> Outcome {
   site = @program.site(target)
   actual: Actual = match @program.instructions.get(target) {
-    some(:landing(found)) => :landing(site, @program.labels[found])
+    some(:landing(found)) => :landing(site, @program.label_name(found))
     else => :code(site)
   }
 
-  @refusal(:bad_landing, :landing(@program.labels[label]), actual)
+  @refusal(:bad_landing, :landing(@program.label_name(label)), actual)
 }
 
 fn Machine.refused_mark(self, token: Word) -> Outcome {

@@ -21,6 +21,7 @@ pub data Entry { step: Int, stack: Int, action: Action, from: Address, to: Addre
 
 // A ring that grows until it reaches its capacity. The entries from `next` on are the older ones.
 pub type History { capacity: Size, entries: List<Entry> = [], next: Size = 0 }
+  claim @next <= @entries.size
 
 pub fn History.new(capacity: Size) -> History { History { capacity } }
 
