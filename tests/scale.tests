@@ -1,0 +1,48 @@
+// The core has no limit of its own on frames, marks or stacks.
+
+import shadowcore { Builder, Machine }
+import ./helpers { next_violation }
+
+const many = 100_000
+
+test "one unwind ends a hundred thousand frames, each with a mark" {
+  var code = Builder.new()
+  code.mark(:r1, "caught")
+  code.set(:r0, many)
+  code.place("descend")
+  code.mark(:r2, "caught")
+  code.jump_if_equal(:r0, :r3, "throw")
+  code.add_constant(:r0, :r0, -1)
+  code.call("descend")
+  code.place("throw")
+  code.unwind(:r1)
+  code.place("caught")
+  code.unwind(:r2)
+  var machine = Machine.new(code.finish(), memory_words: many)
+  expect machine.run(4 * many + 4) == :out_of_steps and machine.calls().size == many
+  violation = next_violation(edit machine)
+  expect violation.kind == :expired_mark and violation.expected == :marks([])
+  expect violation.calls.is_empty() and machine.register(:sp) == many
+}
+
+test "a hundred thousand stacks wait at once, and each token resumes its own" {
+  var code = Builder.new()
+  code.set_address(:r1, "worker")
+  code.set(:r2, many)
+  code.place("make")
+  code.new_stack(:r0, entry: :r1, label: "entry", sp: :sp)
+  code.push(:r0)
+  code.jump_if_different(:sp, :r3, "make")
+  code.place("resume")
+  code.pop(:r0)
+  code.swap_stack(:r0)
+  code.jump_if_different(:sp, :r2, "resume")
+  code.halt()
+  code.place("worker")
+  code.landing("entry")
+  code.output(:sp)
+  code.end_stack(:r0)
+  var machine = Machine.new(code.finish(), memory_words: many)
+  expect machine.run(10 * many) == :halted
+  expect machine.output == List.filled_by(many, i => i + 1)
+}
