@@ -1,3 +1,118 @@
 # shadowcore
 
-An invented processor core that guards calls and returns, as a Stet package. SPEC.md describes it.
+An invented processor core that guards calls and returns, as a Stet package. Runtime authors can
+use it to check that their exceptions, coroutines and computed calls would work on such a processor.
+
+The core keeps a second copy of each return address on a protected stack that has no address.
+Computed calls have to land on a matching label. Unwinding and swapping stacks take single-use
+tokens. When a program breaks a rule, the core stops before that instruction and explains why.
+
+## Using it
+Add this folder to your project with `stet add PATH/TO/THIS/FOLDER local/shadowcore`.
+
+```stet
+import local/shadowcore { Builder, Machine }
+
+fn main() {
+  var code = Builder.new()
+  code.place("main")
+  code.call("parse")
+  code.halt()
+
+  code.place("parse")
+  code.set_address(:r0, "admin")
+  code.store(:r0, :sp)  // This overwrites the return address.
+  code.ret()
+
+  code.place("admin")
+  code.halt()
+
+  var machine = Machine.new(code.finish())
+  match machine.run(1000) {
+    :halted => Console.print("output: {machine.output}")
+    :out_of_steps => Console.print("still running")
+    :violation(violation) => Console.print("{violation}")
+  }
+}
+```
+
+```text
+return_mismatch at parse+2 (4), step 3, stack 0: the two copies of the return address differ
+  expected: main+1 (1)
+  actual:   admin (5)
+  calls in progress, innermost first:
+    parse (2), called from main (0)
+  history, oldest first:
+    step 0, stack 0: call main -> parse
+```
+
+A `Violation` has all of that as fields too: `kind`, `at`, `step`, `stack`, `expected`, `actual`,
+`calls` and `history`.
+
+demo/main.stet has a generator that throws, and four mistakes that the core catches. Build and run
+it with `stet build demo/main.stet -o tmp/demo && tmp/demo`.
+
+## The core
+There are 16 registers of 64 bits, `:r0` to `:r14` and `:sp`. Memory is addressed in words, and the
+ordinary stack grows down from its end. Code is kept apart from memory, and starts at its first
+instruction. Each of these is a method of `Builder`, and core/builder.stet has the details.
+
+| Instruction | What it does |
+|-|-|
+| `call(place)` | Pushes the return address on both stacks, and jumps. |
+| `ret()` | Pops both copies, which have to be equal. |
+| `landing(label)` | Lets computed calls and jumps with this label arrive here. |
+| `call_computed(target, label)`, `jump_computed(target, label)` | Goes to the address in a register, which has to be a landing with this label. |
+| `mark(into, handler)` | Begins a `try`, and gives a token that's good until it's used or this frame ends. |
+| `unwind(token)` | Throws: ends the frames entered since the mark, restores sp and goes to the handler. |
+| `drop_mark(token)` | Ends a `try` in which nothing was thrown. |
+| `new_stack(into, entry, label, sp)` | Makes a suspended stack that will start at a landing, and gives its token. |
+| `swap_stack(token)` | Resumes that stack, and replaces the token with one for the stack that was running. |
+| `end_stack(token)` | Ends the running stack, resumes that one, and replaces the token with 0. |
+| `discard_stack(token)` | Ends that stack without running it. |
+| `load`, `store`, `push`, `pop` | Use ordinary memory. |
+| `set`, `set_address`, `move`, `add`, `add_constant`, `subtract`, `multiply`, `bit_and`, `bit_or`, `bit_xor` | Set a register. Arithmetic wraps. |
+| `jump`, `jump_if_equal`, `jump_if_different`, `jump_if_less` | Go to a place. |
+| `output(value)`, `halt()` | Add a word to `machine.output`, or stop. |
+
+`place(name)` names the next instruction, and `finish()` fails if a name is missing or repeated.
+
+`Machine.new(program, memory_words: 65_536, history_size: 32)` shows the defaults. `run(max_steps)`
+carries on from where it last stopped, so `run(1)` takes a single step. Between runs you can change
+`memory`, use `register` and `set_register`, and read `pc`, `steps`, `calls()` and `history()`.
+
+The core forgets a token once it's dead, so a violation says where that token led only if it's still
+in the history. If it isn't, run again with a larger `history_size`.
+
+## What's proved
+These hold for each instruction of every program, whatever is in memory and the registers. They're
+stated in core/rules.stet, core/stack.stet and core/parking.stet.
+
+- No store changes a protected stack, running or suspended. Nor does any other instruction, apart
+  from calls, returns and those that make or use a token.
+- A call saves the next instruction's address in both places. A return goes ahead only if the two
+  copies are equal, and it goes there.
+- A computed call or jump, or a new stack, only starts at a landing with its label.
+- A suspended stack's token works once, and never again on that machine. It resumes the protected
+  stack with the frames and marks that it had, at the instruction where it was left.
+- Unwinding only removes frames, and leaves just those that were live when the mark was made. No
+  mark outlives its frame.
+- A call, return, jump or use of a live token that keeps these rules and stays inside memory is
+  never refused. A refused instruction changes nothing.
+- Short of running out of memory, the package can only panic at the run-time checks named below.
+
+## What's only tested
+- That a mark's token works only once, that no token dies before it should, and that a swap restores
+  sp. These and the rules above are compared with a plain model, on random control flow
+  (tests/model.tests).
+- What a violation says, and the history.
+- Arithmetic, loads, stores and direct jumps, and the builder's turning of names into addresses and
+  labels.
+
+These are checked at run time, and would panic: that the 64-bit counts of steps, marks and stacks
+don't overflow, that at most 2^30 stacks are suspended, and that the builder has kept track of each
+place and label.
+
+## Speed
+In bench/main.stet, on one server core, an instruction takes 3 to 5 ns and a swap about 20 ns. A
+million coroutines are started in 0.15 s, and a violation a million calls deep is gathered in 0.1 s.

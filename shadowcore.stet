@@ -1,4 +1,5 @@
-// An invented processor core that guards calls and returns.
+// An invented processor core that guards calls and returns. Write a program with a Builder, run it
+// on a Machine, and read the Violation if the core refuses an instruction.
 
 pub module
 
