@@ -1,4 +1,4 @@
-import shadowcore { Builder }
+import shadowcore { BuildError, Builder }
 import ./helpers { violation_of }
 
 test "a smashed return address" {
@@ -74,3 +74,19 @@ test "a long list of calls is cut short, and says so" {
   expect text.lines()[1] == "  expected: an address in a memory of 64 words"
   expect text.lines()[2] == "  actual:   memory address -1, which doesn't exist"
 }
+
+test "a return with no call, and code with no halt" {
+  var code = Builder.new()
+  expect "{violation_of(code)}".lines()[..2] == [
+    "end_of_code at outside the program (0), step 0, stack 0: the program ran past its last instruction",
+    "  expected: an instruction",
+  ]
+  code.ret()
+  expect "{violation_of(code)}".lines()[..2] == [
+    "return_without_call at start+0 (0), step 0, stack 0: this stack has no call to return from",
+    "  expected: no return",
+  ]
+}
+
+expect "{BuildError.undefined_place("end")}" == "the place end is used, but never defined"
+expect "{BuildError.duplicate_place("end")}" == "the place end is defined twice"
