@@ -3,10 +3,7 @@
 
 part of machine
 
-import hint
-
 fn Machine.outcome_of(self, stop: Stop) -> Outcome {
-  hint.no_inline()
   match stop {
     :halt => :halted
     :bad_address(address) => @refusal(:bad_address, :memory(@memory.size), :outside_memory(address))
