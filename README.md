@@ -86,8 +86,11 @@ in the history. If it isn't, run again with a larger `history_size`.
 
 ## What's proved
 These hold for each instruction of every program, whatever is in memory and the registers. They're
-stated in core/rules.stet, core/stack.stet and core/parking.stet.
+stated in core/rules.stet, and claimed of `run` in core/machine.stet.
 
+- A run, of any length, does nothing but run instructions that keep the rules below. It stops only
+  when its steps are used up, at a halt, or at an instruction that breaks a rule. No other method
+  changes a protected stack or a token.
 - No store changes a protected stack, running or suspended. Nor does any other instruction, apart
   from calls, returns and those that make or use a token.
 - A call saves the next instruction's address in both places. A return goes ahead only if the two

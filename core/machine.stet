@@ -32,6 +32,10 @@ pub type Machine {
     }
   }
   claim every pub method { identical(@program, old @program) }
+  // Only running instructions changes the protected state.
+  claim every pub method except [run] {
+    identical((@stack, @parking, @next_mark, @pc), old (@stack, @parking, @next_mark, @pc))
+  }
 
 pub type Outcome = halted | out_of_steps | violation(Violation)
 
@@ -53,6 +57,17 @@ pub fn Machine.new(
   memory_words: Size = 65_536,
   history_size: Size = 32,
 ) -> Machine {
+  claim identical(result.program, old program) and result.pc == 0 and result.steps == 0
+  claim result.stack.frames.size == 0 and result.stack.marks.size == 0
+  claim every token: Word {
+    result.parking.stack_for(token) is none and not result.parking.is_spent(token)
+  }
+
+  claim result.memory.size == memory_words and result.memory.all(word => word == 0)
+  claim every register: Register {
+    result.value(register) == if register == :sp { memory_words } else { 0 }
+  }
+
   var machine = Machine {
     program,
     memory: List.filled(memory_words, 0),
@@ -63,18 +78,42 @@ pub fn Machine.new(
   machine
 }
 
-pub fn Machine.register(self, register: Register) -> Word { @registers[Int(register)] }
+pub fn Machine.register(self, register: Register) -> Word {
+  claim result == @value(register)
+
+  @registers[Int(register)]
+}
 
 pub fn Machine.set_register(edit self, register: Register, value: Word) {
+  claim identical(self, Machine { ..old self, registers: @registers })
+  claim every other: Register {
+    @value(other) == if other == register { value } else { (old self).value(other) }
+  }
+
   @registers[Int(register)] = value
 }
 
 // Runs at most max_steps instructions. Another call carries on from where this one stopped, and
 // after a violation it tries the same instruction again.
 pub fn Machine.run(edit self, max_steps: Size) -> Outcome {
+  // A run is a chain of instructions that each keep the rules, and nothing else.
+  claim any trace: Trace { trace.leads(old self, self) }
+
+  // It uses all of its steps, unless it comes to a halt or to an instruction that breaks a rule.
+  claim match result {
+    :out_of_steps => @steps - old @steps == max_steps
+    :halted => @steps - old @steps < max_steps and @is_at_halt()
+    :violation(_) => @steps - old @steps < max_steps and not @is_at_halt() and not @may_step()
+  }
+
   var pc: Address = @pc
-  for _ in 0..max_steps {
+  spec var trace = Trace { states: [self] }
+  for done in 0..max_steps {
+    invariant pc == @pc and @steps == old @steps + done
+    invariant trace.leads(old self, self)
+
     pc = @step(pc) catch stop { return @outcome_of(stop) }
+    spec trace = Trace { states: trace.states + [self] }
   }
 
   :out_of_steps
@@ -87,14 +126,8 @@ inline fn Machine.step(edit self, pc: Address) -> Address fails Stop {
 
   claim succeeds == (old self).may_step()
   claim if succeeds { result == @pc } else { identical(self, old self) }
-  claim if succeeds { protects_stacks(old self, self) }
-  claim if succeeds { calls_keep_both_copies(old self, self) }
-  claim if succeeds { returns_agree(old self, self) }
-  claim if succeeds { lands_on_labels(old self, self) }
-  claim if succeeds { spends_tokens(old self, self) }
-  claim if succeeds { resumes_as_left(old self, self) }
-  claim if succeeds { marks_keep_frames(old self, self) }
-  claim if succeeds { revives_no_frame(old self, self) }
+  claim if succeeds { keeps_rules(old self, self) }
+  claim (fails :halt) == (old self).is_at_halt()
 
   instruction = @program.instructions.get(pc) else fail :end_of_code
   var next: Address = pc + 1

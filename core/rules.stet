@@ -1,7 +1,34 @@
 // The rules in NOTES.md, each as a relation between the machine before one instruction and after
-// it. `Machine.step` claims them all. They're written without the helpers that `step` uses.
+// it. `Machine.step` claims them of one instruction, and `Machine.run` of all that it runs. They're
+// written without the helpers that `step` uses.
 
 part of machine
+
+// Each state that a machine was in during a run, from the first to the last.
+spec data Trace { states: List<Machine> }
+
+// Whether the trace goes from start to end, by instructions that each keep the rules.
+spec fn Trace.leads(self, start: Machine, end: Machine) -> Bool {
+  @states.size > 0
+    and identical(@states[0], start)
+    and identical(@states[@states.size - 1], end)
+    and every i in 1..@states.size { keeps_rules(@states[i - 1], @states[i]) }
+}
+
+spec fn keeps_rules(before: Machine, after: Machine) -> Bool {
+  opaque
+  before.may_step()
+    and after.steps == before.steps + 1
+    and identical(after.program, before.program)
+    and protects_stacks(before, after)
+    and calls_keep_both_copies(before, after)
+    and returns_agree(before, after)
+    and lands_on_labels(before, after)
+    and spends_tokens(before, after)
+    and resumes_as_left(before, after)
+    and marks_keep_frames(before, after)
+    and revives_no_frame(before, after)
+}
 
 // No instruction changes a protected stack, apart from those that are meant to.
 spec fn protects_stacks(before: Machine, after: Machine) -> Bool {
@@ -122,6 +149,8 @@ spec fn Machine.may_step(self) -> Bool {
 
 // Past the end of the code nothing runs, as at a halt.
 spec fn Machine.next_instruction(self) -> Instruction { @program.instructions.get(@pc) else :halt }
+
+spec fn Machine.is_at_halt(self) -> Bool { @program.instructions.get(@pc) is some(:halt) }
 
 spec fn Machine.value(self, register: Register) -> Word { @registers[Int(register)] }
 
