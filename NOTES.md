@@ -23,6 +23,8 @@
   `try` leaves those inside it.
 - A mark belongs to the frame that made it, so `setjmp` has to be inlined, and can't be a function.
 - A new stack has no frame to return from, so it finishes with `end_stack`.
+- If a swap or an `end_stack` has its token in sp, sp ends up holding the new token or 0, and not
+  the resumed stack's own sp.
 - A machine holds at most 2^30 suspended stacks, which is all that a token can name. Going past that
   would take about 100 GB, and panics as running out of memory does.
 - A violation's text lists at most 20 calls and 20 live tokens. Its fields have them all.

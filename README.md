@@ -97,7 +97,8 @@ stated in core/rules.stet, and claimed of `run` in core/machine.stet.
   copies are equal, and it goes there.
 - A computed call or jump, or a new stack, only starts at a landing with its label.
 - A suspended stack's token works once, and never again on that machine. It resumes the protected
-  stack with the frames and marks that it had, at the instruction where it was left.
+  stack with the frames, marks and sp that it had, at the instruction where it was left.
+- No token is given to two stacks. Until it's used, no instruction spends it or changes its stack.
 - Unwinding only removes frames, and leaves just those that were live when the mark was made. No
   mark outlives its frame.
 - A call, return, jump or use of a live token that keeps these rules and stays inside memory is
@@ -105,8 +106,8 @@ stated in core/rules.stet, and claimed of `run` in core/machine.stet.
 - Short of running out of memory, the package can only panic at the run-time checks named below.
 
 ## What's only tested
-- That a mark's token works only once, that no token dies before it should, and that a swap restores
-  sp. These and the rules above are compared with a plain model, on random control flow
+- That a mark's token works only once, and that no mark ends before it should.
+  These and the rules above are compared with a plain model, on random control flow
   (tests/model.tests).
 - What a violation says, and the history.
 - Arithmetic, loads, stores and direct jumps, and the builder's turning of names into addresses and

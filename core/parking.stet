@@ -72,6 +72,8 @@ pub inline fn Parking.redeem(edit self, token: Word) -> Suspended? {
 }
 
 pub fn Parking.is_spent(self, token: Word) -> Bool {
+  claim if result { @stack_for(token) is none }
+
   (index, generation) = tokens.slot_and_generation(token) else return false
   @slots.get(index) is some(slot) and generation < slot.generation
 }

@@ -25,6 +25,7 @@ spec fn keeps_rules(before: Machine, after: Machine) -> Bool {
     and returns_agree(before, after)
     and lands_on_labels(before, after)
     and spends_tokens(before, after)
+    and keeps_other_stacks(before, after)
     and resumes_as_left(before, after)
     and marks_keep_frames(before, after)
     and revives_no_frame(before, after)
@@ -37,7 +38,7 @@ spec fn protects_stacks(before: Machine, after: Machine) -> Bool {
       identical(after.parking, before.parking)
     }
     :new_stack(_, _, _, _) | :discard_stack(_) => identical(after.stack, before.stack)
-    :swap_stack(_) | :end_stack(_) => true
+    :swap_stack(_) | :end_stack(_) => true  // See keeps_other_stacks and resumes_as_left.
     else => identical(after.stack, before.stack) and identical(after.parking, before.parking)
   }
 }
@@ -69,10 +70,12 @@ spec fn lands_on_labels(before: Machine, after: Machine) -> Bool {
     :call_computed(target, label) | :jump_computed(target, label) => {
       after.pc == before.value(target) and before.is_landing(after.pc, label)
     }
-    :new_stack(into, _, _, label) => {
+    :new_stack(into, entry, top, label) => {
       after.parking.stack_for(after.value(into)) is some(made)
         and before.is_landing(made.pc, label)
+        and (made.pc, made.sp) == (before.value(entry), before.value(top))
         and made.stack.frames.size == 0
+        and made.stack.marks.size == 0
     }
     else => true
   }
@@ -89,12 +92,36 @@ spec fn spends_tokens(before: Machine, after: Machine) -> Bool {
   }
 }
 
+// An instruction only touches the token that it uses and the one that it gives out, which is new.
+// Every other suspended stack stays as it was, and no other token is spent or comes to life.
+spec fn keeps_other_stacks(before: Machine, after: Machine) -> Bool {
+  used: Word? = match before.next_instruction() {
+    :swap_stack(token) | :end_stack(token) | :discard_stack(token) => before.value(token)
+    else => none
+  }
+
+  given: Word? = match before.next_instruction() {
+    :swap_stack(into) | :new_stack(into, _, _, _) => after.value(into)
+    else => none
+  }
+
+  every token: Word {
+    if token == given {
+      before.parking.stack_for(token) is none and not before.parking.is_spent(token)
+    } else if token != used {
+      identical(after.parking.stack_for(token), before.parking.stack_for(token))
+        and after.parking.is_spent(token) == before.parking.is_spent(token)
+    }
+  }
+}
+
 // A token resumes its stack as it was left. A swap gives a token for the stack that it leaves.
 spec fn resumes_as_left(before: Machine, after: Machine) -> Bool {
   (:swap_stack(token) | :end_stack(token)) = before.next_instruction() else return true
   resumed = before.parking.stack_for(before.value(token)) else return false
   if not identical(after.stack, resumed.stack) or after.pc != resumed.pc { return false }
-  if before.next_instruction() is :end_stack(_) { return true }
+  if token != :sp and after.value(:sp) != resumed.sp { return false }
+  if before.next_instruction() is :end_stack(_) { return after.value(token) == 0 }
   left = after.parking.stack_for(after.value(token)) else return false
   identical(left.stack, before.stack) and left.pc == before.pc + 1 and left.sp == before.value(:sp)
 }

@@ -17,11 +17,19 @@ const generations = 1 << 32
 pub type SlotIndex = Int where 0 <= it < max_slots
 
 pub inline fn for_resuming(slot: SlotIndex, generation: u32) -> Word {
+  claim slot_and_generation(result) == (slot, generation)
+
   first_resume + slot * generations + Int(generation)
 }
 
 // Returns none if the word isn't written as a suspended stack's token.
 pub inline fn slot_and_generation(token: Word) -> (SlotIndex, u32)? {
+  // Only one word names each slot and generation, so a token has no second spelling.
+  claim match result {
+    some((slot, generation)) => token == first_resume + slot * generations + generation
+    none => token < first_resume
+  }
+
   if token < first_resume { return none }
   ((token - first_resume) / generations, u32(token % generations))
 }

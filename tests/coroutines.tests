@@ -1,4 +1,4 @@
-import shadowcore { Builder, Site, Waiting }
+import shadowcore { Builder, Register, Site, Waiting }
 import ./helpers { machine_for, next_violation, output_of, violation_of }
 
 // Begins a program whose r1 holds the token of a new stack. That stack starts at "coroutine", and
@@ -142,4 +142,52 @@ test "one kind of token can't be used as the other" {
   if each(true, false) { code.swap_stack(:r3) } else { code.unwind(:r1) }
   begin_coroutine(edit code)
   expect violation_of(code).kind == :not_a_token
+}
+
+test "a stack that swaps, ends or discards from deep in its calls leaves the others waiting" {
+  depth = each(0, 1, 50)
+  var code = with_coroutine()
+  code.set_address(:r5, "bystander")
+  for token in [Register.r6, :r7, :r8] {
+    code.new_stack(token, entry: :r5, label: "entry", sp: :r2)
+  }
+
+  for level in 0..depth {
+    code.call("level {level}")
+    code.place("level {level}")
+  }
+
+  match each(0..3) {
+    0 => code.swap_stack(:r1)
+    1 => code.end_stack(:r1)
+    else => code.discard_stack(:r1)
+  }
+
+  begin_coroutine(edit code)
+  for token in [Register.r6, :r7, :r8] {
+    code.move(:r0, token)
+    code.swap_stack(:r0)
+  }
+
+  code.halt()
+  code.place("bystander")
+  code.landing("entry")
+  code.output(:sp)
+  code.end_stack(:r0)
+  expect output_of(code) == [32, 32, 32]
+}
+
+test "a token that's kept in sp is replaced there" {
+  is_ended = each(true, false)
+  var code = with_coroutine()
+  code.move(:sp, :r1)
+  if is_ended { code.end_stack(:sp) } else { code.swap_stack(:sp) }
+  code.halt()
+  begin_coroutine(edit code)
+  code.swap_stack(:sp)
+  if is_ended {
+    expect violation_of(code).actual == :token(0, none)
+  } else {
+    expect output_of(code) == []
+  }
 }
