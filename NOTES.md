@@ -13,7 +13,7 @@
 2. A return goes ahead only if both copies of its address agree exactly, and it goes there.
 3. A computed call or jump only ever arrives at a landing with the label that it asked for.
 4. A token resumes a suspended stack at most once, however many copies of it there are.
-5. Unwinding never brings back a frame that has ended.
+5. Unwinding never brings back a frame that has ended, and a mark's token works at most once.
 6. Control flow that keeps these rules is never refused.
 7. A violation changes nothing, and tells me the expected target, the actual one and the calls that
    led there.

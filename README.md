@@ -86,7 +86,7 @@ in the history. If it isn't, run again with a larger `history_size`.
 
 ## What's proved
 These hold for each instruction of every program, whatever is in memory and the registers. They're
-stated in core/rules.stet, and claimed of `run` in core/machine.stet.
+stated in core/rules.stet and core/mark_rules.stet, and claimed of `run` in core/machine.stet.
 
 - A run, of any length, does nothing but run instructions that keep the rules below. It stops only
   when its steps are used up, at a halt, or at an instruction that breaks a rule. No other method
@@ -99,16 +99,15 @@ stated in core/rules.stet, and claimed of `run` in core/machine.stet.
 - A suspended stack's token works once, and never again on that machine. It resumes the protected
   stack with the frames, marks and sp that it had, at the instruction where it was left.
 - No token is given to two stacks. Until it's used, no instruction spends it or changes its stack.
-- Unwinding only removes frames, and leaves just those that were live when the mark was made. No
-  mark outlives its frame.
+- Unwinding only removes frames, and leaves just those that were live when the mark was made.
+- A mark ends when it or an earlier mark of its stack is used or dropped, or when its frame or its
+  stack ends, and no sooner. Its token then never works again, and is never given to another mark.
 - A call, return, jump or use of a live token that keeps these rules and stays inside memory is
   never refused. A refused instruction changes nothing.
 - Short of running out of memory, the package can only panic at the run-time checks named below.
 
 ## What's only tested
-- That a mark's token works only once, and that no mark ends before it should.
-  These and the rules above are compared with a plain model, on random control flow
-  (tests/model.tests).
+- The rules above are also compared with a plain model, on random control flow (tests/model.tests).
 - What a violation says, and the history.
 - Arithmetic, loads, stores and direct jumps, and the builder's turning of names into addresses and
   labels.

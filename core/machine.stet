@@ -7,7 +7,7 @@ import ./stack { Frame, Stack }
 import ./token as tokens
 import ./violation { Actual, Call, Event, Expected, Kind, Violation, Waiting }
 
-part explaining, rules
+part explaining, mark_rules, rules
 
 pub type Machine {
   // The host may change memory and registers between runs, just as a bug or an attacker could.
@@ -25,7 +25,18 @@ pub type Machine {
   next_mark: Word = tokens.first_mark,
   recent: History,
 }
-  // Nothing that a program or its host does makes a spent token good again, or changes the code.
+  claim @next_mark >= tokens.first_mark
+  claim marks_were_given(@stack, @parking, @next_mark)
+  claim marks_are_distinct(@stack, @parking)
+  // Nothing that a program or its host does brings back a mark that has ended.
+  claim every pub method {
+    every token: Word {
+      if mark_has_ended(token, old @stack, old @parking, old @next_mark) {
+        mark_has_ended(token, @stack, @parking, @next_mark)
+      }
+    }
+  }
+  // Nor does it make a spent token good again, or change the code.
   claim every pub method {
     every token: Word {
       if (old @parking).is_spent(token) { @parking.is_spent(token) }

@@ -29,6 +29,9 @@ spec fn keeps_rules(before: Machine, after: Machine) -> Bool {
     and resumes_as_left(before, after)
     and marks_keep_frames(before, after)
     and revives_no_frame(before, after)
+    and gives_new_marks(before, after)
+    and keeps_other_marks(before, after)
+    and ends_marks(before, after)
 }
 
 // No instruction changes a protected stack, apart from those that are meant to.
@@ -124,32 +127,6 @@ spec fn resumes_as_left(before: Machine, after: Machine) -> Bool {
   if before.next_instruction() is :end_stack(_) { return after.value(token) == 0 }
   left = after.parking.stack_for(after.value(token)) else return false
   identical(left.stack, before.stack) and left.pc == before.pc + 1 and left.sp == before.value(:sp)
-}
-
-// Making or dropping a mark changes no frame, and a new mark records where it was made.
-spec fn marks_keep_frames(before: Machine, after: Machine) -> Bool {
-  match before.next_instruction() {
-    :mark(into, handler) => {
-      mark = after.stack.marks.last() else return false
-      after.stack.frames == before.stack.frames
-        and mark.frames_then == before.stack.frames
-        and (mark.token, mark.handler, mark.sp) == (after.value(into), handler, before.value(:sp))
-    }
-    :drop_mark(_) => after.stack.frames == before.stack.frames
-    else => true
-  }
-}
-
-// Unwinding only removes frames. It leaves just those that were live at the mark, and goes to the
-// mark's handler.
-spec fn revives_no_frame(before: Machine, after: Machine) -> Bool {
-  :unwind(token) = before.next_instruction() else return true
-  after.stack.frames.is_prefix_of(before.stack.frames) and any mark in before.stack.marks {
-    mark.token == before.value(token)
-      and after.stack.frames == mark.frames_then
-      and after.pc == mark.handler
-      and after.value(:sp) == mark.sp
-  }
 }
 
 // Whether the next instruction keeps the rules, and so has to be run.

@@ -28,7 +28,9 @@ pub type Stack {
     mark.depth <= @frames.size and @frames[..mark.depth] == mark.frames_then
   }
   claim every j in 0..@marks.size {
-    every i in 0..j { @marks[i].depth <= @marks[j].depth }
+    every i in 0..j {
+      @marks[i].depth <= @marks[j].depth and @marks[i].token < @marks[j].token
+    }
   }
 
 pub fn Stack.new(number: Int) -> Stack { Stack { number } }
@@ -51,6 +53,8 @@ pub inline fn Stack.leave(edit self) {
 
 // Marks the innermost frame.
 pub inline fn Stack.mark(edit self, token: Word, handler: Address, sp: Word) {
+  proved require every mark in @marks { mark.token < token }
+
   @marks.push(Mark { token, depth: @frames.size, handler, sp, frames_then: proof_only(@frames) })
 }
 
@@ -65,6 +69,7 @@ pub inline fn Stack.drop_mark(edit self, token: Word) -> Mark? {
   }
 
   claim @frames == old @frames
+  claim not @has_mark(token)
 
   position = try @marks.find_last_where(mark => mark.token == token)
   mark = @marks[position]
@@ -77,6 +82,7 @@ pub inline fn Stack.unwind(edit self, token: Word) -> Mark? {
   claim (result is not none) == (old self).has_mark(token)
   claim if result is some(mark) { @frames == mark.frames_then } else { identical(self, old self) }
   claim @frames.is_prefix_of(old @frames)
+  claim not @has_mark(token)
 
   mark = try @drop_mark(token)
   @frames.truncate(mark.depth)

@@ -46,3 +46,45 @@ test "a hundred thousand stacks wait at once, and each token resumes its own" {
   expect machine.run(10 * many) == :halted
   expect machine.output == List.filled_by(many, i => i + 1)
 }
+
+test "a mark works only once, however deep its frame is" {
+  depth = each(1, 40, many)
+  var code = Builder.new()
+  code.set(:r0, depth)
+  code.place("descend")
+  code.jump_if_equal(:r0, :r3, "try")
+  code.add_constant(:r0, :r0, -1)
+  code.call("descend")
+  code.place("try")
+  code.mark(:r1, "after")
+  if each(true, false) { code.unwind(:r1) } else { code.drop_mark(:r1) }
+  code.place("after")
+  code.output(:r0)
+  code.unwind(:r1)
+  var machine = Machine.new(code.finish(), memory_words: many)
+  :violation(violation) = machine.run(4 * many) else panic("the mark worked again")
+  expect violation.kind == :expired_mark and violation.calls.size == depth
+  expect machine.output.size == 1
+}
+
+test "the token of a frame that has ended isn't given to any of the next two million marks" {
+  var code = Builder.new()
+  code.call("function")
+  code.set(:r0, 20 * many)
+  code.place("again")
+  code.mark(:r2, "handler")
+  code.jump_if_equal(:r1, :r2, "throw")
+  code.drop_mark(:r2)
+  code.add_constant(:r0, :r0, -1)
+  code.jump_if_less(:r3, :r0, "again")
+  code.place("throw")
+  code.unwind(:r1)
+  code.place("function")
+  code.mark(:r1, "handler")
+  code.ret()
+  code.place("handler")
+  code.halt()
+  var machine = Machine.new(code.finish())
+  expect machine.run(101 * many) is :violation(violation) and violation.kind == :expired_mark
+  expect machine.register(:r0) == 0
+}
