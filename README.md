@@ -86,7 +86,8 @@ in the history. If it isn't, run again with a larger `history_size`.
 
 ## What's proved
 These hold for each instruction of every program, whatever is in memory and the registers. They're
-stated in core/rules.stet and core/mark_rules.stet, and claimed of `run` in core/machine.stet.
+stated in core/rules.stet, core/mark_rules.stet and core/ordinary_rules.stet, and claimed
+of `run` in core/machine.stet.
 
 - A run, of any length, does nothing but run instructions that keep the rules below. It stops only
   when its steps are used up, at a halt, or at an instruction that breaks a rule. No other method
@@ -104,13 +105,14 @@ stated in core/rules.stet and core/mark_rules.stet, and claimed of `run` in core
   stack ends, and no sooner. Its token then never works again, and is never given to another mark.
 - A call, return, jump or use of a live token that keeps these rules and stays inside memory is
   never refused. A refused instruction changes nothing.
+- Arithmetic, loads, stores and direct jumps do what the table says. No instruction changes any
+  other register or word of memory, or goes anywhere but where it says or to the next one.
 - Short of running out of memory, the package can only panic at the run-time checks named below.
 
 ## What's only tested
 - The rules above are also compared with a plain model, on random control flow (tests/model.tests).
 - What a violation says, and the history.
-- Arithmetic, loads, stores and direct jumps, and the builder's turning of names into addresses and
-  labels.
+- The builder's turning of names into addresses and labels.
 
 These are checked at run time, and would panic: that the 64-bit counts of steps, marks and stacks
 don't overflow, that at most 2^30 stacks are suspended, and that the builder has kept track of each

@@ -32,6 +32,10 @@ spec fn keeps_rules(before: Machine, after: Machine) -> Bool {
     and gives_new_marks(before, after)
     and keeps_other_marks(before, after)
     and ends_marks(before, after)
+    and goes_where_told(before, after)
+    and sets_registers(before, after)
+    and writes_memory(before, after)
+    and writes_output(before, after)
 }
 
 // No instruction changes a protected stack, apart from those that are meant to.
@@ -52,7 +56,7 @@ spec fn calls_keep_both_copies(before: Machine, after: Machine) -> Bool {
   depth = before.stack.frames.size
   after.stack.frames.size == depth + 1
     and after.stack.frames[..depth] == before.stack.frames
-    and after.stack.frames[depth].return_to == before.pc + 1
+    and after.stack.frames[depth] == Frame { callee: after.pc, return_to: before.pc + 1 }
     and after.memory.get(after.value(:sp)) is some(copied)
     and copied == before.pc + 1
 }
