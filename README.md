@@ -107,11 +107,13 @@ of `run` in core/machine.stet.
   never refused. A refused instruction changes nothing.
 - Arithmetic, loads, stores and direct jumps do what the table says. No instruction changes any
   other register or word of memory, or goes anywhere but where it says or to the next one.
+- A violation has the right kind, instruction and step, the expected and the actual address, label or
+  token, and the calls in progress. For a token, it lists just the ones that would have worked.
 - Short of running out of memory, the package can only panic at the run-time checks named below.
 
 ## What's only tested
 - The rules above are also compared with a plain model, on random control flow (tests/model.tests).
-- What a violation says, and the history.
+- A violation's text, the names of its sites, where a refused token used to lead, and the history.
 - The builder's turning of names into addresses and labels.
 
 These are checked at run time, and would panic: that the 64-bit counts of steps, marks and stacks

@@ -80,6 +80,8 @@ pub fn Program.address_of(self, name: Str) -> Address? {
 
 // Names an address by the nearest place at or before it.
 pub fn Program.site(self, address: Word) -> Site {
+  claim result.address == address
+
   if not 0 <= address < @instructions.size { return Site { address, name: "outside the program" } }
   places_before = @places.partition_point(place => place.address <= address)
   place = @places.get(places_before - 1) else return Site { address, name: "start+{address}" }

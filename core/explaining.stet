@@ -4,6 +4,14 @@
 part of machine
 
 fn Machine.outcome_of(self, stop: Stop) -> Outcome {
+  proved require @is_stopped_by(stop)
+
+  claim match result {
+    :halted => stop == :halt
+    :out_of_steps => false
+    :violation(violation) => stop != :halt and @is_explained_by(violation)
+  }
+
   match stop {
     :halt => :halted
     :bad_address(address) => @refusal(:bad_address, :memory(@memory.size), :outside_memory(address))

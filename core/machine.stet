@@ -7,7 +7,7 @@ import ./stack { Frame, Stack }
 import ./token as tokens
 import ./violation { Actual, Call, Event, Expected, Kind, Violation, Waiting }
 
-part explaining, mark_rules, ordinary_rules, rules
+part explaining, mark_rules, ordinary_rules, rules, violation_rules
 
 pub type Machine {
   // The host may change memory and registers between runs, just as a bug or an attacker could.
@@ -117,6 +117,8 @@ pub fn Machine.run(edit self, max_steps: Size) -> Outcome {
     :violation(_) => @steps - old @steps < max_steps and not @is_at_halt() and not @may_step()
   }
 
+  claim if result is :violation(violation) { @is_explained_by(violation) }
+
   var pc: Address = @pc
   spec var trace = Trace { states: [self] }
   for done in 0..max_steps {
@@ -139,6 +141,7 @@ inline fn Machine.step(edit self, pc: Address) -> Address fails Stop {
   claim if succeeds { result == @pc } else { identical(self, old self) }
   claim if succeeds { keeps_rules(old self, self) }
   claim (fails :halt) == (old self).is_at_halt()
+  claim if fails stop { (old self).is_stopped_by(stop) }
 
   instruction = @program.instructions.get(pc) else fail :end_of_code
   var next: Address = pc + 1
@@ -291,6 +294,8 @@ inline fn Machine.end_stack(edit self, register: Register) -> Address fails Stop
 
 // Returns the calls in progress on the running stack, with the innermost first.
 pub fn Machine.calls(self) -> List<Call> {
+  claim @has_calls(result)
+
   @stack.frames.reversed().map(frame => {
     Call { from: @program.site(frame.return_to - 1), to: @program.site(frame.callee) }
   })

@@ -80,6 +80,11 @@ pub fn Parking.is_spent(self, token: Word) -> Bool {
 
 // Returns each token that can be redeemed, and the address where its stack carries on.
 pub fn Parking.waiting(self) -> List<(Word, Address)> {
+  claim every (token, pc) in result { @stack_for(token)?.pc == pc }
+  claim every token: Word {
+    if @stack_for(token) is not none { result.any(each => each.0 == token) }
+  }
+
   var waiting = List<(Word, Address)>()
   for index, slot in @slots {
     if slot.suspended is some(suspended) {
@@ -92,8 +97,13 @@ pub fn Parking.waiting(self) -> List<(Word, Address)> {
 
 // Returns the address of a mark's handler, if that mark is on one of these stacks.
 pub fn Parking.handler_of(self, mark_token: Word) -> Address? {
-  for slot in @slots {
+  claim (result is none) == every token: Word {
+    if @stack_for(token) is some(suspended) { not suspended.stack.has_mark(mark_token) }
+  }
+
+  for index, slot in @slots {
     suspended = slot.suspended else continue
+    prove identical(@stack_for(tokens.for_resuming(index, slot.generation)), some(suspended))
     if suspended.stack.marks.first_where(mark => mark.token == mark_token) is some(mark) {
       return mark.handler
     }

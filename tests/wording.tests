@@ -1,5 +1,5 @@
-import shadowcore { BuildError, Builder }
-import ./helpers { violation_of }
+import shadowcore { BuildError, Builder, Machine }
+import ./helpers { next_violation, violation_of }
 
 test "a smashed return address" {
   var code = Builder.new()
@@ -53,6 +53,27 @@ test "a token that's used twice" {
       history, oldest first:
         step 1, stack 0: new_stack start+1 -> worker, token 0x4000000000000000
         step 3, stack 0: swap_stack start+3 -> worker, token 0x4000000000000000
+    """
+}
+
+test "a mark of another stack, with no history to find it in" {
+  var code = Builder.new()
+  code.mark(:r1, "handler")
+  code.set_address(:r0, "worker")
+  code.new_stack(:r0, entry: :r0, label: "entry", sp: :sp)
+  code.swap_stack(:r0)
+  code.place("handler")
+  code.halt()
+  code.place("worker")
+  code.landing("entry")
+  code.unwind(:r1)
+  var machine = Machine.new(code.finish(), history_size: 0)
+  expect "{next_violation(edit machine)}" == """
+    foreign_mark at worker+1 (6), step 5, stack 1: the mark is on a suspended stack
+      expected: one of this stack's marks: none
+      actual:   token 0x2000000000000000, which led to handler (4)
+      calls in progress, innermost first: none
+      history, oldest first: none
     """
 }
 

@@ -1,0 +1,149 @@
+// What a violation has to say about the machine that was refused. These are about addresses, tokens
+// and labels. The names of sites are only tested.
+
+part of machine
+
+spec fn Machine.is_explained_by(self, violation: Violation) -> Bool {
+  opaque
+  (violation.at.address, violation.step, violation.stack) == (@pc, @steps, @stack.number)
+    and @has_calls(violation.calls)
+    and @gives_reason(violation)
+}
+
+// Whether these are the calls in progress, with the innermost first.
+spec fn Machine.has_calls(self, calls: [Call]) -> Bool {
+  calls.size == @stack.frames.size and every i, call in calls {
+    frame = @stack.frames[calls.size - 1 - i]
+    call.from.address == frame.return_to - 1 and call.to.address == frame.callee
+  }
+}
+
+spec fn Machine.gives_reason(self, violation: Violation) -> Bool {
+  if @pc >= @program.instructions.size {
+    return violation.kind == :end_of_code
+      and violation.expected == :instruction
+      and violation.actual is :code(site)
+      and site.address == @pc
+  }
+
+  match @next_instruction() {
+    :load(_, base, offset) | :store(_, base, offset) => {
+      @explains_address(violation, @value(base) +% offset)
+    }
+    :push(_) | :call(_) => @explains_address(violation, @value(:sp) -% 1)
+    :pop(_) => @explains_address(violation, @value(:sp))
+    :ret => @explains_return(violation)
+    :call_computed(target, label) if @is_landing(@value(target), label) => {
+      @explains_address(violation, @value(:sp) -% 1)
+    }
+    :call_computed(target, label) | :jump_computed(target, label) => {
+      @explains_landing(violation, @value(target), label)
+    }
+    :new_stack(_, entry, _, label) => @explains_landing(violation, @value(entry), label)
+    :drop_mark(token) | :unwind(token) => @explains_mark(violation, @value(token))
+    :swap_stack(token) | :end_stack(token) | :discard_stack(token) => {
+      @explains_resume(violation, @value(token))
+    }
+    else => false
+  }
+}
+
+spec fn Machine.explains_address(self, violation: Violation, address: Word) -> Bool {
+  violation.kind == :bad_address
+    and violation.expected == :memory(@memory.size)
+    and violation.actual == :outside_memory(address)
+}
+
+// The protected copy is what was expected, and the ordinary copy is the actual target.
+spec fn Machine.explains_return(self, violation: Violation) -> Bool {
+  has_actual = match @memory.get(@value(:sp)) {
+    some(address) => violation.actual is :code(site) and site.address == address
+    none => violation.actual == :outside_memory(@value(:sp))
+  }
+
+  has_actual and match @stack.frames.last() {
+    some(frame) => {
+      violation.kind == :return_mismatch
+        and violation.expected is :code(site)
+        and site.address == frame.return_to
+    }
+    none => violation.kind == :return_without_call and violation.expected == :no_return
+  }
+}
+
+spec fn Machine.explains_landing(self, violation: Violation, target: Word, label: Label) -> Bool {
+  has_actual = match @program.instructions.get(target) {
+    some(:landing(found)) => {
+      violation.actual is :landing(site, name) and site.address == target and @names(found, name)
+    }
+    else => violation.actual is :code(site) and site.address == target
+  }
+
+  has_actual
+    and violation.kind == :bad_landing
+    and violation.expected is :landing(name)
+    and @names(label, name)
+}
+
+spec fn Machine.names(self, label: Label, name: Str) -> Bool {
+  label < @program.labels.size and @program.labels[label] == name
+}
+
+// It lists the running stack's marks, with the newest first.
+spec fn Machine.explains_mark(self, violation: Violation, token: Word) -> Bool {
+  :token(refused, _) = violation.actual else return false
+  :marks(listed) = violation.expected else return false
+  was_given = tokens.first_mark <= token < @next_mark
+  kind: Kind = if @has_ended(token) {
+    :expired_mark
+  } else if was_given {
+    :foreign_mark
+  } else {
+    :not_a_token
+  }
+
+  violation.kind == kind
+    and refused == token
+    and listed.size == @stack.marks.size
+    and every i, waiting in listed {
+      mark = @stack.marks[listed.size - 1 - i]
+      waiting.token == mark.token and waiting.target.address == mark.handler
+    }
+}
+
+// It lists the tokens that would have worked, and no others.
+spec fn Machine.explains_resume(self, violation: Violation, token: Word) -> Bool {
+  :token(refused, _) = violation.actual else return false
+  :suspended_stacks(listed) = violation.expected else return false
+  kind: Kind = if @parking.is_spent(token) { :spent_token } else { :not_a_token }
+  violation.kind == kind
+    and refused == token
+    and every waiting in listed {
+      @parking.stack_for(waiting.token)?.pc == waiting.target.address
+    }
+    and every live: Word {
+      if @parking.stack_for(live) is not none { listed.any(waiting => waiting.token == live) }
+    }
+}
+
+// Whether this is why the next instruction can't run. `step` passes it to `outcome_of`.
+spec fn Machine.is_stopped_by(self, stop: Stop) -> Bool {
+  not @may_step()
+    and stop == match @next_instruction() {
+      :load(_, base, offset) | :store(_, base, offset) => Stop.bad_address(@value(base) +% offset)
+      :push(_) | :call(_) => Stop.bad_address(@value(:sp) -% 1)
+      :pop(_) => Stop.bad_address(@value(:sp))
+      :ret => Stop.bad_return
+      :call_computed(target, label) if @is_landing(@value(target), label) => {
+        Stop.bad_address(@value(:sp) -% 1)
+      }
+      :call_computed(target, label) | :jump_computed(target, label) => {
+        Stop.bad_landing(@value(target), label)
+      }
+      :new_stack(_, entry, _, label) => Stop.bad_landing(@value(entry), label)
+      :drop_mark(token) | :unwind(token) => Stop.bad_mark(@value(token))
+      :swap_stack(token) | :end_stack(token) | :discard_stack(token) =>
+        Stop.bad_resume(@value(token))
+      else => if @is_at_halt() { Stop.halt } else { Stop.end_of_code }
+    }
+}
