@@ -109,11 +109,13 @@ of `run` in core/machine.stet.
   other register or word of memory, or goes anywhere but where it says or to the next one.
 - A violation has the right kind, instruction and step, the expected and the actual address, label or
   token, and the calls in progress. For a token, it lists just the ones that would have worked.
+- The history has the latest `history_size` calls, returns, computed jumps and makings and uses of
+  tokens, in order, each with its step, stack, addresses and token.
 - Short of running out of memory, the package can only panic at the run-time checks named below.
 
 ## What's only tested
 - The rules above are also compared with a plain model, on random control flow (tests/model.tests).
-- A violation's text, the names of its sites, where a refused token used to lead, and the history.
+- A violation's text, the names of its sites, and where a refused token used to lead.
 - The builder's turning of names into addresses and labels.
 
 These are checked at run time, and would panic: that the 64-bit counts of steps, marks and stacks

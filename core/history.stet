@@ -20,12 +20,15 @@ pub type Action =
 pub data Entry { step: Int, stack: Int, action: Action, from: Address, to: Address, token: Word }
 
 // A ring that grows until it reaches its capacity. The entries from `next` on are the older ones.
-pub type History { capacity: Size, entries: List<Entry> = [], next: Size = 0 }
-  claim @next <= @entries.size
+pub type History { pub readonly capacity: Size, entries: List<Entry> = [], next: Size = 0 }
+  claim @next <= @entries.size <= @capacity
+  claim @next == @entries.size or @entries.size == @capacity
 
 pub fn History.new(capacity: Size) -> History { History { capacity } }
 
 pub inline fn History.add(edit self, entry: Entry) {
+  claim @follows(old self, entry)
+
   if @next < @entries.size {
     @entries[@next] = entry
     @next += 1
@@ -35,6 +38,8 @@ pub inline fn History.add(edit self, entry: Entry) {
 }
 
 fn History.add_at_end(edit self, entry: Entry) {
+  proved require @next == @entries.size
+
   if @entries.size < @capacity {
     @entries.push(entry)
     @next = @entries.size
@@ -44,4 +49,18 @@ fn History.add_at_end(edit self, entry: Entry) {
   }
 }
 
-pub fn History.oldest_first(self) -> List<Entry> { @entries[@next..] + @entries[..@next] }
+pub fn History.oldest_first(self) -> List<Entry> {
+  claim result == @remembered()
+
+  @entries[@next..] + @entries[..@next]
+}
+
+// The entries, with the oldest first.
+pub spec fn History.remembered(self) -> [Entry] { @entries[@next..] + @entries[..@next] }
+
+// Whether this is the earlier history with one more entry. Only a full one forgets its oldest.
+pub spec fn History.follows(self, earlier: History, entry: Entry) -> Bool {
+  opaque
+  all = earlier.remembered() + [entry]
+  @capacity == earlier.capacity and @remembered() == all[max(0, all.size - @capacity)..]
+}

@@ -70,6 +70,8 @@ pub fn Machine.new(
 ) -> Machine {
   claim identical(result.program, old program) and result.pc == 0 and result.steps == 0
   claim result.stack.frames.size == 0 and result.stack.marks.size == 0
+  claim result.stack.number == 0 and result.next_stack == 1
+  claim result.recent.capacity == history_size and result.recent.remembered().size == 0
   claim every token: Word {
     result.parking.stack_for(token) is none and not result.parking.is_spent(token)
   }
@@ -139,7 +141,10 @@ inline fn Machine.step(edit self, pc: Address) -> Address fails Stop {
 
   claim succeeds == (old self).may_step()
   claim if succeeds { result == @pc } else { identical(self, old self) }
-  claim if succeeds { keeps_rules(old self, self) }
+  claim if succeeds { keeps_stack_rules(old self, self) }
+  claim if succeeds { keeps_mark_rules(old self, self) }
+  claim if succeeds { keeps_ordinary_rules(old self, self) }
+  claim if succeeds { keeps_records(old self, self) }
   claim (fails :halt) == (old self).is_at_halt()
   claim if fails stop { (old self).is_stopped_by(stop) }
 
@@ -303,6 +308,8 @@ pub fn Machine.calls(self) -> List<Call> {
 
 // Returns the latest events on all stacks, with the oldest first.
 pub fn Machine.history(self) -> List<Event> {
+  claim @has_history(result)
+
   @recent.oldest_first().map(entry => Event {
     step: entry.step,
     stack: entry.stack,

@@ -2,6 +2,15 @@
 
 part of machine
 
+spec fn keeps_mark_rules(before: Machine, after: Machine) -> Bool {
+  opaque
+  marks_keep_frames(before, after)
+    and revives_no_frame(before, after)
+    and gives_new_marks(before, after)
+    and keeps_other_marks(before, after)
+    and ends_marks(before, after)
+}
+
 // Making or dropping a mark changes no frame, and a new mark records where it was made.
 spec fn marks_keep_frames(before: Machine, after: Machine) -> Bool {
   match before.next_instruction() {

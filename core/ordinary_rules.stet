@@ -4,6 +4,15 @@
 
 part of machine
 
+spec fn keeps_ordinary_rules(before: Machine, after: Machine) -> Bool {
+  opaque
+  identical(after.program, before.program)
+    and goes_where_told(before, after)
+    and sets_registers(before, after)
+    and writes_memory(before, after)
+    and writes_output(before, after)
+}
+
 // Control goes on to the next instruction, unless this one says where to go.
 spec fn goes_where_told(before: Machine, after: Machine) -> Bool {
   next = before.pc + 1

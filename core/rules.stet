@@ -15,27 +15,24 @@ spec fn Trace.leads(self, start: Machine, end: Machine) -> Bool {
     and every i in 1..@states.size { keeps_rules(@states[i - 1], @states[i]) }
 }
 
+// The rules are in four groups, which `step` claims one by one to keep each proof short.
 spec fn keeps_rules(before: Machine, after: Machine) -> Bool {
-  opaque
   before.may_step()
-    and after.steps == before.steps + 1
-    and identical(after.program, before.program)
-    and protects_stacks(before, after)
+    and keeps_stack_rules(before, after)
+    and keeps_mark_rules(before, after)
+    and keeps_ordinary_rules(before, after)
+    and keeps_records(before, after)
+}
+
+spec fn keeps_stack_rules(before: Machine, after: Machine) -> Bool {
+  opaque
+  protects_stacks(before, after)
     and calls_keep_both_copies(before, after)
     and returns_agree(before, after)
     and lands_on_labels(before, after)
     and spends_tokens(before, after)
     and keeps_other_stacks(before, after)
     and resumes_as_left(before, after)
-    and marks_keep_frames(before, after)
-    and revives_no_frame(before, after)
-    and gives_new_marks(before, after)
-    and keeps_other_marks(before, after)
-    and ends_marks(before, after)
-    and goes_where_told(before, after)
-    and sets_registers(before, after)
-    and writes_memory(before, after)
-    and writes_output(before, after)
 }
 
 // No instruction changes a protected stack, apart from those that are meant to.

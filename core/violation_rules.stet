@@ -7,6 +7,7 @@ spec fn Machine.is_explained_by(self, violation: Violation) -> Bool {
   opaque
   (violation.at.address, violation.step, violation.stack) == (@pc, @steps, @stack.number)
     and @has_calls(violation.calls)
+    and @has_history(violation.history)
     and @gives_reason(violation)
 }
 
@@ -15,6 +16,76 @@ spec fn Machine.has_calls(self, calls: [Call]) -> Bool {
   calls.size == @stack.frames.size and every i, call in calls {
     frame = @stack.frames[calls.size - 1 - i]
     call.from.address == frame.return_to - 1 and call.to.address == frame.callee
+  }
+}
+
+// Whether these are the events that the machine remembers, with the oldest first.
+spec fn Machine.has_history(self, events: [Event]) -> Bool {
+  entries = @recent.remembered()
+  events.size == entries.size and every i, event in events {
+    entry = entries[i]
+    (event.step, event.stack, event.action) == (entry.step, entry.stack, entry.action)
+      and (event.from.address, event.to.address) == (entry.from, entry.to)
+      and (event.token else 0) == entry.token
+  }
+}
+
+// What an instruction has to note down, for a later violation to be right.
+spec fn keeps_records(before: Machine, after: Machine) -> Bool {
+  opaque
+  after.steps == before.steps + 1
+    and records_history(before, after)
+    and numbers_stacks(before, after)
+}
+
+// Each call, return, computed jump and use of a token is added to the history, and nothing else is.
+spec fn records_history(before: Machine, after: Machine) -> Bool {
+  match before.next_instruction() {
+    :call(_) | :call_computed(_, _) => records(before, after, :call, after.pc, 0)
+    :ret => records(before, after, :ret, after.pc, 0)
+    :jump_computed(_, _) => records(before, after, :jump_computed, after.pc, 0)
+    :mark(into, handler) => records(before, after, :mark, handler, after.value(into))
+    :drop_mark(token) => {
+      dropped = before.stack.marks.get(after.stack.marks.size) else return false
+      records(before, after, :drop_mark, dropped.handler, before.value(token))
+    }
+    :unwind(token) => records(before, after, :unwind, after.pc, before.value(token))
+    :new_stack(into, _, _, _) => {
+      made = after.parking.stack_for(after.value(into)) else return false
+      records(before, after, :new_stack, made.pc, after.value(into))
+    }
+    :swap_stack(token) => records(before, after, :swap_stack, after.pc, before.value(token))
+    :end_stack(token) => records(before, after, :end_stack, after.pc, before.value(token))
+    :discard_stack(token) => {
+      discarded = before.parking.stack_for(before.value(token)) else return false
+      records(before, after, :discard_stack, discarded.pc, before.value(token))
+    }
+    else => identical(after.recent, before.recent)
+  }
+}
+
+spec fn records(before: Machine, after: Machine, action: Action, to: Address, token: Word) -> Bool {
+  entry = Entry {
+    step: before.steps,
+    stack: before.stack.number,
+    action,
+    from: before.pc,
+    to,
+    token,
+  }
+
+  after.recent.follows(before.recent, entry)
+}
+
+// Stacks are numbered as they're made, and keep their numbers.
+spec fn numbers_stacks(before: Machine, after: Machine) -> Bool {
+  match before.next_instruction() {
+    :new_stack(into, _, _, _) => {
+      after.parking.stack_for(after.value(into))?.stack.number == before.next_stack
+        and after.next_stack == before.next_stack + 1
+    }
+    :swap_stack(_) | :end_stack(_) => after.next_stack == before.next_stack
+    else => after.stack.number == before.stack.number and after.next_stack == before.next_stack
   }
 }
 
