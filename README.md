@@ -111,12 +111,14 @@ of `run` in core/machine.stet.
   token, and the calls in progress. For a token, it lists just the ones that would have worked.
 - The history has the latest `history_size` calls, returns, computed jumps and makings and uses of
   tokens, in order, each with its step, stack, addresses and token.
+- Different labels never match. `finish` fails just when a place is missing or repeated, and
+  otherwise fills in each named place's address and changes nothing else (core/builder.stet).
 - Short of running out of memory, the package can only panic at the run-time checks named below.
 
 ## What's only tested
 - The rules above are also compared with a plain model, on random control flow (tests/model.tests).
 - A violation's text, the names of its sites, and where a refused token used to lead.
-- The builder's turning of names into addresses and labels.
+- That each method of `Builder` adds the instruction of its name.
 
 These are checked at run time, and would panic: that the 64-bit counts of steps, marks and stacks
 don't overflow, that at most 2^30 stacks are suspended, and that the builder has kept track of each

@@ -23,24 +23,57 @@ pub type Builder {
   labels: Map<Text, Label> = Map(),
 }
   claim every reference in @references { reference.at < @instructions.size }
+  claim every j in 0..@references.size {
+    every i in 0..j { @references[i].at < @references[j].at }
+  }
+  // A label's number is its position, so two names never share one.
+  claim every i, entry in @labels.entry_list() { entry.value == i }
+  // Each call adds one instruction, and leaves what was built before as it was.
+  claim every pub method except [place] {
+    @instructions.size == old @instructions.size + 1
+      and (old @instructions).is_prefix_of(@instructions)
+      and (old @references).is_prefix_of(@references)
+      and @references[old @references.size..].all(each => each.at == old @instructions.size)
+      and (old @labels).keys().is_prefix_of(@labels.keys())
+      and @places == old @places
+  }
 
 pub fn Builder.new() -> Builder { Builder {} }
 
 // Names the next instruction. A name may be used before it's defined.
 pub fn Builder.place(edit self, name: Str) {
+  claim identical(self, Builder { ..old self, places: @places })
+  claim @places == old @places + [Place { name, address: @instructions.size }]
+
   @places.push(Place { name, address: @instructions.size })
 }
 
 // Returns the program, which starts at its first instruction.
 pub fn Builder.finish(self) -> Program fails BuildError {
+  claim succeeds == (@defines_places_once() and @references.all(each => @defines(each.place)))
+  claim if succeeds { result.labels == @labels.keys() and result.places == @places }
+  claim if succeeds { @is_linked_as(result.instructions, @references.size) }
+
   var addresses = Map<Text, Address>()
-  for place in @places {
+  for i, place in @places {
+    invariant every j in 0..i { addresses.get(@places[j].name) == @places[j].address }
+    invariant every name, _ in addresses {
+      any j in 0..i { @places[j].name == name }
+    }
+
+    invariant every k in 0..i {
+      every j in 0..k { @places[j].name != @places[k].name }
+    }
+
     if addresses.has(place.name) { fail :duplicate_place(place.name) }
     addresses[place.name] = place.address
   }
 
   var instructions = copy @instructions
-  for reference in @references {
+  for i, reference in @references {
+    invariant @is_linked_as(instructions, i)
+    invariant every j in 0..i { @defines(@references[j].place) }
+
     address = addresses.get(reference.place) else fail :undefined_place(reference.place)
     instructions[reference.at] = with_address(instructions[reference.at], address)
   }
@@ -50,6 +83,8 @@ pub fn Builder.finish(self) -> Program fails BuildError {
 
 // Adds an instruction whose address `finish` will fill in.
 fn Builder.add_referring(edit self, place: Str, instruction: Instruction) {
+  claim @references == old @references + [Reference { at: old @instructions.size, place }]
+
   @instructions.push(instruction)
   @references.push(Reference { at: @instructions.size - 1, place })
 }
@@ -154,15 +189,27 @@ pub fn Builder.call(edit self, place: Str) { @add_referring(place, :call(0)) }
 pub fn Builder.ret(edit self) { @instructions.push(:ret) }
 
 // Lets computed calls and jumps that ask for this label arrive here. Running it does nothing.
-pub fn Builder.landing(edit self, label: Str) { @instructions.push(:landing(@label(label))) }
+pub fn Builder.landing(edit self, label: Str) {
+  claim @instructions.last() is some(:landing(number)) and @names(number, label)
+
+  @instructions.push(:landing(@label(label)))
+}
 
 // Calls the address in a register, which has to be that of a landing with this label.
 pub fn Builder.call_computed(edit self, target: Register, label: Str) {
+  claim @instructions.last() is some(:call_computed(register, number))
+    and register == target
+    and @names(number, label)
+
   @instructions.push(:call_computed(target, @label(label)))
 }
 
 // Jumps to the address in a register, which has to be that of a landing with this label.
 pub fn Builder.jump_computed(edit self, target: Register, label: Str) {
+  claim @instructions.last() is some(:jump_computed(register, number))
+    and register == target
+    and @names(number, label)
+
   @instructions.push(:jump_computed(target, @label(label)))
 }
 
@@ -182,6 +229,10 @@ pub fn Builder.unwind(edit self, token: Register) { @instructions.push(:unwind(t
 // Makes a suspended stack with no frames, and puts its token in a register. It will start with
 // this sp at the address in `entry`, which has to be that of a landing with this label.
 pub fn Builder.new_stack(edit self, into: Register, entry: Register, label: Str, sp: Register) {
+  claim @instructions.last() is some(:new_stack(a, b, c, number))
+    and (a, b, c) == (into, entry, sp)
+    and @names(number, label)
+
   @instructions.push(:new_stack(into, entry, sp, @label(label)))
 }
 
@@ -196,4 +247,48 @@ pub fn Builder.end_stack(edit self, token: Register) { @instructions.push(:end_s
 // Spends a token, and ends its stack without running it.
 pub fn Builder.discard_stack(edit self, token: Register) {
   @instructions.push(:discard_stack(token))
+}
+
+spec fn Builder.names(self, label: Label, name: Str) -> Bool {
+  label < @labels.size and @labels.keys()[label] == name
+}
+
+spec fn Builder.defines(self, name: Str) -> Bool {
+  any place in @places { place.name == name }
+}
+
+spec fn Builder.defines_places_once(self) -> Bool {
+  every j in 0..@places.size {
+    every i in 0..j { @places[i].name != @places[j].name }
+  }
+}
+
+// Whether these are the builder's instructions, with the addresses of its first `count` references
+// filled in, and no other change.
+spec fn Builder.is_linked_as(self, linked: [Instruction], count: Int) -> Bool {
+  if linked.size != @instructions.size or not 0 <= count <= @references.size { return false }
+  is_filled_in = every i in 0..count {
+    at = @references[i].at
+    any place in @places {
+      place.name == @references[i].place and goes_to(linked[at], @instructions[at], place.address)
+    }
+  }
+
+  is_filled_in and every at in 0..linked.size {
+    linked[at] == @instructions[at] or any i in 0..count { @references[i].at == at }
+  }
+}
+
+// Whether the linked instruction is the one that was written, with this address.
+spec fn goes_to(linked: Instruction, written: Instruction, address: Address) -> Bool {
+  match written {
+    :set(into, _) => linked == :set(into, address)
+    :jump(_) => linked == :jump(address)
+    :jump_if_equal(a, b, _) => linked == :jump_if_equal(a, b, address)
+    :jump_if_different(a, b, _) => linked == :jump_if_different(a, b, address)
+    :jump_if_less(a, b, _) => linked == :jump_if_less(a, b, address)
+    :call(_) => linked == :call(address)
+    :mark(into, _) => linked == :mark(into, address)
+    else => false
+  }
 }
