@@ -117,7 +117,7 @@ of `run` in core/machine.stet.
 
 ## What's only tested
 - The rules above are also compared with a plain model, on random control flow (tests/model.tests).
-- A violation's text, the names of its sites, and where a refused token used to lead.
+- A violation's text, and the names of its sites.
 - That each method of `Builder` adds the instruction of its name.
 
 These are checked at run time, and would panic: that the 64-bit counts of steps, marks and stacks

@@ -71,6 +71,8 @@ fn Machine.refused_resume(self, token: Word) -> Outcome {
 // Returns where a refused token led. The core forgets a token once it's dead, so only the history
 // can say.
 fn Machine.former_target(self, token: Word) -> Site? {
+  claim @knows_target(token, result)
+
   if @parking.handler_of(token) is some(handler) { return @program.site(handler) }
   @history().last_where(event => event.token == token)?.to
 }

@@ -93,9 +93,9 @@ spec fn Machine.has_ended(self, token: Word) -> Bool {
 
 // Whether this token was given to a mark that's no longer on any stack.
 spec fn mark_has_ended(token: Word, running: Stack, parking: Parking, next_mark: Word) -> Bool {
-  tokens.first_mark <= token < next_mark and not running.has_mark(token) and every key: Word {
-    if parking.stack_for(key) is some(waiting) { not waiting.stack.has_mark(token) }
-  }
+  tokens.first_mark <= token < next_mark
+    and not running.has_mark(token)
+    and not parking.has_mark(token)
 }
 
 // No mark has a token that's still to be given out.

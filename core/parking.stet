@@ -97,9 +97,8 @@ pub fn Parking.waiting(self) -> List<(Word, Address)> {
 
 // Returns the address of a mark's handler, if that mark is on one of these stacks.
 pub fn Parking.handler_of(self, mark_token: Word) -> Address? {
-  claim (result is none) == every token: Word {
-    if @stack_for(token) is some(suspended) { not suspended.stack.has_mark(mark_token) }
-  }
+  claim (result is not none) == @has_mark(mark_token)
+  claim if result is some(handler) { @has_handler(mark_token, handler) }
 
   for index, slot in @slots {
     suspended = slot.suspended else continue
@@ -117,4 +116,18 @@ pub spec fn Parking.stack_for(self, token: Word) -> Suspended? {
   (index, generation) = try tokens.slot_and_generation(token)
   slot = try @slots.get(index)
   if slot.generation == generation { slot.suspended } else { none }
+}
+
+// Whether one of these stacks has a mark with this token.
+pub spec fn Parking.has_mark(self, mark_token: Word) -> Bool {
+  any token: Word {
+    @stack_for(token) is some(suspended) and suspended.stack.has_mark(mark_token)
+  }
+}
+
+pub spec fn Parking.has_handler(self, mark_token: Word, handler: Int) -> Bool {
+  any token: Word {
+    @stack_for(token) is some(suspended)
+      and any mark in suspended.stack.marks { mark.token == mark_token and mark.handler == handler }
+  }
 }

@@ -162,7 +162,7 @@ spec fn Machine.names(self, label: Label, name: Str) -> Bool {
 
 // It lists the running stack's marks, with the newest first.
 spec fn Machine.explains_mark(self, violation: Violation, token: Word) -> Bool {
-  :token(refused, _) = violation.actual else return false
+  :token(refused, target) = violation.actual else return false
   :marks(listed) = violation.expected else return false
   was_given = tokens.first_mark <= token < @next_mark
   kind: Kind = if @has_ended(token) {
@@ -175,6 +175,7 @@ spec fn Machine.explains_mark(self, violation: Violation, token: Word) -> Bool {
 
   violation.kind == kind
     and refused == token
+    and @knows_target(token, target)
     and listed.size == @stack.marks.size
     and every i, waiting in listed {
       mark = @stack.marks[listed.size - 1 - i]
@@ -184,17 +185,33 @@ spec fn Machine.explains_mark(self, violation: Violation, token: Word) -> Bool {
 
 // It lists the tokens that would have worked, and no others.
 spec fn Machine.explains_resume(self, violation: Violation, token: Word) -> Bool {
-  :token(refused, _) = violation.actual else return false
+  :token(refused, target) = violation.actual else return false
   :suspended_stacks(listed) = violation.expected else return false
   kind: Kind = if @parking.is_spent(token) { :spent_token } else { :not_a_token }
   violation.kind == kind
     and refused == token
+    and @knows_target(token, target)
     and every waiting in listed {
       @parking.stack_for(waiting.token)?.pc == waiting.target.address
     }
     and every live: Word {
       if @parking.stack_for(live) is not none { listed.any(waiting => waiting.token == live) }
     }
+}
+
+// A refused token's target is its handler if it's a mark of a suspended stack. Otherwise it comes
+// from the latest event that has the token, if there is one.
+spec fn Machine.knows_target(self, token: Word, target: Site?) -> Bool {
+  if @parking.has_mark(token) {
+    return target is some(site) and @parking.has_handler(token, site.address)
+  }
+
+  entries = @recent.remembered()
+  site = target else return token == 0 or every entry in entries { entry.token != token }
+  any i in 0..entries.size {
+    (entries[i].token, entries[i].to) == (token, site.address)
+      and every later in i + 1..entries.size { entries[later].token != token }
+  }
 }
 
 // Whether this is why the next instruction can't run. `step` passes it to `outcome_of`.
