@@ -113,7 +113,8 @@ of `run` in core/machine.stet.
   tokens, in order, each with its step, stack, addresses and token.
 - Different labels never match. `finish` fails just when a place is missing or repeated, and
   otherwise fills in each named place's address and changes nothing else (core/builder.stet).
-- Short of running out of memory, the package can only panic at the run-time checks named below.
+- Short of running out of memory, a run always ends, and can only panic at the run-time checks named
+  below.
 
 ## What's only tested
 - The rules above are also compared with a plain model, on random control flow (tests/model.tests).

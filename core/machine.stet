@@ -121,6 +121,10 @@ pub fn Machine.run(edit self, max_steps: Size) -> Outcome {
 
   claim if result is :violation(violation) { @is_explained_by(violation) }
 
+  // A crash or a hang would refuse a program just as a violation does.
+  claim never panics except [counter_is_full, Parking.add_slot, Program.label_name]
+  claim terminates
+
   var pc: Address = @pc
   spec var trace = Trace { states: [self] }
   for done in 0..max_steps {
@@ -187,9 +191,12 @@ inline fn Machine.step(edit self, pc: Address) -> Address fails Stop {
   }
 
   @pc = next
-  @steps += 1
+  @steps = @steps.checked_add(1) else counter_is_full()
   next
 }
+
+// A machine would have to run for centuries to get here.
+fn counter_is_full() -> never { panic("a count of steps, marks or stacks has overflowed") }
 
 inline fn Machine.load(self, address: Word) -> Word fails Stop {
   @memory.get(address) else fail :bad_address(address)
@@ -249,7 +256,7 @@ inline fn Machine.ret(edit self) -> Address fails Stop {
 // Returns the new mark's token.
 inline fn Machine.mark(edit self, handler: Address) -> Word {
   token = @next_mark
-  @next_mark += 1
+  @next_mark = token.checked_add(1) else counter_is_full()
   @stack.mark(token, handler, @register(:sp))
   @record(:mark, handler, token)
   token
@@ -269,7 +276,7 @@ inline fn Machine.unwind(edit self, token: Word) -> Address fails Stop {
 // Returns the new stack's token.
 fn Machine.new_stack(edit self, entry: Address, sp: Word) -> Word {
   stack = Stack.new(@next_stack)
-  @next_stack += 1
+  @next_stack = @next_stack.checked_add(1) else counter_is_full()
   token = @parking.park(Suspended { stack, pc: entry, sp })
   @record(:new_stack, entry, token)
   token
