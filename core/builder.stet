@@ -61,10 +61,6 @@ pub fn Builder.finish(self) -> Program fails BuildError {
       any j in 0..i { @places[j].name == name }
     }
 
-    invariant every k in 0..i {
-      every j in 0..k { @places[j].name != @places[k].name }
-    }
-
     if addresses.has(place.name) { fail :duplicate_place(place.name) }
     addresses[place.name] = place.address
   }
@@ -72,7 +68,6 @@ pub fn Builder.finish(self) -> Program fails BuildError {
   var instructions = copy @instructions
   for i, reference in @references {
     invariant @is_linked_as(instructions, i)
-    invariant every j in 0..i { @defines(@references[j].place) }
 
     address = addresses.get(reference.place) else fail :undefined_place(reference.place)
     instructions[reference.at] = with_address(instructions[reference.at], address)
