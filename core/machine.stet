@@ -43,9 +43,10 @@ pub type Machine {
     }
   }
   claim every pub method { identical(@program, old @program) }
-  // Only running instructions changes the protected state.
+  // Only running instructions changes the protected state, or the record of what has run.
   claim every pub method except [run] {
     identical((@stack, @parking, @next_mark, @pc), old (@stack, @parking, @next_mark, @pc))
+      and identical((@steps, @next_stack, @recent), old (@steps, @next_stack, @recent))
   }
 
 pub type Outcome = halted | out_of_steps | violation(Violation)
