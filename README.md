@@ -85,41 +85,59 @@ The core forgets a token once it's dead, so a violation says where that token le
 in the history. If it isn't, run again with a larger `history_size`.
 
 ## What's proved
-These hold for each instruction of every program, whatever is in memory and the registers. They're
-stated in core/rules.stet, core/mark_rules.stet and core/ordinary_rules.stet, and claimed
-of `run` in core/machine.stet.
+These hold for every program and every call of `run`, whatever is in memory and the registers. The
+rules are stated in the four files core/*rules.stet, and claimed in core/machine.stet.
 
-- A run, of any length, does nothing but run instructions that keep the rules below. It stops only
-  when its steps are used up, at a halt, or at an instruction that breaks a rule. No other method
-  changes a protected stack or a token.
+**Runs**
+- A new machine has no frames, marks or tokens. A run does nothing but run instructions that keep
+  the rules below, and no other method changes a protected stack, a token or the history.
+- A run stops only when its steps are used up, at a halt, or at an instruction that breaks a rule,
+  leaves memory or is past the end of the code. That instruction changes nothing.
+- Short of running out of memory, a run always ends, and the package can only panic at the run-time
+  checks named below.
+
+**Calls and jumps**
 - No store changes a protected stack, running or suspended. Nor does any other instruction, apart
   from calls, returns and those that make or use a token.
 - A call saves the next instruction's address in both places. A return goes ahead only if the two
   copies are equal, and it goes there.
 - A computed call or jump, or a new stack, only starts at a landing with its label.
+- Arithmetic, loads, stores and direct jumps give the right results. No instruction changes a
+  register or a word of memory, or goes anywhere, other than as core/builder.stet describes.
+
+**Tokens**
 - A suspended stack's token works once, and never again on that machine. It resumes the protected
-  stack with the frames, marks and sp that it had, at the instruction where it was left.
+  stack with the frames and marks that it had, at the instruction where it was left. It restores sp
+  too, unless the token is kept in sp.
 - No token is given to two stacks. Until it's used, no instruction spends it or changes its stack.
 - Unwinding only removes frames, and leaves just those that were live when the mark was made.
 - A mark ends when it or an earlier mark of its stack is used or dropped, or when its frame or its
   stack ends, and no sooner. Its token then never works again, and is never given to another mark.
-- A call, return, jump or use of a live token that keeps these rules and stays inside memory is
-  never refused. A refused instruction changes nothing.
-- Arithmetic, loads, stores and direct jumps do what the table says. No instruction changes any
-  other register or word of memory, or goes anywhere but where it says or to the next one.
-- A violation has the right kind, instruction and step, the expected and the actual address, label or
-  token, and the calls in progress. For a token, it lists just the ones that would have worked.
-- The history has the latest `history_size` calls, returns, computed jumps and makings and uses of
-  tokens, in order, each with its step, stack, addresses and token.
-- Different labels never match. `finish` fails just when a place is missing or repeated, and
-  otherwise fills in each named place's address and changes nothing else (core/builder.stet).
-- Short of running out of memory, a run always ends, and can only panic at the run-time checks named
-  below.
+
+**Violations**
+- A violation has the right kind, instruction, step and stack, the expected and the actual address,
+  label or token, the calls in progress and the history. For a refused token, it lists the ones
+  that would have worked, and says where it led if the history still has that.
+- The history has the latest `history_size` events, in order. An event is a call, a return, a
+  computed jump, or an instruction that makes or uses a token.
+
+**The builder** (core/builder.stet)
+- Labels with different names never match.
+- `finish` fails just when a place is missing or repeated. Otherwise it fills in the address of each
+  place that the builder noted, and changes nothing else.
+
+The proofs stop at one machine: a copy is a snapshot, whose tokens can be spent again. They follow
+`Machine`'s public methods, so they wouldn't cover a function added to its module that changed a
+machine some other way.
 
 ## What's only tested
-- The rules above are also compared with a plain model, on random control flow (tests/model.tests).
-- A violation's text, and the names of its sites.
-- That each method of `Builder` adds the instruction of its name.
+- That each method of `Builder` adds the instruction of its name, with its operands, and notes the
+  place that it names. That's proved only of the four that take a label.
+- A violation's text, the names of its sites, and `Program.address_of`.
+- That a mark's token is never also a stack's token.
+
+The control flow is also compared with a plain model, on random operations (tests/model.tests), and
+tried at a hundred thousand frames and millions of steps (tests/scale.tests, tests/runs.tests).
 
 These are checked at run time, and would panic: that the 64-bit counts of steps, marks and stacks
 don't overflow, that at most 2^30 stacks are suspended, and that the builder has kept track of each
