@@ -144,6 +144,28 @@ test "one kind of token can't be used as the other" {
   expect violation_of(code).kind == :not_a_token
 }
 
+test "a throw with a swap's token says where that token leads" {
+  var code = with_coroutine()
+  code.swap_stack(:r1)
+  code.place("back")
+  code.halt()
+  begin_coroutine(edit code)
+  code.unwind(:r1)
+  expect violation_of(code).actual is :token(_, some(target)) and target.name == "back"
+}
+
+test "a swap with a live mark's token says where it leads, however long ago it was made" {
+  var code = Builder.new()
+  code.mark(:r1, "handler")
+  for _ in 0..100 { code.call("function") }
+  code.swap_stack(:r1)
+  code.place("function")
+  code.ret()
+  code.place("handler")
+  code.halt()
+  expect violation_of(code).actual is :token(_, some(target)) and target.name == "handler"
+}
+
 test "a stack that swaps, ends or discards from deep in its calls leaves the others waiting" {
   depth = each(0, 1, 50)
   var code = with_coroutine()
