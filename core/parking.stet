@@ -127,7 +127,6 @@ pub spec fn Parking.has_mark(self, mark_token: Word) -> Bool {
 
 pub spec fn Parking.has_handler(self, mark_token: Word, handler: Int) -> Bool {
   any token: Word {
-    @stack_for(token) is some(suspended)
-      and any mark in suspended.stack.marks { mark.token == mark_token and mark.handler == handler }
+    @stack_for(token) is some(suspended) and suspended.stack.has_handler(mark_token, handler)
   }
 }

@@ -92,3 +92,7 @@ pub inline fn Stack.unwind(edit self, token: Word) -> Mark? {
 pub spec fn Stack.has_mark(self, token: Word) -> Bool {
   any mark in @marks { mark.token == token }
 }
+
+pub spec fn Stack.has_handler(self, token: Word, handler: Int) -> Bool {
+  any mark in @marks { mark.token == token and mark.handler == handler }
+}

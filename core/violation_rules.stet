@@ -199,11 +199,11 @@ spec fn Machine.explains_resume(self, violation: Violation, token: Word) -> Bool
     }
 }
 
-// A refused token's target is its handler if it's a mark of a suspended stack. Otherwise it comes
-// from the latest event that has the token, if there is one.
+// A refused token that's still live, whatever its kind or stack, is given with where it leads. A
+// dead one's target comes from the latest event that has the token, if there is one.
 spec fn Machine.knows_target(self, token: Word, target: Site?) -> Bool {
-  if @parking.has_mark(token) {
-    return target is some(site) and @parking.has_handler(token, site.address)
+  if @is_live(token) {
+    return target is some(site) and @leads_to(token, site.address)
   }
 
   entries = @recent.remembered()
@@ -212,6 +212,16 @@ spec fn Machine.knows_target(self, token: Word, target: Site?) -> Bool {
     (entries[i].token, entries[i].to) == (token, site.address)
       and every later in i + 1..entries.size { entries[later].token != token }
   }
+}
+
+spec fn Machine.is_live(self, token: Word) -> Bool {
+  @stack.has_mark(token) or @parking.has_mark(token) or @parking.stack_for(token) is not none
+}
+
+spec fn Machine.leads_to(self, token: Word, address: Int) -> Bool {
+  @stack.has_handler(token, address)
+    or @parking.has_handler(token, address)
+    or @parking.stack_for(token)?.pc == address
 }
 
 // Whether this is why the next instruction can't run. `step` passes it to `outcome_of`.

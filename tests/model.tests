@@ -186,6 +186,12 @@ fn Model.live_resumes(self) -> List<(Int, Int)> {
   })
 }
 
+// Where a token of either kind leads, on any stack, unless it's dead or was never given out.
+fn Model.live_target(self, token: Int) -> Int? {
+  if @marks.get(token) is some(mark) and @is_live(mark) { return mark.handler }
+  @live_resumes().first_where(live => live.0 == token)?.1
+}
+
 // Chooses r0. It's usually sensible, so that runs get deep, and otherwise it's an old token, a near
 // miss or an address.
 fn operand(edit rng: random.Rng, model: Model, program: Program, operation: Operation) -> Int {
@@ -271,6 +277,10 @@ fn expect_violation(outcome: Outcome, kind: Kind, model: Model) {
   stack = model.stacks[model.running]
   expect violation.kind == kind and violation.stack == model.running
   expect violation.calls.map(call => call.from.address + 1) == return_addresses(stack)
+  if violation.actual is :token(token, target) and model.live_target(token) is some(live) {
+    expect target?.address == live
+  }
+
   match violation.expected {
     :code(site) => expect site.address == return_addresses(stack)[0]
     :marks(marks) => {
