@@ -117,7 +117,8 @@ rules are stated in the four files core/*rules.stet, and claimed in core/machine
 **Violations**
 - A violation has the right kind, instruction, step and stack, the expected and the actual address,
   label or token, the calls in progress and the history. For a refused token, it lists the ones
-  that would have worked, and says where it led if the history still has that.
+  that would have worked. It says where that token leads if it's still live, and otherwise where it
+  led, if the history still has that.
 - The history has the latest `history_size` events, in order. An event is a call, a return, a
   computed jump, or an instruction that makes or uses a token.
 

@@ -58,22 +58,23 @@ fn Machine.refused_mark(self, token: Word) -> Outcome {
     Waiting { token: mark.token, target: @program.site(mark.handler) }
   })
 
-  @refusal(kind, :marks(marks), :token(token, @former_target(token)))
+  @refusal(kind, :marks(marks), :token(token, @target_of(token)))
 }
 
 fn Machine.refused_resume(self, token: Word) -> Outcome {
   kind: Kind = if @parking.is_spent(token) { :spent_token } else { :not_a_token }
   stacks =
     @parking.waiting().map(((live, pc)) => Waiting { token: live, target: @program.site(pc) })
-  @refusal(kind, :suspended_stacks(stacks), :token(token, @former_target(token)))
+  @refusal(kind, :suspended_stacks(stacks), :token(token, @target_of(token)))
 }
 
-// Returns where a refused token led. The core forgets a token once it's dead, so only the history
-// can say.
-fn Machine.former_target(self, token: Word) -> Site? {
+// Returns where a refused token led. It may be live, but of the wrong kind or on another stack. The
+// core forgets a token once it's dead, and then only the history can say.
+fn Machine.target_of(self, token: Word) -> Site? {
   claim @knows_target(token, result)
 
-  if @parking.handler_of(token) is some(handler) { return @program.site(handler) }
+  live = @stack.handler_of(token) else @parking.handler_of(token) else @parking.pc_of(token)
+  if live is some(address) { return @program.site(address) }
   @history().last_where(event => event.token == token)?.to
 }
 

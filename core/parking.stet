@@ -95,6 +95,13 @@ pub fn Parking.waiting(self) -> List<(Word, Address)> {
   waiting
 }
 
+// Returns the address where a token's stack carries on, if the token can be redeemed.
+pub fn Parking.pc_of(self, token: Word) -> Address? {
+  claim result == @stack_for(token)?.pc
+
+  @waiting().first_where(((live, _)) => live == token)?.1
+}
+
 // Returns the address of a mark's handler, if that mark is on one of these stacks.
 pub fn Parking.handler_of(self, mark_token: Word) -> Address? {
   claim (result is not none) == @has_mark(mark_token)
@@ -103,9 +110,7 @@ pub fn Parking.handler_of(self, mark_token: Word) -> Address? {
   for index, slot in @slots {
     suspended = slot.suspended else continue
     prove identical(@stack_for(tokens.for_resuming(index, slot.generation)), some(suspended))
-    if suspended.stack.marks.first_where(mark => mark.token == mark_token) is some(mark) {
-      return mark.handler
-    }
+    if suspended.stack.handler_of(mark_token) is some(handler) { return handler }
   }
 
   none

@@ -89,6 +89,14 @@ pub inline fn Stack.unwind(edit self, token: Word) -> Mark? {
   mark
 }
 
+// Returns the address of a mark's handler, if that mark is on this stack.
+pub fn Stack.handler_of(self, token: Word) -> Address? {
+  claim (result is not none) == @has_mark(token)
+  claim if result is some(handler) { @has_handler(token, handler) }
+
+  @marks.first_where(mark => mark.token == token)?.handler
+}
+
 pub spec fn Stack.has_mark(self, token: Word) -> Bool {
   any mark in @marks { mark.token == token }
 }
