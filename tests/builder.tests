@@ -31,6 +31,35 @@ test "an address is named by the nearest place at or before it" (lines: List<Lin
   }
 }
 
+// Each line is a place with that name, or else an instruction.
+test "a site's name leads back to it, whatever the places are called" (lines: List<Text?>) {
+  var code = Builder.new(), names = Set<Text>(), size = 0
+  for line in lines {
+    if line is some(name) and not names.has(name) {
+      names.add(name)
+      code.place(name)
+    } else {
+      code.halt()
+      size += 1
+    }
+  }
+
+  program = code.finish()
+  for address in 0..size {
+    name = program.site(address).name
+    if program.address_of(name) == address { continue }
+
+    // An offset has to count from a place of the program's own, and not from a word that a program
+    // could give to some other place.
+    match name.cut_last('+') {
+      (place, some(offset)) => {
+        expect offset.to_int() is some(count) and program.address_of(place) == address - count
+      }
+      (_, none) => expect name.ends_with(" {address}")
+    }
+  }
+}
+
 test "each of a thousand labels matches only its own landing" {
   var code = Builder.new()
   code.jump_computed(:r0, "label 700")
