@@ -28,6 +28,9 @@
 - A machine holds at most 2^30 suspended stacks, which is all that a token can name. Going past that
   would take about 100 GB, and panics as running out of memory does.
 - A violation's text lists at most 20 calls and 20 live tokens. Its fields have them all.
+- A site is named after the latest place at or before it, as in "parse+2", and code before the first
+  place as in "address 2". Names aren't escaped, so a place that's itself called "parse+2" looks
+  like that site. Their `address` fields tell them apart.
 - A return compares only the address. It doesn't check that sp is what it was at the call.
 - `halt` isn't counted in `steps`, though a run needs one step to spare to reach it.
 - A copy of a machine is a snapshot, with its own tokens to spend.

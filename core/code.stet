@@ -78,13 +78,14 @@ pub fn Program.address_of(self, name: Str) -> Address? {
   @places.first_where(place => place.name == name)?.address
 }
 
-// Names an address by the nearest place at or before it.
+// Names an address by the nearest place at or before it. If there's none, it's named by its number,
+// since an offset from a made-up word would be misread in a program with a place of that name.
 pub fn Program.site(self, address: Word) -> Site {
   claim result.address == address
 
   if not 0 <= address < @instructions.size { return Site { address, name: "outside the program" } }
   places_before = @places.partition_point(place => place.address <= address)
-  place = @places.get(places_before - 1) else return Site { address, name: "start+{address}" }
+  place = @places.get(places_before - 1) else return Site { address, name: "address {address}" }
   offset = address - place.address
   Site { address, name: if offset == 0 { place.name } else { "{place.name}+{offset}" } }
 }

@@ -15,7 +15,7 @@ test "an address is named by the nearest place at or before it" (lines: List<Lin
       :instruction => {
         code.halt()
         names.push(match places.last() {
-          none => "start+{names.size}"
+          none => "address {names.size}"
           some((name, at)) if at == names.size => name
           some((name, at)) => "{name}+{names.size - at}"
         })

@@ -32,7 +32,7 @@ test "code before a place called start isn't named as if it came after it" {
   code.ret()
   violation = violation_of(code)
   expect violation.actual == :code(Site { address: 3, name: "start+1" })
-  expect violation.expected is :code(site) and site.address == 1 and site.name != "start+1"
+  expect violation.expected == :code(Site { address: 1, name: "address 1" })
 }
 
 test "a landing with another label" {
@@ -40,9 +40,9 @@ test "a landing with another label" {
   code.landing("destructor")
   code.call_computed(:r0, "getter")
   expect "{violation_of(code)}" == """
-    bad_landing at start+1 (1), step 1, stack 0: the target isn't a landing with the right label
+    bad_landing at address 1 (1), step 1, stack 0: the target isn't a landing with the right label
       expected: a landing labeled "getter"
-      actual:   start+0 (0), a landing labeled "destructor"
+      actual:   address 0 (0), a landing labeled "destructor"
       calls in progress, innermost first: none
       history, oldest first: none
     """
@@ -64,8 +64,8 @@ test "a token that's used twice" {
       actual:   token 0x4000000000000000, which led to worker (4)
       calls in progress, innermost first: none
       history, oldest first:
-        step 1, stack 0: new_stack start+1 -> worker, token 0x4000000000000000
-        step 3, stack 0: swap_stack start+3 -> worker, token 0x4000000000000000
+        step 1, stack 0: new_stack address 1 -> worker, token 0x4000000000000000
+        step 3, stack 0: swap_stack address 3 -> worker, token 0x4000000000000000
     """
 }
 
@@ -117,7 +117,7 @@ test "a return with no call, and code with no halt" {
   ]
   code.ret()
   expect "{violation_of(code)}".lines()[..2] == [
-    "return_without_call at start+0 (0), step 0, stack 0: this stack has no call to return from",
+    "return_without_call at address 0 (0), step 0, stack 0: this stack has no call to return from",
     "  expected: no return",
   ]
 }
