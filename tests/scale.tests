@@ -88,3 +88,14 @@ test "the token of a frame that has ended isn't given to any of the next two mil
   expect machine.run(101 * many) is :violation(violation) and violation.kind == :expired_mark
   expect machine.register(:r0) == 0
 }
+
+test "a host can look up each of half a million functions, as it would to fill in a table" {
+  var code = Builder.new()
+  for number in 0..5 * many {
+    code.place("function {number}")
+    code.ret()
+  }
+
+  program = code.finish()
+  for number in 0..5 * many { expect program.address_of("function {number}") == number }
+}
