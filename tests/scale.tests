@@ -1,4 +1,4 @@
-// The core has no limit of its own on frames, marks or stacks.
+// The core has no limit of its own on frames, marks, stacks or the size of a program.
 
 import shadowcore { Builder, Machine }
 import ./helpers { next_violation }
@@ -98,4 +98,22 @@ test "a host can look up each of half a million functions, as it would to fill i
 
   program = code.finish()
   for number in 0..5 * many { expect program.address_of("function {number}") == number }
+}
+
+// If any of these calls searched the whole program for a name, the test would run out of time.
+test "each way of using a place or a label stays quick in a large program" {
+  count = 3 * many
+  var code = Builder.new()
+  for number in 0..count {
+    code.place("function {number}")
+    code.landing("label {number}")
+    code.call("function {(number + 1) % count}")
+  }
+
+  var machine = Machine.new(code.finish(), memory_words: count)
+  :violation(violation) = machine.run(3 * count) else panic("the stack didn't overflow")
+  expect violation.calls.size == count
+  for call in violation.calls {
+    expect machine.program.address_of(call.to.name) == call.to.address
+  }
 }
