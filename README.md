@@ -126,6 +126,7 @@ rules are stated in the four files core/*rules.stet, and claimed in core/machine
 - Labels with different names never match.
 - `finish` fails just when a place is missing or repeated. Otherwise it fills in the address of each
   place that the builder noted, and changes nothing else.
+- `Program.address_of` gives each place's address, and none for any other name.
 
 The proofs stop at one machine: a copy is a snapshot, whose tokens can be spent again. They follow
 `Machine`'s public methods, so they wouldn't cover a function added to its module that changed a
@@ -134,7 +135,7 @@ machine some other way.
 ## What's only tested
 - That each method of `Builder` adds the instruction of its name, with its operands, and notes the
   place that it names. That's proved only of the four that take a label.
-- A violation's text, the names of its sites, and `Program.address_of`.
+- A violation's text, and the names of its sites.
 - That a mark's token is never also a stack's token.
 
 The control flow is also compared with a plain model, on random operations (tests/model.tests), and

@@ -53,6 +53,13 @@ pub fn Builder.finish(self) -> Program fails BuildError {
   claim succeeds == (@defines_places_once() and @references.all(each => @defines(each.place)))
   claim if succeeds { result.labels == @labels.keys() and result.places == @places }
   claim if succeeds { @is_linked_as(result.instructions, @references.size) }
+  claim if succeeds {
+    @places.all(place => result.address_of(place.name) == place.address)
+  }
+
+  claim if succeeds {
+    every name: Text { @defines(name) or result.address_of(name) is none }
+  }
 
   var addresses = Map<Text, Address>()
   for i, place in @places {
@@ -73,7 +80,7 @@ pub fn Builder.finish(self) -> Program fails BuildError {
     instructions[reference.at] = with_address(instructions[reference.at], address)
   }
 
-  Program { instructions, places: @places, labels: @labels.keys() }
+  Program { instructions, places: @places, addresses, labels: @labels.keys() }
 }
 
 // Adds an instruction whose address `finish` will fill in.

@@ -63,10 +63,11 @@ pub type Instruction =
 
 pub data Place { name: Text, address: Address }
 
-// The places are in order of address.
+// The places are in order of address, and `addresses` has the same ones by name.
 pub type Program {
   internal instructions: List<Instruction>,
   internal places: List<Place>,
+  internal addresses: Map<Text, Address>,
   internal labels: List<Text>,
 }
 
@@ -74,9 +75,7 @@ pub type Program {
 pub data Site { address: Word, name: Text }
 
 // Returns the address of a named place.
-pub fn Program.address_of(self, name: Str) -> Address? {
-  @places.first_where(place => place.name == name)?.address
-}
+pub fn Program.address_of(self, name: Str) -> Address? { @addresses.get(name) }
 
 // Names an address by the nearest place at or before it. If there's none, it's named by its number,
 // since an offset from a made-up word would be misread in a program with a place of that name.
