@@ -2,7 +2,17 @@
 
 ## Open questions about the spec
 - **Should a token be secret?** Here it's an ordinary word that a program can copy, store and even
-  guess. A guess can only name a stack or a mark that's really waiting, and uses up its token.
+  guess. A guess can only name a stack or a mark that's really waiting, and uses up its token. But
+  tokens count upward, so an off-by-one can go unreported: an inner mark's token minus 1 throws to
+  the outer handler, and a spent stack token plus 1 may resume a stack. Every machine gives out the
+  same ones. Scrambling them would catch such slips, and make them harder to read.
+- **Does a tail call end a frame?** Here it's just a jump, so the frame and its marks live on. If a
+  function jumps away without dropping its mark, a later throw reaches its handler, with no
+  violation. Catching that would take an instruction for tail calls.
+- **Should a return check sp too?** Here it compares only the address, so it goes ahead if sp has
+  been moved to other memory that holds a copy of that address.
+- **Should a token in sp be refused?** Here a swap or an `end_stack` accepts it, and leaves the new
+  token or 0 in sp. The resumed stack's own sp is lost, and its next push is what's refused.
 - **May a program read the protected stack?** Here it has no address, so it can't.
 - **May unwinding cross from one stack to another?** Here it may not. A coroutine catches its own
   exception and swaps back, and its caller throws again.
@@ -23,14 +33,11 @@
   `try` leaves those inside it.
 - A mark belongs to the frame that made it, so `setjmp` has to be inlined, and can't be a function.
 - A new stack has no frame to return from, so it finishes with `end_stack`.
-- If a swap or an `end_stack` has its token in sp, sp ends up holding the new token or 0, and not
-  the resumed stack's own sp.
 - A machine holds at most 2^30 suspended stacks, which is all that a token can name. Going past that
   would take about 100 GB, and panics as running out of memory does.
 - A violation's text lists at most 20 calls and 20 live tokens. Its fields have them all.
 - A site is named after the latest place at or before it, as in "parse+2", and code before the first
   place as in "address 2". Names aren't escaped, so a place that's itself called "parse+2" looks
   like that site. Their `address` fields tell them apart.
-- A return compares only the address. It doesn't check that sp is what it was at the call.
 - `halt` isn't counted in `steps`, though a run needs one step to spare to reach it.
 - A copy of a machine is a snapshot, with its own tokens to spend.
