@@ -93,8 +93,8 @@ rules are stated in the four files core/*rules.stet, and claimed in core/machine
   the rules below, and no other method changes a protected stack, a token or the history.
 - A run stops only when its steps are used up, at a halt, or at an instruction that breaks a rule,
   leaves memory or is past the end of the code. That instruction changes nothing.
-- Short of running out of memory, a run always ends, and the package can only panic at the run-time
-  checks named below.
+- Short of running out of memory, a run always ends, and can only panic at the run-time checks named
+  below. No index or conversion anywhere in the package can panic.
 
 **Calls and jumps**
 - No store changes a protected stack, running or suspended. Nor does any other instruction, apart
@@ -113,6 +113,7 @@ rules are stated in the four files core/*rules.stet, and claimed in core/machine
 - Unwinding only removes frames, and leaves just those that were live when the mark was made.
 - A mark ends when it or an earlier mark of its stack is used or dropped, or when its frame or its
   stack ends, and no sooner. Its token then never works again, and is never given to another mark.
+  A tail call is only a jump, so it doesn't end the frame or its marks.
 
 **Violations**
 - A violation has the right kind, instruction, step and stack, the expected and the actual address,
@@ -137,9 +138,11 @@ machine some other way.
   place that it names. That's proved only of the four that take a label.
 - A violation's text, and the names of its sites.
 - That a mark's token is never also a stack's token.
+- That building a program or printing a violation never reaches a call of `panic`.
 
 The control flow is also compared with a plain model, on random operations (tests/model.tests), and
-tried at a hundred thousand frames and millions of steps (tests/scale.tests, tests/runs.tests).
+tried at a hundred thousand frames, half a million places and millions of steps (tests/scale.tests,
+tests/runs.tests).
 
 These are checked at run time, and would panic: that the 64-bit counts of steps, marks and stacks
 don't overflow, that at most 2^30 stacks are suspended, and that the builder has kept track of each
