@@ -1,0 +1,81 @@
+// A token that's slightly off is refused, and is never taken for another token.
+
+import shadowcore { Builder, Machine }
+import ./helpers { next_violation }
+
+fn nested_marks(throw: fn(edit Builder)) -> Machine {
+  var code = Builder.new()
+  code.place("main")
+  code.mark(:r1, "outer")
+  code.mark(:r2, "inner")
+  throw(edit code)
+  for (handler, word) in [("outer", 1), ("inner", 2)] {
+    code.place(handler)
+    code.set(:r0, word)
+    code.output(:r0)
+    code.halt()
+  }
+
+  Machine.new(code.finish())
+}
+
+fn throwing_to_inner(slip: Int) -> Machine {
+  nested_marks((edit code) => {
+    code.add_constant(:r2, :r2, slip)
+    code.unwind(:r2)
+  })
+}
+
+test "an inner mark's token minus 1 doesn't throw to the outer handler" {
+  var machine = throwing_to_inner(-1)
+  violation = next_violation(edit machine)
+  expect violation.kind == :not_a_token and violation.at.name == "main+3"
+  expect violation.step == 3 and violation.stack == 0 and machine.output == []
+  expect violation.expected is :marks(marks)
+    and marks.map(mark => mark.target.name) == ["inner", "outer"]
+  expect violation.actual == :token(machine.register(:r2), none)
+
+  var exact = throwing_to_inner(0)
+  expect exact.run(100) == :halted and exact.output == [2]
+}
+
+test "a token with a flag in its low bit is refused, and works once the flag is cleared" {
+  var machine = nested_marks((edit code) => {
+    code.set(:r3, 1)
+    code.bit_xor(:r1, :r1, :r3)
+    code.unwind(:r1)
+  })
+
+  violation = next_violation(edit machine)
+  expect violation.kind == :not_a_token and violation.at.name == "main+4" and violation.step == 4
+  machine.set_register(:r1, machine.register(:r1) ^ 1)
+  expect machine.run(100) == :halted and machine.output == [1]
+}
+
+test "a spent token that's slightly off doesn't resume the stack that spent it" {
+  slip = each(1, 255, -1, -255, 0)
+  var code = Builder.new()
+  code.place("main")
+  code.set_address(:r0, "task")
+  code.set(:r3, 1000)
+  code.new_stack(:r1, entry: :r0, label: "co", sp: :r3)
+  code.move(:r2, :r1)
+  code.swap_stack(:r1)
+  code.halt()
+  code.place("task")
+  code.landing("co")
+  code.add_constant(:r2, :r2, slip)
+  code.swap_stack(:r2)
+  code.halt()
+  var machine = Machine.new(code.finish())
+  violation = next_violation(edit machine)
+  expect violation.at.name == "task+2" and violation.step == 7 and violation.stack == 1
+  expect violation.expected is :suspended_stacks([waiting]) and waiting.target.name == "main+5"
+  if slip == 0 {
+    expect violation.kind == :spent_token
+    expect violation.actual is :token(_, some(target)) and target.name == "task"
+  } else {
+    expect violation.kind == :not_a_token
+    expect violation.actual == :token(machine.register(:r2), none)
+  }
+}
