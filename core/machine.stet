@@ -7,7 +7,7 @@ import ./stack { Frame, Stack }
 import ./token as tokens
 import ./violation { Actual, Call, Event, Expected, Kind, Violation, Waiting }
 
-part explaining, mark_rules, ordinary_rules, rules, violation_rules
+part explaining, mark_rules, ordinary_rules, rules, token_rules, violation_rules
 
 pub type Machine {
   // The host may change memory and registers between runs, just as a bug or an attacker could.

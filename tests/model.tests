@@ -1,6 +1,6 @@
 // Compares the core with a plain model that's written from the rules in NOTES.md. The model forgets
 // nothing and reuses nothing: each frame has an identity, and each token has a record for good. It
-// doesn't know how tokens are written, only that each new one differs from all the others.
+// doesn't know how tokens are written, only that each new one is at least 256 from the others.
 
 import random
 import shadowcore { Builder, Kind, Machine, Outcome, Program }
@@ -186,6 +186,8 @@ fn Model.live_resumes(self) -> List<(Int, Int)> {
   })
 }
 
+fn Model.tokens(self) -> List<Int> { @marks.keys() + @resumes.keys() }
+
 // Where a token of either kind leads, on any stack, unless it's dead or was never given out.
 fn Model.live_target(self, token: Int) -> Int? {
   if @marks.get(token) is some(mark) and @is_live(mark) { return mark.handler }
@@ -203,8 +205,13 @@ fn operand(edit rng: random.Rng, model: Model, program: Program, operation: Oper
   }
 
   if rng.chance(0.6) and rng.choice(sensible) is some(word) { return word }
-  if rng.chance(0.8) and rng.choice(model.marks.keys() + model.resumes.keys()) is some(token) {
-    return if rng.chance(0.8) { token } else { token ^ (1 <<% rng.below(64)) }
+  if rng.chance(0.8) and rng.choice(model.tokens()) is some(token) {
+    if rng.chance(0.7) { return token }
+    return if rng.chance(0.6) {
+      token ^ (1 <<% rng.below(64))
+    } else {
+      token + rng.between(-255, 255)
+    }
   }
 
   rng.between(-2, 45)
@@ -253,7 +260,7 @@ fn compare(seed: u64, count: Int) -> Set<(Operation, Kind?)> {
     seen.add((operation, none))
     expect outcome == :out_of_steps
     if operation is :mark | :other_mark | :new_stack | :swap_stack {
-      expect not model.marks.has(given) and not model.resumes.has(given)
+      expect model.tokens().all(token => (given - token).abs() >= 256)
     }
 
     stack = predicted.stacks[predicted.running]
@@ -280,6 +287,8 @@ fn expect_violation(outcome: Outcome, kind: Kind, model: Model) {
   if violation.actual is :token(token, target) and model.live_target(token) is some(live) {
     expect target?.address == live
   }
+
+  if violation.actual is :token(word, some(_)) { expect model.tokens().has(word) }
 
   match violation.expected {
     :code(site) => expect site.address == return_addresses(stack)[0]

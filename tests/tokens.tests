@@ -79,3 +79,61 @@ test "a spent token that's slightly off doesn't resume the stack that spent it" 
     expect violation.actual == :token(machine.register(:r2), none)
   }
 }
+
+const token_users = ["unwind", "drop_mark", "swap_stack", "end_stack", "discard_stack"]
+
+// Makes nested marks, swaps to a generator and back, and outputs each token that it's given. It
+// then jumps through r14 to one of the token_users, which takes its token from r0.
+fn collecting_tokens(marks: Int, turns: Int) -> Builder {
+  var code = Builder.new()
+  for _ in 0..marks {
+    code.mark(:r1, "generator")
+    code.output(:r1)
+  }
+
+  code.set_address(:r1, "generator")
+  code.new_stack(:r1, entry: :r1, label: "entry", sp: :sp)
+  code.output(:r1)
+  for _ in 0..turns {
+    code.swap_stack(:r1)
+    code.output(:r1)
+  }
+
+  code.jump_computed(:r14, "user")
+  for name in token_users {
+    code.place(name)
+    code.landing("user")
+    match name {
+      "unwind" => code.unwind(:r0)
+      "drop_mark" => code.drop_mark(:r0)
+      "swap_stack" => code.swap_stack(:r0)
+      "end_stack" => code.end_stack(:r0)
+      else => code.discard_stack(:r0)
+    }
+  }
+
+  code.place("generator")
+  code.landing("entry")
+  code.place("yield")
+  code.output(:r1)
+  code.swap_stack(:r1)
+  code.jump("yield")
+  code
+}
+
+test "every word within 255 of a token is refused" {
+  set_time_limit(120s)
+  user = each(token_users)
+  var machine = Machine.new(collecting_tokens(300, 200).finish(), history_size: 0)
+  machine.set_register(:r14, machine.program.address_of(user) else panic("no {user}"))
+  expect next_violation(edit machine).at.name == "{user}+1" and machine.output.size == 701
+  for token in copy machine.output {
+    for slip in -255..=255 {
+      if slip == 0 { continue }
+      machine.set_register(:r0, token + slip)
+      expect machine.run(1) is :violation(violation)
+        and violation.kind == :not_a_token
+        and violation.actual == :token(token + slip, none)
+    }
+  }
+}
