@@ -1,11 +1,6 @@
 # Notes
 
 ## Open questions about the spec
-- **Should a token be secret?** Here it's an ordinary word that a program can copy, store and even
-  guess. A guess can only name a stack or a mark that's really waiting, and uses up its token. But
-  tokens count upward, so an off-by-one can go unreported: an inner mark's token minus 1 throws to
-  the outer handler, and a spent stack token plus 1 may resume a stack. Every machine gives out the
-  same ones. Scrambling them would catch such slips, and make them harder to read.
 - **Does a tail call end a frame?** Here it's just a jump, so the frame and its marks live on. If a
   function jumps away without dropping its mark, a later throw reaches its handler, with no
   violation. Catching that would take an instruction for tail calls.
@@ -27,17 +22,20 @@
 6. Control flow that keeps these rules is never refused.
 7. A violation changes nothing, and tells me the expected target, the actual one and the calls that
    led there.
+8. A word that's within 255 of a token, and isn't that token, never unwinds, drops a mark, or
+   resumes or ends a stack.
 
 ## Other rules
 - Using or dropping a mark also ends the marks that were made after it on that stack, as leaving a
   `try` leaves those inside it.
 - A mark belongs to the frame that made it, so `setjmp` has to be inlined, and can't be a function.
 - A new stack has no frame to return from, so it finishes with `end_stack`.
-- A machine holds at most 2^30 suspended stacks, which is all that a token can name. Going past that
-  would take about 100 GB, and panics as running out of memory does.
+- A machine has 2^30 slots for suspended stacks, which is all that a token can name. A slot that has
+  given out all of its tokens is never used again or freed, so a machine grows by about 100 bytes
+  for every 16 million swaps. Needing more slots would take about 100 GB, and panics as running out
+  of memory does.
 - A violation's text lists at most 20 calls and 20 live tokens. Its fields have them all.
 - A site is named after the latest place at or before it, as in "parse+2", and code before the first
   place as in "address 2". Names aren't escaped, so a place that's itself called "parse+2" looks
   like that site. Their `address` fields tell them apart.
 - `halt` isn't counted in `steps`, though a run needs one step to spare to reach it.
-- A copy of a machine is a snapshot, with its own tokens to spend.

@@ -84,9 +84,20 @@ carries on from where it last stopped, so `run(1)` takes a single step. Between 
 The core forgets a token once it's dead, so a violation says where that token led only if it's still
 in the history. If it isn't, run again with a larger `history_size`.
 
+### Tokens
+Any two tokens that a machine gives out differ by at least 256. So one that's off by 1 to 255, or
+has a flag left in its low bits, is refused as `not_a_token`, with no target. A bigger slip may
+still hit another token.
+
+Tokens are ordinary words, and aren't secret. The same run always gives the same ones, and two
+machines may give out the same ones. A copy of a machine is a snapshot, with its own to spend.
+
+In its life, a machine can give out 2^53 tokens for marks, and 2^54 - 2^30 for stacks (2^24 - 1 from
+each of 2^30 slots, which each hold one suspended stack at a time). It panics if it needs more.
+
 ## What's proved
 These hold for every program and every call of `run`, whatever is in memory and the registers. The
-rules are stated in the four files core/*rules.stet, and claimed in core/machine.stet.
+rules are stated in the five files core/*rules.stet, and most are claimed in core/machine.stet.
 
 **Runs**
 - A new machine has no frames, marks or tokens. A run does nothing but run instructions that keep
@@ -114,6 +125,9 @@ rules are stated in the four files core/*rules.stet, and claimed in core/machine
 - A mark ends when it or an earlier mark of its stack is used or dropped, or when its frame or its
   stack ends, and no sooner. Its token then never works again, and is never given to another mark.
   A tail call is only a jump, so it doesn't end the frame or its marks.
+- Any two tokens of a machine, of either kind, live or dead, differ by at least 256, and each is far
+  above any address. All five instructions that take a token refuse a word that's 1 to 255 away from
+  one, as `not_a_token` and with no target.
 
 **Violations**
 - A violation has the right kind, instruction, step and stack, the expected and the actual address,
@@ -137,16 +151,15 @@ machine some other way.
 - That each method of `Builder` adds the instruction of its name, with its operands, and notes the
   place that it names. That's proved only of the four that take a label.
 - A violation's text, and the names of its sites.
-- That a mark's token is never also a stack's token.
 - That building a program or printing a violation never reaches a call of `panic`.
 
 The control flow is also compared with a plain model, on random operations (tests/model.tests), and
 tried at a hundred thousand frames, half a million places and millions of steps (tests/scale.tests,
 tests/runs.tests).
 
-These are checked at run time, and would panic: that the 64-bit counts of steps, marks and stacks
-don't overflow, that at most 2^30 stacks are suspended, and that the builder has kept track of each
-place and label.
+These are checked at run time, and would panic: that the 64-bit counts of steps and stacks don't
+overflow, that the machine hasn't run out of tokens for marks or slots for stacks, and that the
+builder has kept track of each place and label.
 
 ## Speed
 In bench/main.stet, on one server core, an instruction takes 3 to 5 ns and a swap about 20 ns. A

@@ -46,7 +46,8 @@ fn Machine.refused_landing(self, target: Word, label: Label) -> Outcome {
 }
 
 fn Machine.refused_mark(self, token: Word) -> Outcome {
-  kind: Kind = if not tokens.first_mark <= token < @next_mark {
+  was_given = tokens.first_mark <= token < @next_mark and token % tokens.spacing == 0
+  kind: Kind = if not was_given {
     :not_a_token
   } else if @parking.handler_of(token) is not none {
     :foreign_mark

@@ -25,7 +25,8 @@ pub type Machine {
   next_mark: Word = tokens.first_mark,
   recent: History,
 }
-  claim @next_mark >= tokens.first_mark
+  claim tokens.first_mark <= @next_mark <= tokens.first_resume and @next_mark % tokens.spacing == 0
+  claim every entry in @recent.remembered() { entry.token % tokens.spacing == 0 }
   claim marks_were_given(@stack, @parking, @next_mark)
   claim marks_are_distinct(@stack, @parking)
   // Nothing that a program or its host does brings back a mark that has ended.
@@ -196,7 +197,7 @@ inline fn Machine.step(edit self, pc: Address) -> Address fails Stop {
   next
 }
 
-// A machine would have to run for centuries to get here.
+// A machine would have to do nothing but make marks for months to get here.
 fn counter_is_full() -> never { panic("a count of steps, marks or stacks has overflowed") }
 
 inline fn Machine.load(self, address: Word) -> Word fails Stop {
@@ -233,6 +234,8 @@ inline fn Machine.record(
   to: Address,
   token: Word = 0,
 ) -> ignorable Address {
+  proved require token % tokens.spacing == 0
+
   @recent.add(Entry { step: @steps, stack: @stack.number, action, from: @pc, to, token })
   to
 }
@@ -257,7 +260,8 @@ inline fn Machine.ret(edit self) -> Address fails Stop {
 // Returns the new mark's token.
 inline fn Machine.mark(edit self, handler: Address) -> Word {
   token = @next_mark
-  @next_mark = token.checked_add(1) else counter_is_full()
+  if token == tokens.first_resume { counter_is_full() }
+  @next_mark += tokens.spacing
   @stack.mark(token, handler, @register(:sp))
   @record(:mark, handler, token)
   token

@@ -40,7 +40,7 @@ spec fn revives_no_frame(before: Machine, after: Machine) -> Bool {
 // A new mark's token has never been given out before.
 spec fn gives_new_marks(before: Machine, after: Machine) -> Bool {
   :mark(into, _) = before.next_instruction() else return after.next_mark == before.next_mark
-  after.value(into) == before.next_mark and after.next_mark == before.next_mark + 1
+  after.value(into) == before.next_mark and after.next_mark == before.next_mark + tokens.spacing
 }
 
 // A mark lasts until its frame returns, or it or an earlier mark is used or dropped.
@@ -91,11 +91,14 @@ spec fn Machine.has_ended(self, token: Word) -> Bool {
 
 // The rest are for the claims on Machine, which may only read its private fields.
 
+// Whether this word was given to a mark, which may have ended since.
+spec fn mark_was_given(token: Word, next_mark: Word) -> Bool {
+  tokens.first_mark <= token < next_mark and token % tokens.spacing == 0
+}
+
 // Whether this token was given to a mark that's no longer on any stack.
 spec fn mark_has_ended(token: Word, running: Stack, parking: Parking, next_mark: Word) -> Bool {
-  tokens.first_mark <= token < next_mark
-    and not running.has_mark(token)
-    and not parking.has_mark(token)
+  mark_was_given(token, next_mark) and not running.has_mark(token) and not parking.has_mark(token)
 }
 
 // No mark has a token that's still to be given out.
@@ -119,7 +122,7 @@ spec fn marks_are_distinct(running: Stack, parking: Parking) -> Bool {
 }
 
 spec fn has_given_marks(stack: Stack, next_mark: Word) -> Bool {
-  every mark in stack.marks { tokens.first_mark <= mark.token < next_mark }
+  every mark in stack.marks { mark_was_given(mark.token, next_mark) }
 }
 
 spec fn share_no_mark(a: Stack, b: Stack) -> Bool {

@@ -3,16 +3,16 @@
 
 import ./code { Address, Word }
 import ./stack { Stack }
-import ./token as tokens { SlotIndex }
+import ./token as tokens { Generation, SlotIndex }
 
 // A slot that reaches this generation is never filled again, since starting over at 0 would revive
-// its old tokens.
-const retired: u32 = 0xffff_ffff
+// its old tokens. So each slot gives out 2^24 - 1 tokens, and all of them almost 2^54.
+const retired: Generation = tokens.generations - 1
 
 // Where a stack carries on is kept here with it, out of the program's reach.
 pub data Suspended { stack: Stack, pc: Address, sp: Word }
 
-type Slot { generation: u32, suspended: Suspended? }
+type Slot { generation: Generation, suspended: Suspended? }
 
 pub type Parking { slots: List<Slot> = [], vacant: List<SlotIndex> = [] }
   claim @slots.size <= tokens.max_slots
@@ -48,7 +48,7 @@ pub inline fn Parking.park(edit self, take suspended: Suspended) -> Word {
 
 fn Parking.add_slot(edit self) -> SlotIndex {
   // That many slots take about 100 GB, so this is treated like running out of memory.
-  index = SlotIndex.of(@slots.size) else panic("a machine can't hold more than 2^30 stacks")
+  index = SlotIndex.of(@slots.size) else panic("a machine has only 2^30 slots for stacks")
   @slots.push(Slot { generation: 0, suspended: none })
   index
 }

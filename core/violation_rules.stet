@@ -164,10 +164,9 @@ spec fn Machine.names(self, label: Label, name: Str) -> Bool {
 spec fn Machine.explains_mark(self, violation: Violation, token: Word) -> Bool {
   :token(refused, target) = violation.actual else return false
   :marks(listed) = violation.expected else return false
-  was_given = tokens.first_mark <= token < @next_mark
   kind: Kind = if @has_ended(token) {
     :expired_mark
-  } else if was_given {
+  } else if mark_was_given(token, @next_mark) {
     :foreign_mark
   } else {
     :not_a_token

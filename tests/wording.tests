@@ -60,7 +60,7 @@ test "a token that's used twice" {
   expect "{violation_of(code)}" == """
     spent_token at worker+1 (5), step 5, stack 1: the token has already been used
       expected: one of the suspended stacks:
-        token 0x4000000000000001, which leads to worker (4)
+        token 0x4000000000000100, which leads to worker (4)
       actual:   token 0x4000000000000000, which led to worker (4)
       calls in progress, innermost first: none
       history, oldest first:
