@@ -17,3 +17,20 @@ test "a slot is retired before its generation can wrap around" {
   expect parking.redeem(last) is none and parking.redeem(last + 1) is none
   expect parking.redeem(tokens.for_resuming(0, retired)) is none
 }
+
+test "a slot gives out 2^24 - 1 tokens before another is needed" {
+  set_time_limit(120s)
+  var parking = Parking.new(), given = 0
+  while parking.slots.size < 2 {
+    _ = parking.redeem(parking.park(any_stack()))
+    given += 1
+  }
+
+  expect given == 1 << 24
+}
+
+test "the last token of the last slot is a word like any other" {
+  last = tokens.for_resuming((1 << 30) - 1, retired - 1)
+  expect tokens.slot_and_generation(last) == ((1 << 30) - 1, retired - 1)
+  expect last.checked_add(255) is some(near) and tokens.slot_and_generation(near) is none
+}
