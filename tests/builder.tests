@@ -77,3 +77,62 @@ test "each of a thousand labels matches only its own landing" {
     }
   }
 }
+
+// Runs a program that should halt, and returns how many steps it took and its output.
+fn steps_and_output(code: Builder) -> (Int, List<Int>) {
+  var machine = Machine.new(code.finish())
+  expect machine.run(100) == :halted
+  (machine.steps, machine.output)
+}
+
+test "an unwind throws when its token is in r12" {
+  var code = Builder.new()
+  code.place("main")
+  code.mark(:r12, "catch")
+  code.unwind(:r12)
+  code.halt()
+  code.place("catch")
+  code.set(:r0, 2)
+  code.output(:r0)
+  code.halt()
+  expect steps_and_output(code) == (4, [2])
+}
+
+test "a stack is discarded without running when its token is in r9" {
+  var code = Builder.new()
+  code.place("main")
+  code.set_address(:r0, "task")
+  code.set(:r3, 1000)
+  code.new_stack(:r9, entry: :r0, label: "co", sp: :r3)
+  code.discard_stack(:r9)
+  code.halt()
+  code.place("task")
+  code.landing("co")
+  code.output(:r3)
+  code.halt()
+  expect steps_and_output(code) == (4, [])
+}
+
+test "a store keeps an offset of 4096" {
+  var code = Builder.new()
+  code.set(:r0, 7)
+  code.store(:r0, :r1, 4096)
+  code.load(:r2, :r1, 4096)
+  code.output(:r2)
+  code.load(:r2, :r1, 0)
+  code.output(:r2)
+  code.halt()
+  expect steps_and_output(code) == (6, [7, 0])
+}
+
+test "a call is still a call after two million instructions" {
+  var code = Builder.new()
+  code.jump("main")
+  for _ in 0..2_000_000 { code.halt() }
+  code.place("main")
+  code.call("f")
+  code.halt()
+  code.place("f")
+  code.ret()
+  expect steps_and_output(code) == (3, [])
+}
