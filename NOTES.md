@@ -24,6 +24,7 @@
    led there.
 8. A word that's within 255 of a token, and isn't that token, never unwinds, drops a mark, or
    resumes or ends a stack.
+9. The program that runs is the one that I built, instruction for instruction.
 
 ## Other rules
 - Using or dropping a mark also ends the marks that were made after it on that stack, as leaving a

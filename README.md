@@ -138,9 +138,12 @@ rules are stated in the five files core/*rules.stet, and most are claimed in cor
   computed jump, or an instruction that makes or uses a token.
 
 **The builder** (core/builder.stet)
+- A new builder is empty. Each method adds just the instruction of its name, with the operands and
+  the place or label that it was given, and leaves what was built before as it was. `move` adds an
+  `add_constant` of 0, `set_address` adds a `set`, and `place` only names the next instruction.
 - Labels with different names never match.
 - `finish` fails just when a place is missing or repeated. Otherwise it fills in the address of each
-  place that the builder noted, and changes nothing else.
+  place that an instruction names, and changes nothing else. A machine runs just that program.
 - `Program.address_of` gives each place's address, and none for any other name.
 
 The proofs stop at one machine: a copy is a snapshot, whose tokens can be spent again. They follow
@@ -148,8 +151,7 @@ The proofs stop at one machine: a copy is a snapshot, whose tokens can be spent 
 machine some other way.
 
 ## What's only tested
-- That each method of `Builder` adds the instruction of its name, with its operands, and notes the
-  place that it names. That's proved only of the four that take a label.
+- That the offset of a `load` or a `store` is 0 when it's left out.
 - A violation's text, and the names of its sites.
 - That building a program or printing a violation never reaches a call of `panic`.
 

@@ -38,7 +38,11 @@ pub type Builder {
       and @places == old @places
   }
 
-pub fn Builder.new() -> Builder { Builder {} }
+pub fn Builder.new() -> Builder {
+  claim result.instructions.is_empty() and result.places.is_empty()
+
+  Builder {}
+}
 
 // Names the next instruction. A name may be used before it's defined.
 pub fn Builder.place(edit self, name: Str) {
@@ -111,88 +115,151 @@ fn with_address(instruction: Instruction, address: Address) -> Instruction {
 }
 
 // Stops the machine, which then stays at this instruction.
-pub fn Builder.halt(edit self) { @instructions.push(:halt) }
+pub fn Builder.halt(edit self) {
+  claim @adds(old self, :halt)
 
-pub fn Builder.set(edit self, into: Register, value: Word) { @instructions.push(:set(into, value)) }
+  @instructions.push(:halt)
+}
+
+pub fn Builder.set(edit self, into: Register, value: Word) {
+  claim @adds(old self, :set(into, value))
+
+  @instructions.push(:set(into, value))
+}
 
 // Puts a place's address in a register.
 pub fn Builder.set_address(edit self, into: Register, place: Str) {
+  claim @adds_referring(old self, :set(into, 0), place)
+
   @add_referring(place, :set(into, 0))
 }
 
-pub fn Builder.move(edit self, into: Register, from: Register) { @add_constant(into, from, 0) }
+pub fn Builder.move(edit self, into: Register, from: Register) {
+  claim @adds(old self, :add_constant(into, from, 0))
+
+  @add_constant(into, from, 0)
+}
 
 pub fn Builder.add_constant(edit self, into: Register, a: Register, constant: Word) {
+  claim @adds(old self, :add_constant(into, a, constant))
+
   @instructions.push(:add_constant(into, a, constant))
 }
 
 pub fn Builder.add(edit self, into: Register, a: Register, b: Register) {
+  claim @adds(old self, :add(into, a, b))
+
   @instructions.push(:add(into, a, b))
 }
 
 pub fn Builder.subtract(edit self, into: Register, a: Register, b: Register) {
+  claim @adds(old self, :subtract(into, a, b))
+
   @instructions.push(:subtract(into, a, b))
 }
 
 pub fn Builder.multiply(edit self, into: Register, a: Register, b: Register) {
+  claim @adds(old self, :multiply(into, a, b))
+
   @instructions.push(:multiply(into, a, b))
 }
 
 pub fn Builder.bit_and(edit self, into: Register, a: Register, b: Register) {
+  claim @adds(old self, :bit_and(into, a, b))
+
   @instructions.push(:bit_and(into, a, b))
 }
 
 pub fn Builder.bit_or(edit self, into: Register, a: Register, b: Register) {
+  claim @adds(old self, :bit_or(into, a, b))
+
   @instructions.push(:bit_or(into, a, b))
 }
 
 pub fn Builder.bit_xor(edit self, into: Register, a: Register, b: Register) {
+  claim @adds(old self, :bit_xor(into, a, b))
+
   @instructions.push(:bit_xor(into, a, b))
 }
 
 // Reads the word at base + offset. Memory is addressed in words.
 pub fn Builder.load(edit self, into: Register, base: Register, offset: Word = 0) {
+  claim @adds(old self, :load(into, base, offset))
+
   @instructions.push(:load(into, base, offset))
 }
 
 // Writes the word at base + offset.
 pub fn Builder.store(edit self, value: Register, base: Register, offset: Word = 0) {
+  claim @adds(old self, :store(value, base, offset))
+
   @instructions.push(:store(value, base, offset))
 }
 
 // Writes the word below sp, and then lowers sp.
-pub fn Builder.push(edit self, value: Register) { @instructions.push(:push(value)) }
+pub fn Builder.push(edit self, value: Register) {
+  claim @adds(old self, :push(value))
+
+  @instructions.push(:push(value))
+}
 
 // Reads the word at sp, raises sp, and then sets the register.
-pub fn Builder.pop(edit self, into: Register) { @instructions.push(:pop(into)) }
+pub fn Builder.pop(edit self, into: Register) {
+  claim @adds(old self, :pop(into))
+
+  @instructions.push(:pop(into))
+}
 
 // Adds a word to the machine's output.
-pub fn Builder.output(edit self, value: Register) { @instructions.push(:output(value)) }
+pub fn Builder.output(edit self, value: Register) {
+  claim @adds(old self, :output(value))
 
-pub fn Builder.jump(edit self, place: Str) { @add_referring(place, :jump(0)) }
+  @instructions.push(:output(value))
+}
+
+pub fn Builder.jump(edit self, place: Str) {
+  claim @adds_referring(old self, :jump(0), place)
+
+  @add_referring(place, :jump(0))
+}
 
 pub fn Builder.jump_if_equal(edit self, a: Register, b: Register, place: Str) {
+  claim @adds_referring(old self, :jump_if_equal(a, b, 0), place)
+
   @add_referring(place, :jump_if_equal(a, b, 0))
 }
 
 pub fn Builder.jump_if_different(edit self, a: Register, b: Register, place: Str) {
+  claim @adds_referring(old self, :jump_if_different(a, b, 0), place)
+
   @add_referring(place, :jump_if_different(a, b, 0))
 }
 
 // Jumps if a < b, as signed numbers.
 pub fn Builder.jump_if_less(edit self, a: Register, b: Register, place: Str) {
+  claim @adds_referring(old self, :jump_if_less(a, b, 0), place)
+
   @add_referring(place, :jump_if_less(a, b, 0))
 }
 
 // Pushes the return address on both the ordinary stack and the protected one, and jumps.
-pub fn Builder.call(edit self, place: Str) { @add_referring(place, :call(0)) }
+pub fn Builder.call(edit self, place: Str) {
+  claim @adds_referring(old self, :call(0), place)
+
+  @add_referring(place, :call(0))
+}
 
 // Pops the return address from both stacks, and jumps there if the two copies are equal.
-pub fn Builder.ret(edit self) { @instructions.push(:ret) }
+pub fn Builder.ret(edit self) {
+  claim @adds(old self, :ret)
+
+  @instructions.push(:ret)
+}
 
 // Lets computed calls and jumps that ask for this label arrive here. Running it does nothing.
 pub fn Builder.landing(edit self, label: Str) {
   claim @instructions.last() is some(:landing(number)) and @names(number, label)
+  claim @references == old @references
 
   @instructions.push(:landing(@label(label)))
 }
@@ -202,6 +269,7 @@ pub fn Builder.call_computed(edit self, target: Register, label: Str) {
   claim @instructions.last() is some(:call_computed(register, number))
     and register == target
     and @names(number, label)
+  claim @references == old @references
 
   @instructions.push(:call_computed(target, @label(label)))
 }
@@ -211,6 +279,7 @@ pub fn Builder.jump_computed(edit self, target: Register, label: Str) {
   claim @instructions.last() is some(:jump_computed(register, number))
     and register == target
     and @names(number, label)
+  claim @references == old @references
 
   @instructions.push(:jump_computed(target, @label(label)))
 }
@@ -218,15 +287,25 @@ pub fn Builder.jump_computed(edit self, target: Register, label: Str) {
 // Begins a `try`: marks the current frame, and puts a token for unwinding to it in a register. The
 // mark ends when it's used or dropped, when an earlier mark is, or when its frame ends.
 pub fn Builder.mark(edit self, into: Register, handler: Str) {
+  claim @adds_referring(old self, :mark(into, 0), handler)
+
   @add_referring(handler, :mark(into, 0))
 }
 
 // Ends a `try` in which nothing was thrown.
-pub fn Builder.drop_mark(edit self, token: Register) { @instructions.push(:drop_mark(token)) }
+pub fn Builder.drop_mark(edit self, token: Register) {
+  claim @adds(old self, :drop_mark(token))
+
+  @instructions.push(:drop_mark(token))
+}
 
 // Throws: ends the frames that were entered since the mark, restores the sp that it was made with,
 // and jumps to its handler. The other registers keep their values.
-pub fn Builder.unwind(edit self, token: Register) { @instructions.push(:unwind(token)) }
+pub fn Builder.unwind(edit self, token: Register) {
+  claim @adds(old self, :unwind(token))
+
+  @instructions.push(:unwind(token))
+}
 
 // Makes a suspended stack with no frames, and puts its token in a register. It will start with
 // this sp at the address in `entry`, which has to be that of a landing with this label.
@@ -234,6 +313,7 @@ pub fn Builder.new_stack(edit self, into: Register, entry: Register, label: Str,
   claim @instructions.last() is some(:new_stack(a, b, c, number))
     and (a, b, c) == (into, entry, sp)
     and @names(number, label)
+  claim @references == old @references
 
   @instructions.push(:new_stack(into, entry, sp, @label(label)))
 }
@@ -241,14 +321,40 @@ pub fn Builder.new_stack(edit self, into: Register, entry: Register, label: Str,
 // Suspends the running stack, and resumes the one whose token is in the register. That spends the
 // token, and replaces it with one for the stack that was just suspended. Each stack has its own
 // sp, and the other registers keep their values.
-pub fn Builder.swap_stack(edit self, token: Register) { @instructions.push(:swap_stack(token)) }
+pub fn Builder.swap_stack(edit self, token: Register) {
+  claim @adds(old self, :swap_stack(token))
+
+  @instructions.push(:swap_stack(token))
+}
 
 // Like swap_stack, but ends the running stack with all its frames, and sets the register to 0.
-pub fn Builder.end_stack(edit self, token: Register) { @instructions.push(:end_stack(token)) }
+pub fn Builder.end_stack(edit self, token: Register) {
+  claim @adds(old self, :end_stack(token))
+
+  @instructions.push(:end_stack(token))
+}
 
 // Spends a token, and ends its stack without running it.
 pub fn Builder.discard_stack(edit self, token: Register) {
+  claim @adds(old self, :discard_stack(token))
+
   @instructions.push(:discard_stack(token))
+}
+
+// Whether this is the earlier builder with this instruction added, which `finish` will leave alone.
+spec fn Builder.adds(self, before: Builder, instruction: Instruction) -> Bool {
+  @instructions == before.instructions + [instruction] and @references == before.references
+}
+
+// The same, for an instruction whose address `finish` will fill in with that of this place.
+spec fn Builder.adds_referring(
+  self,
+  before: Builder,
+  instruction: Instruction,
+  place: Str,
+) -> Bool {
+  @instructions == before.instructions + [instruction]
+    and @references == before.references + [Reference { at: before.instructions.size, place }]
 }
 
 spec fn Builder.names(self, label: Label, name: Str) -> Bool {
