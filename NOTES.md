@@ -1,17 +1,7 @@
 # Notes
 
 ## Open questions about the spec
-- **Does a tail call end a frame?** Here it's just a jump, so the frame and its marks live on. If a
-  function jumps away without dropping its mark, a later throw reaches its handler, with no
-  violation. Catching that would take an instruction for tail calls.
-- **Should a return check sp too?** Here it compares only the address, so it goes ahead if sp has
-  been moved to other memory that holds a copy of that address.
-- **Should a token in sp be refused?** Here a swap or an `end_stack` accepts it, and leaves the new
-  token or 0 in sp. The resumed stack's own sp is lost, and its next push is what's refused.
-- **May a program read the protected stack?** Here it has no address, so it can't.
-- **May unwinding cross from one stack to another?** Here it may not. A coroutine catches its own
-  exception and swaps back, and its caller throws again.
-- **Is "call history" the calls in progress, or the latest ones?** A violation gives both.
+None.
 
 ## Rules that must always hold
 1. No store, to any address, changes my protected stack.

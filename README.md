@@ -47,7 +47,7 @@ return_mismatch at parse+2 (4), step 3, stack 0: the two copies of the return ad
 ```
 
 A `Violation` has all of that as fields too: `kind`, `at`, `step`, `stack`, `expected`, `actual`,
-`calls` and `history`.
+`calls` and `history`. It gives both the calls in progress and the latest events.
 
 demo/main.stet has a generator that throws, and four mistakes that the core catches. Build and run
 it with `stet build demo/main.stet -o tmp/demo && tmp/demo`.
@@ -76,6 +76,15 @@ instruction. Each of these is a method of `Builder`, and core/builder.stet has t
 | `output(value)`, `halt()` | Add a word to `machine.output`, or stop. |
 
 `place(name)` names the next instruction, and `finish()` fails if a name is missing or repeated.
+
+- A program can't read the protected stack.
+- A return compares the two addresses and doesn't check sp, since some runtimes move their stacks.
+- A jump ends no frame and no mark, even when it serves as a tail call. So drop a mark before you
+  jump away, or a later throw can still reach its handler.
+- Unwinding doesn't cross stacks. A coroutine catches its own exception and swaps back, and its
+  caller throws again.
+- A swap or an `end_stack` accepts a token that's kept in sp, and leaves the new token or 0 there.
+  The resumed stack's own sp is then lost.
 
 `Machine.new(program, memory_words: 65_536, history_size: 32)` shows the defaults. `run(max_steps)`
 carries on from where it last stopped, so `run(1)` takes a single step. Between runs you can change
