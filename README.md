@@ -95,7 +95,7 @@ in the history. If it isn't, run again with a larger `history_size`.
 
 ### Tokens
 Any two tokens that a machine gives out differ by at least 256. So one that's off by 1 to 255, or
-has a flag left in its low bits, is refused as `not_a_token`, with no target. A bigger slip may
+has a flag left in its low 8 bits, is refused as `not_a_token`, with no target. A bigger slip may
 still hit another token.
 
 Tokens are ordinary words, and aren't secret. The same run always gives the same ones, and two
@@ -161,6 +161,7 @@ machine some other way.
 
 ## What's only tested
 - That the offset of a `load` or a `store` is 0 when it's left out.
+- That a machine can give out as many tokens as "Tokens" says, which is tried at each limit's edge.
 - A violation's text, and the names of its sites.
 - That building a program or printing a violation never reaches a call of `panic`.
 
