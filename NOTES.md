@@ -15,6 +15,9 @@ None.
 8. A word that's within 255 of a token, and isn't that token, never unwinds, drops a mark, or
    resumes or ends a stack.
 9. The program that runs is the one that I built, instruction for instruction.
+10. A cause is true. It names the instruction that really did it, and never one that belongs to
+    another word or token.
+11. Tracing never changes what a program does, which tokens it gets, or where and why it's stopped.
 
 ## Other rules
 - Using or dropping a mark also ends the marks that were made after it on that stack, as leaving a
@@ -30,3 +33,7 @@ None.
   place as in "address 2". Names aren't escaped, so a place that's itself called "parse+2" looks
   like that site. Their `address` fields tell them apart.
 - `halt` isn't counted in `steps`, though a run needs one step to spare to reach it.
+- A word that was never a token has no cause, even with tracing on, since no instruction made it.
+- A forgotten token still has its target if the history has it.
+- Tracing keeps a word's writer when the host cuts that word off the end of memory. If the host puts
+  it back, it's judged by what it then holds, as any other word is.
