@@ -91,12 +91,13 @@ carries on from where it last stopped, so `run(1)` takes a single step. Between 
 `memory`, use `register` and `set_register`, and read `pc`, `steps`, `calls()` and `history()`.
 
 The core forgets a token once it's dead, so a violation says where that token led only if it's still
-in the history. If it isn't, run again with a larger `history_size`.
+in the history. If it isn't, run again with a larger `history_size`. For a word that was never a
+token of either kind, `actual` is `never_a_token`.
 
 ### Tokens
 Any two tokens that a machine gives out differ by at least 256. So one that's off by 1 to 255, or
-has a flag left in its low 8 bits, is refused as `not_a_token`, with no target. A bigger slip may
-still hit another token.
+has a flag left in its low 8 bits, is refused as `not_a_token`, and said to be never a token. A
+bigger slip may still hit another token.
 
 Tokens are ordinary words, and aren't secret. The same run always gives the same ones, and two
 machines may give out the same ones. A copy of a machine is a snapshot, with its own to spend.

@@ -46,8 +46,7 @@ fn Machine.refused_landing(self, target: Word, label: Label) -> Outcome {
 }
 
 fn Machine.refused_mark(self, token: Word) -> Outcome {
-  was_given = tokens.first_mark <= token < @next_mark and token % tokens.spacing == 0
-  kind: Kind = if not was_given {
+  kind: Kind = if not @is_mark_token(token) {
     :not_a_token
   } else if @parking.handler_of(token) is not none {
     :foreign_mark
@@ -59,14 +58,31 @@ fn Machine.refused_mark(self, token: Word) -> Outcome {
     Waiting { token: mark.token, target: @program.site(mark.handler) }
   })
 
-  @refusal(kind, :marks(marks), :token(token, @target_of(token)))
+  @refusal(kind, :marks(marks), @refused_word(token))
 }
 
 fn Machine.refused_resume(self, token: Word) -> Outcome {
   kind: Kind = if @parking.is_spent(token) { :spent_token } else { :not_a_token }
   stacks =
     @parking.waiting().map(((live, pc)) => Waiting { token: live, target: @program.site(pc) })
-  @refusal(kind, :suspended_stacks(stacks), :token(token, @target_of(token)))
+  @refusal(kind, :suspended_stacks(stacks), @refused_word(token))
+}
+
+fn Machine.refused_word(self, word: Word) -> Actual {
+  claim @describes_word(word, result)
+
+  if @is_token(word) { :token(word, @target_of(word)) } else { :never_a_token(word) }
+}
+
+// Whether this word has been given out as a token of either kind. It may have died since.
+fn Machine.is_token(self, word: Word) -> Bool {
+  claim result == @has_given(word)
+
+  @is_mark_token(word) or @parking.is_spent(word) or @parking.pc_of(word) is not none
+}
+
+fn Machine.is_mark_token(self, word: Word) -> Bool {
+  tokens.first_mark <= word < @next_mark and word % tokens.spacing == 0
 }
 
 // Returns where a refused token led. It may be live, but of the wrong kind or on another stack. The

@@ -43,7 +43,7 @@ pub proof fn near_misses_are_refused(machine: Machine, token: Word, word: Word, 
 
   claim not machine.may_step()
   claim if machine.is_explained_by(why) {
-    why.kind == :not_a_token and why.actual == :token(word, none)
+    why.kind == :not_a_token and why.actual == :never_a_token(word)
   }
 }
 

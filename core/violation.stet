@@ -32,6 +32,7 @@ pub type Actual =
   | code(Site)
   | landing(Site, Text)  // A landing with some other label.
   | token(Word, Site?)   // With where it led, unless that's no longer known.
+  | never_a_token(Word)  // A word that hasn't been given out as a token of either kind.
   | outside_memory(Word)
 
 // A call that hasn't ended yet.

@@ -162,7 +162,6 @@ spec fn Machine.names(self, label: Label, name: Str) -> Bool {
 
 // It lists the running stack's marks, with the newest first.
 spec fn Machine.explains_mark(self, violation: Violation, token: Word) -> Bool {
-  :token(refused, target) = violation.actual else return false
   :marks(listed) = violation.expected else return false
   kind: Kind = if @has_ended(token) {
     :expired_mark
@@ -173,8 +172,7 @@ spec fn Machine.explains_mark(self, violation: Violation, token: Word) -> Bool {
   }
 
   violation.kind == kind
-    and refused == token
-    and @knows_target(token, target)
+    and @describes_word(token, violation.actual)
     and listed.size == @stack.marks.size
     and every i, waiting in listed {
       mark = @stack.marks[listed.size - 1 - i]
@@ -184,18 +182,22 @@ spec fn Machine.explains_mark(self, violation: Violation, token: Word) -> Bool {
 
 // It lists the tokens that would have worked, and no others.
 spec fn Machine.explains_resume(self, violation: Violation, token: Word) -> Bool {
-  :token(refused, target) = violation.actual else return false
   :suspended_stacks(listed) = violation.expected else return false
   kind: Kind = if @parking.is_spent(token) { :spent_token } else { :not_a_token }
   violation.kind == kind
-    and refused == token
-    and @knows_target(token, target)
+    and @describes_word(token, violation.actual)
     and every waiting in listed {
       @parking.stack_for(waiting.token)?.pc == waiting.target.address
     }
     and every live: Word {
       if @parking.stack_for(live) is not none { listed.any(waiting => waiting.token == live) }
     }
+}
+
+// A refused word is called a token just when the machine has given it out.
+spec fn Machine.describes_word(self, word: Word, actual: Actual) -> Bool {
+  if not @has_given(word) { return actual == :never_a_token(word) }
+  actual is :token(refused, target) and refused == word and @knows_target(word, target)
 }
 
 // A refused token that's still live, whatever its kind or stack, is given with where it leads. A
@@ -206,7 +208,7 @@ spec fn Machine.knows_target(self, token: Word, target: Site?) -> Bool {
   }
 
   entries = @recent.remembered()
-  site = target else return token == 0 or every entry in entries { entry.token != token }
+  site = target else return every entry in entries { entry.token != token }
   any i in 0..entries.size {
     (entries[i].token, entries[i].to) == (token, site.address)
       and every later in i + 1..entries.size { entries[later].token != token }

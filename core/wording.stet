@@ -49,13 +49,16 @@ fn actual_text(actual: Actual) -> Text {
     :landing(site, label) => "{site_text(site)}, a landing labeled \"{label}\""
     :token(token, some(site)) => "{token_text(token)}, which led to {site_text(site)}"
     :token(token, none) => "{token_text(token)}, which isn't in the history"
+    :never_a_token(word) => "{word_text(word)}, which was never a token"
     :outside_memory(address) => "memory address {address}, which doesn't exist"
   }
 }
 
 fn site_text(site: Site) -> Text { "{site.name} ({site.address})" }
 
-fn token_text(token: Word) -> Text { "token 0x{u64.wrap(token).hex(1)}" }
+fn word_text(word: Word) -> Text { "0x{u64.wrap(word).hex(1)}" }
+
+fn token_text(token: Word) -> Text { "token {word_text(token)}" }
 
 fn call_text(call: Call) -> Text { "{site_text(call.to)}, called from {site_text(call.from)}" }
 

@@ -208,7 +208,7 @@ test "a token that's kept in sp is replaced there" {
   begin_coroutine(edit code)
   code.swap_stack(:sp)
   if is_ended {
-    expect violation_of(code).actual == :token(0, none)
+    expect violation_of(code).actual == :never_a_token(0)
   } else {
     expect output_of(code) == []
   }

@@ -288,7 +288,8 @@ fn expect_violation(outcome: Outcome, kind: Kind, model: Model) {
     expect target?.address == live
   }
 
-  if violation.actual is :token(word, some(_)) { expect model.tokens().has(word) }
+  if violation.actual is :token(word, _) { expect model.tokens().has(word) }
+  if violation.actual is :never_a_token(word) { expect not model.tokens().has(word) }
 
   match violation.expected {
     :code(site) => expect site.address == return_addresses(stack)[0]

@@ -33,7 +33,7 @@ test "an inner mark's token minus 1 doesn't throw to the outer handler" {
   expect violation.step == 3 and violation.stack == 0 and machine.output == []
   expect violation.expected is :marks(marks)
     and marks.map(mark => mark.target.name) == ["inner", "outer"]
-  expect violation.actual == :token(machine.register(:r2), none)
+  expect violation.actual == :never_a_token(machine.register(:r2))
 
   var exact = throwing_to_inner(0)
   expect exact.run(100) == :halted and exact.output == [2]
@@ -76,8 +76,17 @@ test "a spent token that's slightly off doesn't resume the stack that spent it" 
     expect violation.actual is :token(_, some(target)) and target.name == "task"
   } else {
     expect violation.kind == :not_a_token
-    expect violation.actual == :token(machine.register(:r2), none)
+    expect violation.actual == :never_a_token(machine.register(:r2))
   }
+}
+
+test "a word that's only going to be a token was never one" {
+  var machine = nested_marks((edit code) => {
+    code.add_constant(:r2, :r2, 256)
+    if each(true, false) { code.unwind(:r2) } else { code.swap_stack(:r2) }
+  })
+
+  expect next_violation(edit machine).actual == :never_a_token(machine.register(:r2))
 }
 
 const token_users = ["unwind", "drop_mark", "swap_stack", "end_stack", "discard_stack"]
@@ -133,7 +142,7 @@ test "every word within 255 of a token is refused" {
       machine.set_register(:r0, token + slip)
       expect machine.run(1) is :violation(violation)
         and violation.kind == :not_a_token
-        and violation.actual == :token(token + slip, none)
+        and violation.actual == :never_a_token(token + slip)
     }
   }
 }

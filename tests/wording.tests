@@ -96,7 +96,17 @@ test "a word that isn't a token" {
   code.unwind(:r0)
   text = "{violation_of(code)}"
   expect text.lines()[1] == "  expected: one of this stack's marks: none"
-  expect text.lines()[2] == "  actual:   token 0xffffffffffffffff, which isn't in the history"
+  expect text.lines()[2] == "  actual:   0xffffffffffffffff, which was never a token"
+}
+
+test "a dead token that the history has lost" {
+  var code = Builder.new()
+  code.mark(:r0, "handler")
+  code.place("handler")
+  code.unwind(:r0)
+  var machine = Machine.new(code.finish(), history_size: 0)
+  text = "{next_violation(edit machine)}"
+  expect text.lines()[2] == "  actual:   token 0x2000000000000000, which isn't in the history"
 }
 
 test "a long list of calls is cut short, and says so" {
