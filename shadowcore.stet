@@ -10,6 +10,7 @@ import ./core/builder
 import ./core/code
 import ./core/history
 import ./core/machine
+import ./core/tracer
 import ./core/violation
 
 pub type Word = code.Word
@@ -22,6 +23,7 @@ pub type BuildError = builder.BuildError
 
 pub type Machine = machine.Machine
 pub type Outcome = machine.Outcome
+pub type Tracing = tracer.Tracing
 
 pub type Violation = violation.Violation
 pub type Kind = violation.Kind
@@ -31,3 +33,9 @@ pub type Call = violation.Call
 pub type Waiting = violation.Waiting
 pub type Event = violation.Event
 pub type Action = history.Action
+
+pub type Cause = violation.Cause
+pub type BadReturn = violation.BadReturn
+pub type Writer = violation.Writer
+pub type Culprit = violation.Culprit
+pub type CulpritKind = violation.CulpritKind

@@ -30,8 +30,39 @@ fn Machine.refused_return(self) -> Outcome {
   }
 
   match @stack.frames.last() {
-    some(frame) => @refusal(:return_mismatch, :code(@program.site(frame.return_to)), actual)
+    some(frame) => {
+      @refusal(:return_mismatch, :code(@program.site(frame.return_to)), actual, @return_cause())
+    }
     none => @refusal(:return_without_call, :no_return, actual)
+  }
+}
+
+fn Machine.return_cause(self) -> Cause? {
+  tracer = try @tracer
+  sp = @register(:sp)
+  saved_at = tracer.saved_at[@stack.frames.size - 1]
+  bad_return = BadReturn { sp, saved_at, writer: @writer_of(tracer, sp) }
+  if sp == saved_at { :overwritten(bad_return) } else { :sp_moved(bad_return) }
+}
+
+// The host's changes aren't seen as they're made, so it's known by a value that nothing else wrote.
+fn Machine.writer_of(self, tracer: Tracer, address: Word) -> Writer? {
+  word = try @memory.get(address)
+  match tracer.writes.get(address) {
+    some(write) if write.value == word => :instruction(@culprit(write.by))
+    none if word == 0 => :never_written
+    else => :host
+  }
+}
+
+fn Machine.culprit(self, act: Act) -> Culprit {
+  Culprit {
+    kind: act.kind,
+    at: @program.site(act.pc),
+    step: act.step,
+    stack: act.stack,
+    calls: @calls_of(act.frames),
+    depth: act.depth,
   }
 }
 
@@ -95,7 +126,13 @@ fn Machine.target_of(self, token: Word) -> Site? {
   @history().last_where(event => event.token == token)?.to
 }
 
-fn Machine.refusal(self, kind: Kind, take expected: Expected, take actual: Actual) -> Outcome {
+fn Machine.refusal(
+  self,
+  kind: Kind,
+  take expected: Expected,
+  take actual: Actual,
+  take cause: Cause? = none,
+) -> Outcome {
   :violation(Violation {
     kind,
     at: @program.site(@pc),
@@ -105,5 +142,6 @@ fn Machine.refusal(self, kind: Kind, take expected: Expected, take actual: Actua
     actual,
     calls: @calls(),
     history: @history(),
+    cause,
   })
 }

@@ -5,9 +5,11 @@ import ./history { Action, Entry, History }
 import ./parking { Parking, Suspended }
 import ./stack { Frame, Stack }
 import ./token as tokens
+import ./tracer { Act, Tracer, Tracing, max_calls }
 import ./violation { Actual, Call, Event, Expected, Kind, Violation, Waiting }
+import ./violation { BadReturn, Cause, Culprit, CulpritKind, Writer }
 
-part explaining, mark_rules, ordinary_rules, rules, token_rules, violation_rules
+part explaining, mark_rules, ordinary_rules, rules, token_rules, tracing, violation_rules
 
 pub type Machine {
   // The host may change memory and registers between runs, just as a bug or an attacker could.
@@ -24,6 +26,7 @@ pub type Machine {
   next_stack: Int = 1,
   next_mark: Word = tokens.first_mark,
   recent: History,
+  tracer: Tracer?,
 }
   claim tokens.first_mark <= @next_mark <= tokens.first_resume and @next_mark % tokens.spacing == 0
   claim every entry in @recent.remembered() { entry.token % tokens.spacing == 0 }
@@ -64,11 +67,13 @@ type Stop =
   | bad_resume(Word)
 
 // Memory and registers start at zero, except for sp, which is just past the end of memory. The
-// machine remembers its last history_size events, to explain a violation with.
+// machine remembers its last history_size events, to explain a violation with. With tracing, it
+// also remembers enough to give a violation's cause.
 pub fn Machine.new(
   take program: Program,
   memory_words: Size = 65_536,
   history_size: Size = 32,
+  tracing: Tracing? = none,
 ) -> Machine {
   claim identical(result.program, old program) and result.pc == 0 and result.steps == 0
   claim result.stack.frames.size == 0 and result.stack.marks.size == 0
@@ -87,6 +92,7 @@ pub fn Machine.new(
     program,
     memory: List.filled(memory_words, 0),
     recent: History.new(history_size),
+    tracer: tracing.map(options => Tracer.new(options)),
   }
 
   machine.set_register(:sp, memory_words)
@@ -127,17 +133,31 @@ pub fn Machine.run(edit self, max_steps: Size) -> Outcome {
   claim never panics except [counter_is_full, Parking.add_slot, Program.label_name]
   claim terminates
 
+  stop = if @tracer.take() is some(taken) {
+    var tracer = taken
+    stopped = @run_traced(edit tracer, max_steps)
+    @tracer = tracer
+    stopped
+  } else {
+    @run_untraced(max_steps)
+  }
+
+  if stop is some(why) { @outcome_of(why) } else { :out_of_steps }
+}
+
+// Returns why it stopped, or none if it used all of its steps.
+inline fn Machine.run_untraced(edit self, max_steps: Size) -> Stop? {
   var pc: Address = @pc
   spec var trace = Trace { states: [self] }
   for done in 0..max_steps {
     invariant pc == @pc and @steps == old @steps + done
     invariant trace.leads(old self, self)
 
-    pc = @step(pc) catch stop { return @outcome_of(stop) }
+    pc = @step(pc) catch stop { return stop }
     spec trace = Trace { states: trace.states + [self] }
   }
 
-  :out_of_steps
+  none
 }
 
 // Runs one instruction and returns the new @pc, or fails and changes nothing. The caller passes @pc
@@ -313,7 +333,11 @@ inline fn Machine.end_stack(edit self, register: Register) -> Address fails Stop
 pub fn Machine.calls(self) -> List<Call> {
   claim @has_calls(result)
 
-  @stack.frames.reversed().map(frame => {
+  @calls_of(@stack.frames)
+}
+
+fn Machine.calls_of(self, frames: [Frame]) -> List<Call> {
+  frames.reversed().map(frame => {
     Call { from: @program.site(frame.return_to - 1), to: @program.site(frame.callee) }
   })
 }

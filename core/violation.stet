@@ -3,7 +3,7 @@
 import ./code { Site, Word }
 import ./history { Action }
 
-part wording
+part cause, wording
 
 // `meaning`, in wording.stet, has a sentence for each.
 pub type Kind =
@@ -54,4 +54,5 @@ pub data Violation {
   actual: Actual,
   calls: List<Call>,     // The innermost is first.
   history: List<Event>,  // The oldest is first.
+  cause: Cause? = none,  // Only with tracing on, for a return_mismatch.
 }

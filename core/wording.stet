@@ -13,6 +13,7 @@ pub Violation is Shown {
       "  actual:   {actual_text(@actual)}",
     ]
 
+    if @cause is some(cause) { lines.push("  cause:    {cause_text(cause)}") }
     lines.push("  calls in progress, innermost first:{shortened(@calls, call_text)}")
     lines.push("  history, oldest first:{indented(@history.map(event_text))}")
     lines.join("\n")
@@ -52,6 +53,36 @@ fn actual_text(actual: Actual) -> Text {
     :never_a_token(word) => "{word_text(word)}, which was never a token"
     :outside_memory(address) => "memory address {address}, which doesn't exist"
   }
+}
+
+fn cause_text(cause: Cause) -> Text {
+  match cause {
+    :overwritten(bad_return) => "overwritten: {bad_return_text(bad_return)}"
+    :sp_moved(bad_return) => "sp moved: {bad_return_text(bad_return)}"
+  }
+}
+
+fn bad_return_text(bad_return: BadReturn) -> Text {
+  addresses = "sp is {bad_return.sp}, and the return address was saved at {bad_return.saved_at}"
+  addresses + indented(match bad_return.writer {
+    some(:instruction(culprit)) => culprit_lines("the word at sp was written", culprit)
+    some(:host) => ["the word at sp was written by the host"]
+    some(:never_written) => ["the word at sp was never written"]
+    none => ["sp is outside memory, so there's no writer"]
+  })
+}
+
+fn culprit_lines(what_it_did: Str, culprit: Culprit) -> List<Text> {
+  who = "the {culprit.kind.name} at {site_text(culprit.at)}"
+  when = "step {culprit.step}, stack {culprit.stack}"
+  inside = if culprit.depth == 0 { "no calls" } else { "{culprit.depth.with_noun("call")}:" }
+  var lines: List<Text> = ["{what_it_did} by {who}, {when}, inside {inside}"]
+  for call in culprit.calls { lines.push("  {call_text(call)}") }
+  if culprit.depth > culprit.calls.size {
+    lines.push("  and {(culprit.depth - culprit.calls.size).with_commas()} more")
+  }
+
+  lines
 }
 
 fn site_text(site: Site) -> Text { "{site.name} ({site.address})" }

@@ -1,4 +1,4 @@
-import shadowcore { Builder, Machine, Violation }
+import shadowcore { Builder, Culprit, CulpritKind, Machine, Tracing, Violation }
 
 // Returns a machine with 64 words of memory, ready to run the program.
 pub fn machine_for(code: Builder) -> Machine { Machine.new(code.finish(), memory_words: 64) }
@@ -19,4 +19,14 @@ pub fn violation_of(code: Builder) -> Violation {
 pub fn next_violation(edit machine: Machine) -> Violation {
   :violation(violation) = machine.run(100_000) else panic("the program wasn't refused")
   violation
+}
+
+// Returns a machine that's tracing, and has no history to help it.
+pub fn traced(code: Builder, tracing: Tracing = Tracing {}) -> Machine {
+  Machine.new(code.finish(), history_size: 0, tracing: tracing)
+}
+
+// A culprit's kind, site, step, stack and depth.
+pub fn summary(culprit: Culprit) -> (CulpritKind, Text, Int, Int, Int) {
+  (culprit.kind, culprit.at.name, culprit.step, culprit.stack, culprit.depth)
 }
