@@ -37,5 +37,8 @@ pub type Action = history.Action
 pub type Cause = violation.Cause
 pub type BadReturn = violation.BadReturn
 pub type Writer = violation.Writer
+pub type BadToken = violation.BadToken
+pub type Ending = violation.Ending
+pub type Reason = violation.Reason
 pub type Culprit = violation.Culprit
 pub type CulpritKind = violation.CulpritKind

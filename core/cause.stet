@@ -5,6 +5,8 @@ part of violation
 pub type Cause =
   | overwritten(BadReturn)  // sp is where the call saved its return address.
   | sp_moved(BadReturn)
+  | token(BadToken)
+  | forgotten  // The token is dead, and isn't one of the `max_dead_tokens` that died latest.
 
 pub data BadReturn {
   sp: Word,
@@ -17,6 +19,23 @@ pub type Writer =
   | host
   | never_written
 
+pub data BadToken {
+  made: Culprit,   // A mark, a new_stack, or the swap_stack that suspended its stack.
+  ended: Ending?,  // A token that's on another stack, or of the wrong kind, may not have ended.
+}
+
+pub data Ending { by: Culprit, reason: Reason }
+
+// The first five are for a mark's token, and the last two for a stack's.
+pub type Reason =
+  | used
+  | dropped
+  | earlier_mark  // One was used or dropped, even if that also ended this mark's frame.
+  | frame_returned
+  | stack_ended  // By end_stack or discard_stack.
+  | resumed      // By swap_stack or end_stack.
+  | discarded
+
 // An instruction that ran, with the calls that were in progress on its stack just before.
 pub data Culprit {
   kind: CulpritKind,
@@ -28,4 +47,15 @@ pub data Culprit {
 }
 
 // A computed call counts as a `call`.
-pub type CulpritKind = store | push | call
+pub type CulpritKind =
+  | store
+  | push
+  | call
+  | ret
+  | mark
+  | drop_mark
+  | unwind
+  | new_stack
+  | swap_stack
+  | end_stack
+  | discard_stack

@@ -89,14 +89,14 @@ fn Machine.refused_mark(self, token: Word) -> Outcome {
     Waiting { token: mark.token, target: @program.site(mark.handler) }
   })
 
-  @refusal(kind, :marks(marks), @refused_word(token))
+  @refusal(kind, :marks(marks), @refused_word(token), @token_cause(token))
 }
 
 fn Machine.refused_resume(self, token: Word) -> Outcome {
   kind: Kind = if @parking.is_spent(token) { :spent_token } else { :not_a_token }
   stacks =
     @parking.waiting().map(((live, pc)) => Waiting { token: live, target: @program.site(pc) })
-  @refusal(kind, :suspended_stacks(stacks), @refused_word(token))
+  @refusal(kind, :suspended_stacks(stacks), @refused_word(token), @token_cause(token))
 }
 
 fn Machine.refused_word(self, word: Word) -> Actual {
@@ -117,13 +117,29 @@ fn Machine.is_mark_token(self, word: Word) -> Bool {
 }
 
 // Returns where a refused token led. It may be live, but of the wrong kind or on another stack. The
-// core forgets a token once it's dead, and then only the history can say.
+// core forgets a token once it's dead, and then only the tracer or the history can say.
 fn Machine.target_of(self, token: Word) -> Site? {
   claim @knows_target(token, result)
 
   live = @stack.handler_of(token) else @parking.handler_of(token) else @parking.pc_of(token)
   if live is some(address) { return @program.site(address) }
+  if @tracer is some(tracer) and tracer.death_of(token) is some(death) {
+    return @program.site(death.birth.target)
+  }
+
   @history().last_where(event => event.token == token)?.to
+}
+
+fn Machine.token_cause(self, token: Word) -> Cause? {
+  tracer = try @tracer
+  if not @is_token(token) { return none }
+  if tracer.live.get(token) is some(birth) {
+    return :token(BadToken { made: @culprit(birth.by), ended: none })
+  }
+
+  death = tracer.death_of(token) else return :forgotten
+  ended = Ending { by: @culprit(death.by), reason: death.reason }
+  :token(BadToken { made: @culprit(death.birth.by), ended })
 }
 
 fn Machine.refusal(

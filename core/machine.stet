@@ -7,7 +7,7 @@ import ./stack { Frame, Stack }
 import ./token as tokens
 import ./tracer { Act, Tracer, Tracing, max_calls }
 import ./violation { Actual, Call, Event, Expected, Kind, Violation, Waiting }
-import ./violation { BadReturn, Cause, Culprit, CulpritKind, Writer }
+import ./violation { BadReturn, BadToken, Cause, Culprit, CulpritKind, Ending, Reason, Writer }
 
 part explaining, mark_rules, ordinary_rules, rules, token_rules, tracing, violation_rules
 

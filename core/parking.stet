@@ -2,7 +2,7 @@
 // generation. Taking a stack out moves the generation on, which spends every copy of the token.
 
 import ./code { Address, Word }
-import ./stack { Stack }
+import ./stack { Mark, Stack }
 import ./token as tokens { Generation, SlotIndex }
 
 // A slot that reaches this generation is never filled again, since starting over at 0 would revive
@@ -114,6 +114,17 @@ pub fn Parking.handler_of(self, mark_token: Word) -> Address? {
   }
 
   none
+}
+
+// Returns the marks of the stack that a token would resume, if there is one.
+pub fn Parking.marks_of(self, token: Word) -> List<Mark> {
+  (index, generation) = tokens.slot_and_generation(token) else return []
+  slot = @slots.get(index) else return []
+  if slot.generation == generation and slot.suspended is some(suspended) {
+    suspended.stack.marks
+  } else {
+    []
+  }
 }
 
 // The stack that a token would resume.

@@ -97,6 +97,18 @@ pub fn Stack.handler_of(self, token: Word) -> Address? {
   @marks.first_where(mark => mark.token == token)?.handler
 }
 
+// Returns the marks of the innermost frame, with the oldest first.
+pub fn Stack.innermost_marks(self) -> List<Mark> {
+  last_outer = @marks.find_last_where(mark => mark.depth < @frames.size) else -1
+  copy @marks[last_outer + 1..]
+}
+
+// Returns the marks that are newer than the one with this token, with the oldest first.
+pub fn Stack.marks_after(self, token: Word) -> List<Mark> {
+  last_older = @marks.find_last_where(mark => mark.token <= token) else -1
+  copy @marks[last_older + 1..]
+}
+
 pub spec fn Stack.has_mark(self, token: Word) -> Bool {
   any mark in @marks { mark.token == token }
 }

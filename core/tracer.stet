@@ -2,11 +2,14 @@
 // here, and none in a frame or a stack, so that a machine that isn't tracing doesn't pay for it.
 
 import ./code { Address, Word }
-import ./stack { Frame }
-import ./violation { CulpritKind }
+import ./stack { Frame, Mark }
+import ./violation { CulpritKind, Reason }
 
 // Turns tracing on, when it's passed to `Machine.new`.
-pub data Tracing {}
+pub data Tracing {
+  // Every live token is remembered, and this many of those that died latest, of both kinds.
+  max_dead_tokens: Size = 65_536,
+}
 
 // Keeping only this many calls is what stops a deep one from costing more.
 pub const max_calls = 8
@@ -24,16 +27,27 @@ pub data Act {
 // The value is kept to tell whether the host has changed the word since.
 pub data Write { value: Word, by: Act }
 
+// Where a token leads, and what made it.
+pub data Birth { target: Address, by: Act }
+
+pub data Death { token: Word, birth: Birth, by: Act, reason: Reason }
+
 pub type Tracer {
+  pub readonly max_dead_tokens: Size,
   // The last write to each address that has had one.
   pub readonly writes: Map<Word, Write> = Map(),
   // Where each frame of the running stack saved its return address, with the innermost last.
   pub readonly saved_at: List<Word> = [],
   // The same for each suspended stack that has run, by its token.
   pub readonly suspended: Map<Word, List<Word>> = Map(),
+  pub readonly live: Map<Word, Birth> = Map(),
+  // The latest is last. Only a violation looks one up, so they don't need an index.
+  pub readonly dead: Deque<Death> = Deque(),
 }
 
-pub fn Tracer.new(_tracing: Tracing) -> Tracer { Tracer {} }
+pub fn Tracer.new(tracing: Tracing) -> Tracer {
+  Tracer { max_dead_tokens: tracing.max_dead_tokens }
+}
 
 pub fn Tracer.note_write(edit self, address: Word, value: Word, take by: Act) {
   @writes[address] = Write { value, by }
@@ -55,3 +69,26 @@ pub fn Tracer.swap_frames(edit self, spent: Word, given: Word) {
 }
 
 pub fn Tracer.discard_frames(edit self, token: Word) { @suspended.swap_remove(token) }
+
+pub fn Tracer.note_birth(edit self, token: Word, target: Address, take by: Act) {
+  @live[token] = Birth { target, by }
+}
+
+pub fn Tracer.note_death(edit self, token: Word, take by: Act, reason: Reason) {
+  birth = @live.swap_remove(token) else panic("every live token has a record")
+  @dead.push_back(Death { token, birth, by, reason })
+  if @dead.size > @max_dead_tokens { @dead.pop_front() }
+}
+
+// The marks die in order, so the oldest has to be first.
+pub fn Tracer.note_deaths(edit self, marks: [Mark], by: Act, reason: Reason) {
+  for mark in marks { @note_death(mark.token, by, reason) }
+}
+
+pub fn Tracer.death_of(self, token: Word) -> Death? {
+  for death in @dead {
+    if death.token == token { return death }
+  }
+
+  none
+}

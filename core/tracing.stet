@@ -22,24 +22,14 @@ fn Machine.step_traced(edit self, edit tracer: Tracer) fails Stop {
       @trace_write(edit tracer, :call, @register(:sp) -% 1)
       tracer.enter_frame(@register(:sp))
     }
-    :ret | :unwind(_) => {
-      @advance()
-      tracer.leave_frames(@stack.frames.size)
-    }
-    :swap_stack(token) => {
-      spent = @register(token)
-      @advance()
-      tracer.swap_frames(spent, @register(token))
-    }
-    :end_stack(token) => {
-      spent = @register(token)
-      @advance()
-      tracer.resume_frames(spent)
-    }
-    :discard_stack(token) => {
-      @advance()
-      tracer.discard_frames(@register(token))
-    }
+    :ret => @trace_ret(edit tracer)
+    :mark(into, handler) => @trace_birth(edit tracer, :mark, into, handler)
+    :drop_mark(token) => @trace_mark_use(edit tracer, :drop_mark, @register(token), :dropped)
+    :unwind(token) => @trace_mark_use(edit tracer, :unwind, @register(token), :used)
+    :new_stack(into, entry, _, _) => @trace_birth(edit tracer, :new_stack, into, @register(entry))
+    :swap_stack(token) => @trace_swap_stack(edit tracer, token)
+    :end_stack(token) => @trace_end_stack(edit tracer, @register(token))
+    :discard_stack(token) => @trace_discard_stack(edit tracer, @register(token))
     else => @advance()
   }
 }
@@ -49,6 +39,68 @@ fn Machine.trace_write(edit self, edit tracer: Tracer, kind: CulpritKind, addres
   by = @next_act(kind)
   @advance()
   tracer.note_write(address, @memory[address], by)
+}
+
+fn Machine.trace_ret(edit self, edit tracer: Tracer) fails Stop {
+  by = @next_act(:ret)
+  marks = @stack.innermost_marks()
+  @advance()
+  tracer.note_deaths(marks, by, :frame_returned)
+  tracer.leave_frames(@stack.frames.size)
+}
+
+fn Machine.trace_birth(
+  edit self,
+  edit tracer: Tracer,
+  kind: CulpritKind,
+  into: Register,
+  target: Word,
+) fails Stop {
+  by = @next_act(kind)
+  @advance()
+  tracer.note_birth(@register(into), target, by)
+}
+
+fn Machine.trace_mark_use(
+  edit self,
+  edit tracer: Tracer,
+  kind: CulpritKind,
+  token: Word,
+  reason: Reason,
+) fails Stop {
+  by = @next_act(kind)
+  later_marks = @stack.marks_after(token)
+  @advance()
+  tracer.note_death(token, by, reason)
+  tracer.note_deaths(later_marks, by, :earlier_mark)
+  tracer.leave_frames(@stack.frames.size)
+}
+
+fn Machine.trace_swap_stack(edit self, edit tracer: Tracer, register: Register) fails Stop {
+  by = @next_act(:swap_stack)
+  spent = @register(register)
+  @advance()
+  tracer.note_death(spent, by, :resumed)
+  tracer.note_birth(@register(register), by.pc + 1, by)
+  tracer.swap_frames(spent, @register(register))
+}
+
+fn Machine.trace_end_stack(edit self, edit tracer: Tracer, token: Word) fails Stop {
+  by = @next_act(:end_stack)
+  marks = copy @stack.marks
+  @advance()
+  tracer.note_deaths(marks, by, :stack_ended)
+  tracer.note_death(token, by, :resumed)
+  tracer.resume_frames(token)
+}
+
+fn Machine.trace_discard_stack(edit self, edit tracer: Tracer, token: Word) fails Stop {
+  by = @next_act(:discard_stack)
+  marks = @parking.marks_of(token)
+  @advance()
+  tracer.note_deaths(marks, by, :stack_ended)
+  tracer.note_death(token, by, :discarded)
+  tracer.discard_frames(token)
 }
 
 // `step` is inline, so this keeps it from being copied into each case.

@@ -54,5 +54,5 @@ pub data Violation {
   actual: Actual,
   calls: List<Call>,     // The innermost is first.
   history: List<Event>,  // The oldest is first.
-  cause: Cause? = none,  // Only with tracing on, for a return_mismatch.
+  cause: Cause? = none,  // Only with tracing on, for a return_mismatch or a refused token.
 }

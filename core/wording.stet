@@ -59,6 +59,8 @@ fn cause_text(cause: Cause) -> Text {
   match cause {
     :overwritten(bad_return) => "overwritten: {bad_return_text(bad_return)}"
     :sp_moved(bad_return) => "sp moved: {bad_return_text(bad_return)}"
+    :token(bad_token) => bad_token_text(bad_token)
+    :forgotten => "forgotten: the token died too long ago, so try a larger max_dead_tokens"
   }
 }
 
@@ -70,6 +72,22 @@ fn bad_return_text(bad_return: BadReturn) -> Text {
     some(:never_written) => ["the word at sp was never written"]
     none => ["sp is outside memory, so there's no writer"]
   })
+}
+
+fn bad_token_text(bad_token: BadToken) -> Text {
+  made = indented(culprit_lines("it was made", bad_token.made))
+  ended = bad_token.ended else return "the token hasn't ended{made}"
+  "{reason_text(ended.reason)}{made}{indented(culprit_lines("it was ended", ended.by))}"
+}
+
+table reason_text(reason: Reason) -> Str {
+  :used           => "used: the mark was already unwound to"
+  :dropped        => "dropped: the mark was dropped"
+  :earlier_mark   => "earlier mark: one that was made before this mark was used or dropped"
+  :frame_returned => "frame returned: the mark ended with its frame"
+  :stack_ended    => "stack ended: the mark ended with its stack"
+  :resumed        => "resumed: the token was spent to resume its stack"
+  :discarded      => "discarded: the token was spent to discard its stack"
 }
 
 fn culprit_lines(what_it_did: Str, culprit: Culprit) -> List<Text> {
