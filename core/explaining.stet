@@ -45,14 +45,11 @@ fn Machine.return_cause(self) -> Cause? {
   if sp == saved_at { :overwritten(bad_return) } else { :sp_moved(bad_return) }
 }
 
-// The host's changes aren't seen as they're made, so it's known by a value that nothing else wrote.
+// The host's changes aren't seen as they're made, so they're known by a value that nothing wrote.
 fn Machine.writer_of(self, tracer: Tracer, address: Word) -> Writer? {
   word = try @memory.get(address)
-  match tracer.writes.get(address) {
-    some(write) if write.value == word => :instruction(@culprit(write.by))
-    none if word == 0 => :never_written
-    else => :host
-  }
+  write = tracer.writes.get(address) else return if word == 0 { :never_written } else { :host }
+  if write.value == word { :instruction(@culprit(write.by)) } else { :host }
 }
 
 fn Machine.culprit(self, act: Act) -> Culprit {

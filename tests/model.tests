@@ -1,17 +1,23 @@
 // Compares the core with a plain model that's written from the rules in NOTES.md. The model forgets
 // nothing and reuses nothing: each frame has an identity, and each token has a record for good. It
 // doesn't know how tokens are written, only that each new one is at least 256 from the others.
+// It finds a cause by searching a log of every operation.
 
 import random
 import shadowcore { Builder, Kind, Machine, Outcome, Program }
+import shadowcore {
+  BadReturn, BadToken, Call, Cause, Culprit, CulpritKind, Ending, Reason, Tracing,
+}
+import shadowcore { Violation, Writer }
 
-// One instruction, whose operand is r0. A store writes r1, and a new stack's sp is r1.
+// One instruction, whose operand is r0. A store or a push writes r1, and a new stack's sp is r1.
 type Operation =
   | call
   | call_computed
   | jump_computed
   | ret
   | store
+  | push
   | mark
   | other_mark
   | drop_mark
@@ -37,6 +43,7 @@ fn puppet() -> Program {
       :jump_computed => code.jump_computed(:r0, "function")
       :ret => code.ret()
       :store => code.store(:r1, :r0)
+      :push => code.push(:r1)
       :mark => code.mark(:r0, "after mark")
       :other_mark => code.mark(:r0, "after other_mark")
       :drop_mark => code.drop_mark(:r0)
@@ -60,12 +67,16 @@ fn puppet() -> Program {
 
 fn address(program: Program, name: Str) -> Int { program.address_of(name) else panic("no {name}") }
 
-data ModelFrame { id: Int, return_to: Int }
+data ModelFrame { id: Int, return_to: Int, callee: Int = -1, saved_at: Int = -1 }
 
 // The first frame stands for the code that nothing called.
 data ModelStack { frames: List<ModelFrame>, pc: Int, sp: Int }
 data ModelMark { stack: Int, frame: Int, handler: Int, sp: Int, made: Int, is_used: Bool = false }
 data ModelResume { stack: Int, is_used: Bool = false }
+
+// An operation that ran, with the address and value that it wrote, the token that it made and where
+// that leads, and the tokens that it ended, in order.
+data Logged { culprit: Culprit, wrote: (Int, Int)?, made: (Int, Int)?, ended: List<(Int, Reason)> }
 
 data Model {
   memory: List<Int> = List.filled(memory_words, 0),
@@ -74,6 +85,7 @@ data Model {
   marks: Map<Int, ModelMark> = Map(),
   resumes: Map<Int, ModelResume> = Map(),
   clock: Int = 0,
+  log: List<Frozen<Logged>> = [],
 }
 
 fn bottom(id: Int) -> ModelFrame { ModelFrame { id, return_to: -1 } }
@@ -83,7 +95,7 @@ fn Model.is_live(self, mark: ModelMark) -> Bool {
 }
 
 fn Model.store(edit self, at: Int, value: Int) fails Kind {
-  if at < 0 or at >= memory_words { fail :bad_address }
+  if at < 0 or at >= @memory.size { fail :bad_address }
   @memory[at] = value
 }
 
@@ -92,7 +104,7 @@ fn Model.call(edit self, target: Int) fails Kind {
   @store(@stacks[@running].sp - 1, return_to)
   edit stack = @stacks[@running]
   stack.sp -= 1
-  stack.frames.push(ModelFrame { id: @clock, return_to })
+  stack.frames.push(ModelFrame { id: @clock, return_to, callee: target, saved_at: stack.sp })
   stack.pc = target
 }
 
@@ -142,6 +154,10 @@ fn Model.apply(edit self, program: Program, operation: Operation, r0: Int, r1: I
     :jump_computed => @stacks[here].pc = r0
     :ret => @ret()
     :store => @store(r0, r1)
+    :push => {
+      @store(@stacks[here].sp - 1, r1)
+      @stacks[here].sp -= 1
+    }
     :mark | :other_mark => {
       stack = @stacks[here]
       frame = stack.frames[stack.frames.size - 1].id
@@ -194,6 +210,123 @@ fn Model.live_target(self, token: Int) -> Int? {
   @live_resumes().first_where(live => live.0 == token)?.1
 }
 
+// Logs an operation, by what has changed since `before`.
+fn Model.note(
+  edit self,
+  before: Model,
+  program: Program,
+  operation: Operation,
+  r0: Int,
+  step: Int,
+) {
+  kind: CulpritKind = match operation {
+    :jump_computed => return
+    :call_computed => :call
+    :other_mark => :mark
+    else => CulpritKind.from_name(operation.name) else panic("no {operation.name}")
+  }
+
+  stack = before.stacks[before.running]
+  calls = stack.frames[1..].reversed().map(frame => {
+    Call { from: program.site(frame.return_to - 1), to: program.site(frame.callee) }
+  })
+
+  culprit = Culprit {
+    kind,
+    at: program.site(address(program, operation.name) + 1),
+    step,
+    stack: before.running,
+    calls: copy calls.first_items(8),
+    depth: calls.size,
+  }
+
+  written: Int? = match kind {
+    :store => r0
+    :push | :call => stack.sp - 1
+    else => none
+  }
+
+  var ended = List<(Int, Reason)>()
+  for token, mark in before.marks {
+    if not before.is_live(mark) or @is_live(@marks[token]) { continue }
+    ended.push(
+      (
+        token,
+        match kind {
+          :ret => :frame_returned
+          :end_stack | :discard_stack => :stack_ended
+          :unwind if token == r0 => :used
+          :drop_mark if token == r0 => :dropped
+          else => :earlier_mark
+        },
+      )
+    )
+  }
+
+  for token, resume in before.resumes {
+    if resume.is_used or not @resumes[token].is_used { continue }
+    ended.push((token, if kind == :discard_stack { :discarded } else { :resumed }))
+  }
+
+  token = if @marks.size > before.marks.size {
+    @marks.keys().last()
+  } else {
+    @resumes.keys().get(before.resumes.size)
+  }
+
+  made = token.map(word => (word, @live_target(word) else panic("a new token is live")))
+  @log.push(Frozen.of(Logged { culprit, wrote: written.map(at => (at, @memory[at])), made, ended }))
+}
+
+fn Model.writer(self, at: Int) -> Writer? {
+  word = try @memory.get(at)
+  last = @log.last_where(logged => logged.wrote?.0 == at) else {
+    return if word == 0 { :never_written } else { :host }
+  }
+
+  if last.wrote?.1 == word { :instruction(last.culprit) } else { :host }
+}
+
+fn Model.return_cause(self) -> Cause {
+  stack = @stacks[@running]
+  saved_at = stack.frames[stack.frames.size - 1].saved_at
+  bad_return = BadReturn { sp: stack.sp, saved_at, writer: @writer(stack.sp) }
+  if stack.sp == saved_at { :overwritten(bad_return) } else { :sp_moved(bad_return) }
+}
+
+// Returns the violation that a machine that's tracing should give, from that of one that isn't.
+fn Model.with_cause(self, violation: Violation, program: Program, tracing: Tracing) -> Violation {
+  if violation.kind == :return_mismatch { return Violation { ..violation, cause: @return_cause() } }
+  :token(token, _) = violation.actual else return violation
+  deaths = @log.flat_map(logged => logged.ended.map(((dead, reason)) => (dead, reason, logged)))
+  death = deaths.last_items(tracing.max_dead_tokens).first_where(each => each.0 == token)
+  if death is none and @live_target(token) is none {
+    return Violation { ..violation, cause: :forgotten }
+  }
+
+  maker = @log.first_where(logged => logged.made?.0 == token) else panic("nothing made it")
+  ended = death.map(((_, reason, logged)) => Ending { by: logged.culprit, reason })
+  Violation {
+    ..violation,
+    actual: :token(token, maker.made.map(((_, target)) => program.site(target))),
+    cause: :token(BadToken { made: maker.culprit, ended }),
+  }
+}
+
+// Changes sp, a word near it, or the size of memory, as a host may between runs.
+fn meddle(edit rng: random.Rng, edit model: Model) {
+  at = model.stacks[model.running].sp + rng.between(-1, 1)
+  if rng.chance(0.3) {
+    model.stacks[model.running].sp = at
+  } else if rng.chance(0.6) and 0 <= at < model.memory.size {
+    model.memory[at] = rng.below(3)
+  } else {
+    size = memory_words + rng.between(-2, 2)
+    model.memory.truncate(size)
+    model.memory.grow_to(size, rng.below(2))
+  }
+}
+
 // Chooses r0. It's usually sensible, so that runs get deep, and otherwise it's an old token, a near
 // miss or an address.
 fn operand(edit rng: random.Rng, model: Model, program: Program, operation: Operation) -> Int {
@@ -230,35 +363,79 @@ fn visible(machine: Machine) -> (Int, Int, Int, Int, List<Int>, List<Int>, List<
   )
 }
 
-// Tries random operations on both, and returns each operation with how it ended.
-fn compare(seed: u64, count: Int) -> Set<(Operation, Kind?)> {
+// Returns a copy of the machine that's about to run the operation. A refused instruction can't be
+// skipped, so each is tried on a copy.
+fn poised(machine: Machine, operation: Operation, r0: Int, r1: Int) -> Machine {
+  var trial = copy machine
+  trial.set_register(:r14, address(trial.program, operation.name))
+  trial.set_register(:r0, r0)
+  trial.set_register(:r1, r1)
+  expect trial.run(2) == :out_of_steps
+  trial
+}
+
+// Each operation with how it ended, and each sort of cause.
+data Seen { endings: Set<(Operation, Kind?)> = Set(), causes: Set<Text> = Set() }
+
+fn sort_of(cause: Cause) -> Text {
+  match cause {
+    :overwritten(bad_return) => "overwritten, {sort_of_writer(bad_return.writer)}"
+    :sp_moved(bad_return) => "sp moved, {sort_of_writer(bad_return.writer)}"
+    :token(token) => token.ended.map(end => "{end.by.kind.name}, {end.reason.name}") else "live"
+    :forgotten => "forgotten"
+  }
+}
+
+fn sort_of_writer(writer: Writer?) -> Str {
+  match writer {
+    some(:instruction(culprit)) => culprit.kind.name
+    some(:host) => "host"
+    some(:never_written) => "never written"
+    none => "no writer"
+  }
+}
+
+// Tries random operations on the model, a machine, and its twin that's tracing.
+fn compare(seed: u64, count: Int, edit seen: Seen) {
   program = puppet()
-  var rng = random.new(seed), seen = Set<(Operation, Kind?)>()
+  var rng = random.new(seed)
   var machine = Machine.new(program, memory_words, history_size: 3), model = Model {}
+  tracing = Tracing { max_dead_tokens: if rng.chance(0.5) { rng.below(12) } else { 65_536 } }
+  var twin = Machine.new(program, memory_words, history_size: 3, tracing: tracing)
   weights = Operation.all.map(_ => rng.float() + 0.1)
   for _ in 0..count {
+    if rng.chance(0.04) {
+      meddle(edit rng, edit model)
+      machine.memory = model.memory
+      twin.memory = model.memory
+      machine.set_register(:sp, model.stacks[model.running].sp)
+      twin.set_register(:sp, model.stacks[model.running].sp)
+    }
+
     operation = Operation.all[rng.weighted(weights) else panic("no weights")]
     r0 = operand(edit rng, model, program, operation)
     r1 = rng.below(memory_words + 2)
-
-    // A refused instruction can't be skipped, so each is tried on a copy.
-    var trial = copy machine, predicted = copy model
-    trial.set_register(:r14, address(program, operation.name))
-    trial.set_register(:r0, r0)
-    trial.set_register(:r1, r1)
-    expect trial.run(2) == :out_of_steps
+    var trial = poised(machine, operation, r0, r1), traced = poised(twin, operation, r0, r1)
+    var predicted = copy model
     before = visible(trial)
     outcome = trial.run(1)
+    traced_outcome = traced.run(1)
+    expect visible(traced) == visible(trial)
     given = trial.register(:r0)
     predicted.apply(program, operation, r0, r1, given) catch kind {
-      seen.add((operation, kind))
+      seen.endings.add((operation, kind))
       expect_violation(outcome, kind, model)
       expect visible(trial) == before and trial.run(1) == outcome
+      :violation(violation) = outcome else panic("it was refused")
+      explained = model.with_cause(violation, program, tracing)
+      expect traced_outcome == :violation(explained) and traced.run(1) == traced_outcome
+      if explained.cause is some(cause) { seen.causes.add(sort_of(cause)) }
       continue
     }
 
-    seen.add((operation, none))
-    expect outcome == :out_of_steps
+    seen.endings.add((operation, none))
+    expect outcome == :out_of_steps and traced_outcome == :out_of_steps
+    predicted.note(model, program, operation, r0, trial.steps - 1)
     if operation is :mark | :other_mark | :new_stack | :swap_stack {
       expect model.tokens().all(token => (given - token).abs() >= 256)
     }
@@ -267,12 +444,14 @@ fn compare(seed: u64, count: Int) -> Set<(Operation, Kind?)> {
     expect trial.pc == stack.pc and trial.register(:sp) == stack.sp
     expect trial.memory == predicted.memory
     expect trial.calls().map(call => call.from.address + 1) == return_addresses(stack)
-    if trial.pc == address(program, "function") { expect trial.run(1) == :out_of_steps }
+    if trial.pc == address(program, "function") {
+      expect trial.run(1) == :out_of_steps and traced.run(1) == :out_of_steps
+    }
+
     machine = trial
+    twin = traced
     model = predicted
   }
-
-  seen
 }
 
 fn return_addresses(stack: ModelStack) -> List<Int> {
@@ -282,7 +461,7 @@ fn return_addresses(stack: ModelStack) -> List<Int> {
 fn expect_violation(outcome: Outcome, kind: Kind, model: Model) {
   :violation(violation) = outcome else panic("the core allowed a {kind.name}")
   stack = model.stacks[model.running]
-  expect violation.kind == kind and violation.stack == model.running
+  expect violation.kind == kind and violation.stack == model.running and violation.cause is none
   expect violation.calls.map(call => call.from.address + 1) == return_addresses(stack)
   if violation.actual is :token(token, target) and model.live_target(token) is some(live) {
     expect target?.address == live
@@ -304,11 +483,29 @@ fn expect_violation(outcome: Outcome, kind: Kind, model: Model) {
   }
 }
 
-test "the core agrees with the model" (seed: u64) { _ = compare(seed, 300) }
+test "the core agrees with the model" (seed: u64) {
+  var seen = Seen {}
+  compare(seed, 300, edit seen)
+}
 
-test "the comparison reaches every way that an operation can end" {
-  var seen = Set<(Operation, Kind?)>()
-  for seed in 0..20 { seen.add_all(compare(u64(seed), 300)) }
-  expect Operation.all.all(operation => seen.has((operation, none)))
-  expect Kind.all.all(kind => kind == :end_of_code or seen.any(ending => ending.1 == kind))
+test "the comparison reaches every way that an operation can end, and every sort of cause" {
+  var seen = Seen {}
+  for seed in 0..100 { compare(u64(seed), 300, edit seen) }
+  expect Operation.all.all(operation => seen.endings.has((operation, none)))
+  expect Kind.all.all(kind => kind == :end_of_code or seen.endings.any(ending => ending.1 == kind))
+  for writer in ["store", "push", "call", "host", "no writer"] {
+    expect seen.causes.has("overwritten, {writer}") and seen.causes.has("sp moved, {writer}")
+  }
+
+  for sort in ["sp moved, never written", "live", "forgotten"] { expect seen.causes.has(sort) }
+  for (by, reasons) in [
+    ("unwind", ["used", "earlier_mark"]),
+    ("drop_mark", ["dropped", "earlier_mark"]),
+    ("end_stack", ["resumed", "stack_ended"]),
+    ("discard_stack", ["discarded", "stack_ended"]),
+  ] {
+    for reason in reasons { expect seen.causes.has("{by}, {reason}") }
+  }
+
+  expect seen.causes.has("ret, frame_returned") and seen.causes.has("swap_stack, resumed")
 }
