@@ -1,6 +1,6 @@
-// Times the core on each kind of control flow, and at large sizes.
+// Times the core on each kind of control flow, and at large sizes, with tracing off and then on.
 
-import shadowcore { Builder, Machine }
+import shadowcore { Builder, Machine, Tracing }
 
 // Repeats some instructions and then halts. It counts down in r14, and r13 has to stay 0.
 fn repeat(edit code: Builder, times: Int, body: fn(edit Builder)) {
@@ -98,8 +98,26 @@ fn overflow() -> Builder {
   code
 }
 
+// Stores in a loop, inside this many calls.
+fn stores(depth: Int) -> Builder {
+  var code = Builder.new()
+  code.set(:r0, depth)
+  code.place("descend")
+  code.jump_if_equal(:r0, :r13, "bottom")
+  code.add_constant(:r0, :r0, -1)
+  code.call("descend")
+  code.place("bottom")
+  repeat(edit code, 20_000_000, (edit body) => body.store(:r14, :r0))
+  code
+}
+
 fn time(name: Str, code: Builder) {
-  var machine = Machine.new(code.finish(), memory_words: 1_000_000)
+  time_once(name, code, none)
+  time_once("{name}, traced", code, Tracing {})
+}
+
+fn time_once(name: Str, code: Builder, tracing: Tracing?) {
+  var machine = Machine.new(code.finish(), memory_words: 1_000_000, tracing: tracing)
   start = Clock.monotonic()
   outcome = machine.run(1_000_000_000)
   elapsed = Clock.monotonic() - start
@@ -121,4 +139,5 @@ fn main() {
   time("swaps", swaps())
   time("many stacks", many_stacks())
   time("overflow", overflow())
+  for depth in [0, 1, 8, 100_000] { time("stores at depth {depth}", stores(depth)) }
 }

@@ -133,31 +133,19 @@ pub fn Machine.run(edit self, max_steps: Size) -> Outcome {
   claim never panics except [counter_is_full, Parking.add_slot, Program.label_name]
   claim terminates
 
-  stop = if @tracer.take() is some(taken) {
-    var tracer = taken
-    stopped = @run_traced(edit tracer, max_steps)
-    @tracer = tracer
-    stopped
-  } else {
-    @run_untraced(max_steps)
-  }
+  if @tracer is not none { return @run_traced(max_steps) }
 
-  if stop is some(why) { @outcome_of(why) } else { :out_of_steps }
-}
-
-// Returns why it stopped, or none if it used all of its steps.
-inline fn Machine.run_untraced(edit self, max_steps: Size) -> Stop? {
   var pc: Address = @pc
   spec var trace = Trace { states: [self] }
   for done in 0..max_steps {
     invariant pc == @pc and @steps == old @steps + done
     invariant trace.leads(old self, self)
 
-    pc = @step(pc) catch stop { return stop }
+    pc = @step(pc) catch stop { return @outcome_of(stop) }
     spec trace = Trace { states: trace.states + [self] }
   }
 
-  none
+  :out_of_steps
 }
 
 // Runs one instruction and returns the new @pc, or fails and changes nothing. The caller passes @pc

@@ -3,13 +3,17 @@
 
 part of machine
 
-// Returns why it stopped, or none if it used all of its steps.
-fn Machine.run_traced(edit self, edit tracer: Tracer, max_steps: Size) -> Stop? {
+fn Machine.run_traced(edit self, max_steps: Size) -> Outcome {
+  var tracer = @tracer.take() else panic("the machine is tracing")
   for _ in 0..max_steps {
-    @step_traced(edit tracer) catch stop { return stop }
+    @step_traced(edit tracer) catch stop {
+      @tracer = tracer
+      return @outcome_of(stop)
+    }
   }
 
-  none
+  @tracer = tracer
+  :out_of_steps
 }
 
 // Each case looks at the machine before the instruction runs, but only tells the tracer afterward,
