@@ -1,6 +1,6 @@
 // How a host divides the work into runs makes no difference to the program.
 
-import shadowcore { Builder, Machine }
+import shadowcore { Builder, Machine, Tracing }
 import ./helpers { machine_for }
 
 // Swaps back and forth with a coroutine, while both stacks have a frame and the first has a mark.
@@ -50,6 +50,15 @@ test "runs of any length, with empty ones between them, add up to one whole run"
   run_in_slices(edit sliced, each(1..12))
   expect (sliced.pc, sliced.steps, sliced.output) == (whole.pc, whole.steps, whole.output)
   expect sliced.memory == whole.memory and sliced.history() == whole.history()
+}
+
+test "tracing changes nothing that a program does, in runs of any length" {
+  program = taking_turns(3).finish()
+  var plain = Machine.new(program), traced = Machine.new(program, tracing: Tracing {})
+  expect plain.run(1000) == :halted
+  run_in_slices(edit traced, each(1..12))
+  expect (traced.pc, traced.steps, traced.output) == (plain.pc, plain.steps, plain.output)
+  expect traced.memory == plain.memory and traced.history() == plain.history()
 }
 
 test "frames, marks and tokens last through millions of steps" {

@@ -1,7 +1,7 @@
 // The core has no limit of its own on frames, marks, stacks or the size of a program.
 
-import shadowcore { Builder, Machine }
-import ./helpers { next_violation }
+import shadowcore { Builder, Machine, Tracing }
+import ./helpers { next_violation, summary }
 
 const many = 100_000
 
@@ -116,4 +116,35 @@ test "each way of using a place or a label stays quick in a large program" {
   for call in violation.calls {
     expect machine.program.address_of(call.to.name) == call.to.address
   }
+}
+
+// If tracing went through all of the frames or marks at each step, this would run out of time.
+test "by default, tracing remembers just the latest 65,536 of the marks that one unwind ends" {
+  var code = Builder.new()
+  code.mark(:r1, "caught")
+  code.set(:r0, many)
+  code.place("descend")
+  code.mark(:r2, "caught")
+  code.output(:r2)
+  code.call("leaf")
+  code.jump_if_equal(:r0, :r3, "throw")
+  code.add_constant(:r0, :r0, -1)
+  code.call("descend")
+  code.place("leaf")
+  code.mark(:r4, "caught")
+  code.ret()
+  code.place("throw")
+  code.unwind(:r1)
+  code.place("caught")
+  code.unwind(:r2)
+  var machine = Machine.new(code.finish(), memory_words: many + 1, tracing: Tracing {})
+  expect machine.run(9 * many) is :violation(_) and machine.output.size == many + 1
+  oldest = many + 1 - 65_536
+  machine.set_register(:r2, machine.output[oldest])
+  expect next_violation(edit machine).cause is some(:token(token))
+    and summary(token.made) == (:mark, "descend", 2 + 8 * oldest, 0, oldest)
+    and token.ended is some(ending)
+    and summary(ending.by) == (:unwind, "throw", machine.steps - 1, 0, many)
+  machine.set_register(:r2, machine.output[oldest - 1])
+  expect next_violation(edit machine).cause == :forgotten
 }
