@@ -58,7 +58,7 @@ fn Machine.culprit(self, act: Act) -> Culprit {
     at: @program.site(act.pc),
     step: act.step,
     stack: act.stack,
-    calls: @calls_of(act.frames),
+    calls: act.frames.first_items(act.depth).map(frame => @call_of(frame)),
     depth: act.depth,
   }
 }

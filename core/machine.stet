@@ -321,13 +321,11 @@ inline fn Machine.end_stack(edit self, register: Register) -> Address fails Stop
 pub fn Machine.calls(self) -> List<Call> {
   claim @has_calls(result)
 
-  @calls_of(@stack.frames)
+  @stack.frames.reversed().map(frame => @call_of(frame))
 }
 
-fn Machine.calls_of(self, frames: [Frame]) -> List<Call> {
-  frames.reversed().map(frame => {
-    Call { from: @program.site(frame.return_to - 1), to: @program.site(frame.callee) }
-  })
+fn Machine.call_of(self, frame: Frame) -> Call {
+  Call { from: @program.site(frame.return_to - 1), to: @program.site(frame.callee) }
 }
 
 // Returns the latest events on all stacks, with the oldest first.

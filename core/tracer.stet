@@ -14,13 +14,14 @@ pub data Tracing {
 // Keeping only this many calls is what stops a deep one from costing more.
 pub const max_calls = 8
 
-// A Culprit (see cause.stet) as plain numbers. The innermost of its frames is last.
+// A Culprit (see cause.stet) as plain numbers. The innermost of its frames is first, and any past
+// `depth` are blank. With a list of just the real ones, a deep call took up to twice as long.
 pub data Act {
   kind: CulpritKind,
   pc: Address,
   step: Int,
   stack: Int,
-  frames: List<Frame>,
+  frames: [Frame; max_calls],
   depth: Size,
 }
 
@@ -49,7 +50,7 @@ pub fn Tracer.new(tracing: Tracing) -> Tracer {
   Tracer { max_dead_tokens: tracing.max_dead_tokens }
 }
 
-pub fn Tracer.note_write(edit self, address: Word, value: Word, take by: Act) {
+pub fn Tracer.note_write(edit self, address: Word, value: Word, by: Act) {
   @writes[address] = Write { value, by }
 }
 
@@ -70,14 +71,16 @@ pub fn Tracer.swap_frames(edit self, spent: Word, given: Word) {
 
 pub fn Tracer.discard_frames(edit self, token: Word) { @suspended.swap_remove(token) }
 
-pub fn Tracer.note_birth(edit self, token: Word, target: Address, take by: Act) {
+pub fn Tracer.note_birth(edit self, token: Word, target: Address, by: Act) {
   @live[token] = Birth { target, by }
 }
 
-pub fn Tracer.note_death(edit self, token: Word, take by: Act, reason: Reason) {
+pub fn Tracer.note_death(edit self, token: Word, by: Act, reason: Reason) {
   birth = @live.swap_remove(token) else panic("every live token has a record")
-  @dead.push_back(Death { token, birth, by, reason })
-  if @dead.size > @max_dead_tokens { @dead.pop_front() }
+
+  // Making room first keeps the deque from doubling for the sake of one more.
+  if @dead.size == @max_dead_tokens { @dead.pop_front() }
+  if @max_dead_tokens > 0 { @dead.push_back(Death { token, birth, by, reason }) }
 }
 
 // The marks die in order, so the oldest has to be first.

@@ -112,12 +112,10 @@ fn Machine.advance(edit self) fails Stop { _ = @step(@pc) }
 
 // Describes the instruction that's about to run.
 fn Machine.next_act(self, kind: CulpritKind) -> Act {
-  Act {
-    kind,
-    pc: @pc,
-    step: @steps,
-    stack: @stack.number,
-    frames: copy @stack.frames.last_items(max_calls),
-    depth: @stack.frames.size,
+  var frames = [Frame { callee: 0, return_to: 0 }; max_calls]
+  for i in 0..max_calls {
+    if @stack.frames.get(@stack.frames.size - 1 - i) is some(frame) { frames[i] = frame }
   }
+
+  Act { kind, pc: @pc, step: @steps, stack: @stack.number, frames, depth: @stack.frames.size }
 }
