@@ -38,6 +38,11 @@ fn Machine.refused_return(self) -> Outcome {
 }
 
 fn Machine.return_cause(self) -> Cause? {
+  proved require not @stack.frames.is_empty()
+
+  claim (result is none) == (@tracer is none)
+  claim if @tracer is some(tracer) and result is some(cause) { @is_return_cause(tracer, cause) }
+
   tracer = try @tracer
   sp = @register(:sp)
   saved_at = tracer.saved_at[@stack.frames.size - 1]
@@ -53,6 +58,8 @@ fn Machine.writer_of(self, tracer: Tracer, address: Word) -> Writer? {
 }
 
 fn Machine.culprit(self, act: Act) -> Culprit {
+  claim shows(result, act)
+
   Culprit {
     kind: act.kind,
     at: @program.site(act.pc),
@@ -116,6 +123,8 @@ fn Machine.is_mark_token(self, word: Word) -> Bool {
 // Returns where a refused token led. It may be live, but of the wrong kind or on another stack. The
 // core forgets a token once it's dead, and then only the tracer or the history can say.
 fn Machine.target_of(self, token: Word) -> Site? {
+  proved require @has_given(token)
+
   claim @knows_target(token, result)
 
   live = @stack.handler_of(token) else @parking.handler_of(token) else @parking.pc_of(token)
@@ -128,6 +137,11 @@ fn Machine.target_of(self, token: Word) -> Site? {
 }
 
 fn Machine.token_cause(self, token: Word) -> Cause? {
+  claim (result is none) == (@tracer is none or not @has_given(token))
+  claim if @tracer is some(tracer) and result is some(cause) {
+    @is_token_cause(tracer, token, cause)
+  }
+
   tracer = try @tracer
   if not @is_token(token) { return none }
   if tracer.live.get(token) is some(birth) {

@@ -5,11 +5,18 @@ import ./history { Action, Entry, History }
 import ./parking { Parking, Suspended }
 import ./stack { Frame, Stack }
 import ./token as tokens
-import ./tracer { Act, Tracer, Tracing, max_calls }
+import ./tracer { Act, Death, Tracer, Tracing, max_calls }
 import ./violation { Actual, Call, Event, Expected, Kind, Violation, Waiting }
 import ./violation { BadReturn, BadToken, Cause, Culprit, CulpritKind, Ending, Reason, Writer }
 
-part explaining, mark_rules, ordinary_rules, rules, token_rules, tracing, violation_rules
+part cause_rules
+part explaining
+part mark_rules
+part ordinary_rules
+part rules
+part token_rules
+part tracing
+part violation_rules
 
 pub type Machine {
   // The host may change memory and registers between runs, just as a bug or an attacker could.
@@ -32,6 +39,7 @@ pub type Machine {
   claim every entry in @recent.remembered() { entry.token % tokens.spacing == 0 }
   claim marks_were_given(@stack, @parking, @next_mark)
   claim marks_are_distinct(@stack, @parking)
+  claim if @tracer is some(tracer) { is_up_to_date(tracer, @stack, @parking) }
   // Nothing that a program or its host does brings back a mark that has ended.
   claim every pub method {
     every token: Word {
@@ -50,7 +58,10 @@ pub type Machine {
   // Only running instructions changes the protected state, or the record of what has run.
   claim every pub method except [run] {
     identical((@stack, @parking, @next_mark, @pc), old (@stack, @parking, @next_mark, @pc))
-      and identical((@steps, @next_stack, @recent), old (@steps, @next_stack, @recent))
+      and identical(
+        (@steps, @next_stack, @recent, @tracer),
+        old (@steps, @next_stack, @recent, @tracer),
+      )
   }
 
 pub type Outcome = halted | out_of_steps | violation(Violation)
@@ -82,6 +93,9 @@ pub fn Machine.new(
   claim every token: Word {
     result.parking.stack_for(token) is none and not result.parking.is_spent(token)
   }
+
+  claim result.tracer?.max_dead_tokens == tracing?.max_dead_tokens
+  claim if result.tracer is some(tracer) { tracer.writes.size == 0 and tracer.dead.size == 0 }
 
   claim result.memory.size == memory_words and result.memory.all(word => word == 0)
   claim every register: Register {
@@ -138,7 +152,7 @@ pub fn Machine.run(edit self, max_steps: Size) -> Outcome {
   var pc: Address = @pc
   spec var trace = Trace { states: [self] }
   for done in 0..max_steps {
-    invariant pc == @pc and @steps == old @steps + done
+    invariant pc == @pc and @tracer is none and @steps == old @steps + done
     invariant trace.leads(old self, self)
 
     pc = @step(pc) catch stop { return @outcome_of(stop) }
@@ -151,8 +165,9 @@ pub fn Machine.run(edit self, max_steps: Size) -> Outcome {
 // Runs one instruction and returns the new @pc, or fails and changes nothing. The caller passes @pc
 // back in, since keeping it in a local saves a quarter of the time.
 inline fn Machine.step(edit self, pc: Address) -> Address fails Stop {
-  proved require pc == @pc
+  proved require pc == @pc and @tracer is none
 
+  claim @tracer is none
   claim succeeds == (old self).may_step()
   claim if succeeds { result == @pc } else { identical(self, old self) }
   claim if succeeds { keeps_stack_rules(old self, self) }
@@ -249,8 +264,11 @@ inline fn Machine.record(
 }
 
 // The methods from here on use the protected stack. Those that transfer control return where to.
+// They'd leave a tracer out of date, so `run_traced` takes it out of the machine first.
 
 inline fn Machine.call(edit self, callee: Address) -> Address fails Stop {
+  proved require @tracer is none
+
   return_to = @pc + 1
   @push(return_to)
   @stack.enter(Frame { callee, return_to })
@@ -258,6 +276,8 @@ inline fn Machine.call(edit self, callee: Address) -> Address fails Stop {
 }
 
 inline fn Machine.ret(edit self) -> Address fails Stop {
+  proved require @tracer is none
+
   frame = @stack.frames.last() else fail :bad_return
   if @memory.get(@register(:sp)) != frame.return_to { fail :bad_return }
   @set_register(:sp, @register(:sp) + 1)
@@ -267,6 +287,8 @@ inline fn Machine.ret(edit self) -> Address fails Stop {
 
 // Returns the new mark's token.
 inline fn Machine.mark(edit self, handler: Address) -> Word {
+  proved require @tracer is none
+
   token = @next_mark
   if token == tokens.first_resume { counter_is_full() }
   @next_mark += tokens.spacing
@@ -276,11 +298,15 @@ inline fn Machine.mark(edit self, handler: Address) -> Word {
 }
 
 inline fn Machine.drop_mark(edit self, token: Word) fails Stop {
+  proved require @tracer is none
+
   mark = @stack.drop_mark(token) else fail :bad_mark(token)
   @record(:drop_mark, mark.handler, token)
 }
 
 inline fn Machine.unwind(edit self, token: Word) -> Address fails Stop {
+  proved require @tracer is none
+
   mark = @stack.unwind(token) else fail :bad_mark(token)
   @set_register(:sp, mark.sp)
   @record(:unwind, mark.handler, token)
@@ -288,6 +314,8 @@ inline fn Machine.unwind(edit self, token: Word) -> Address fails Stop {
 
 // Returns the new stack's token.
 fn Machine.new_stack(edit self, entry: Address, sp: Word) -> Word {
+  proved require @tracer is none
+
   stack = Stack.new(@next_stack)
   @next_stack = @next_stack.checked_add(1) else counter_is_full()
   token = @parking.park(Suspended { stack, pc: entry, sp })
@@ -296,12 +324,16 @@ fn Machine.new_stack(edit self, entry: Address, sp: Word) -> Word {
 }
 
 inline fn Machine.redeem(edit self, action: Action, token: Word) -> Suspended fails Stop {
+  proved require @tracer is none
+
   suspended = @parking.redeem(token) else fail :bad_resume(token)
   @record(action, suspended.pc, token)
   suspended
 }
 
 inline fn Machine.swap_stack(edit self, register: Register) -> Address fails Stop {
+  proved require @tracer is none
+
   Suspended { stack, pc, sp } = take @redeem(:swap_stack, @register(register))
   left = Suspended { stack: replace(edit @stack, stack), pc: @pc + 1, sp: @register(:sp) }
   @set_register(:sp, sp)
@@ -310,6 +342,8 @@ inline fn Machine.swap_stack(edit self, register: Register) -> Address fails Sto
 }
 
 inline fn Machine.end_stack(edit self, register: Register) -> Address fails Stop {
+  proved require @tracer is none
+
   Suspended { stack, pc, sp } = take @redeem(:end_stack, @register(register))
   @stack = stack
   @set_register(:sp, sp)

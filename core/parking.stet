@@ -118,6 +118,8 @@ pub fn Parking.handler_of(self, mark_token: Word) -> Address? {
 
 // Returns the marks of the stack that a token would resume, if there is one.
 pub fn Parking.marks_of(self, token: Word) -> List<Mark> {
+  claim if @stack_for(token) is some(suspended) { identical(result, suspended.stack.marks) }
+
   (index, generation) = tokens.slot_and_generation(token) else return []
   slot = @slots.get(index) else return []
   if slot.generation == generation and slot.suspended is some(suspended) {

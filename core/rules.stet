@@ -12,7 +12,9 @@ spec fn Trace.leads(self, start: Machine, end: Machine) -> Bool {
   @states.size > 0
     and identical(@states[0], start)
     and identical(@states[@states.size - 1], end)
-    and every i in 1..@states.size { keeps_rules(@states[i - 1], @states[i]) }
+    and every i in 1..@states.size {
+      keeps_rules(@states[i - 1], @states[i]) and keeps_tracing_rules(@states[i - 1], @states[i])
+    }
 }
 
 // The rules are in four groups, which `step` claims one by one to keep each proof short.

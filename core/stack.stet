@@ -99,12 +99,21 @@ pub fn Stack.handler_of(self, token: Word) -> Address? {
 
 // Returns the marks of the innermost frame, with the oldest first.
 pub fn Stack.innermost_marks(self) -> List<Mark> {
+  claim every token: Word { has_token(result, token) == @has_innermost_mark(token) }
+  claim are_in_order(result)
+
   last_outer = @marks.find_last_where(mark => mark.depth < @frames.size) else -1
   copy @marks[last_outer + 1..]
 }
 
 // Returns the marks that are newer than the one with this token, with the oldest first.
 pub fn Stack.marks_after(self, token: Word) -> List<Mark> {
+  claim every other: Word {
+    has_token(result, other) == (@has_mark(other) and other > token)
+  }
+
+  claim are_in_order(result)
+
   last_older = @marks.find_last_where(mark => mark.token <= token) else -1
   copy @marks[last_older + 1..]
 }
@@ -115,4 +124,18 @@ pub spec fn Stack.has_mark(self, token: Word) -> Bool {
 
 pub spec fn Stack.has_handler(self, token: Word, handler: Int) -> Bool {
   any mark in @marks { mark.token == token and mark.handler == handler }
+}
+
+pub spec fn Stack.has_innermost_mark(self, token: Word) -> Bool {
+  any mark in @marks { mark.token == token and mark.depth == @frames.size }
+}
+
+pub spec fn has_token(marks: [Mark], token: Word) -> Bool {
+  any mark in marks { mark.token == token }
+}
+
+pub spec fn are_in_order(marks: [Mark]) -> Bool {
+  every j in 0..marks.size {
+    every i in 0..j { marks[i].token < marks[j].token }
+  }
 }

@@ -2,7 +2,7 @@
 // here, and none in a frame or a stack, so that a machine that isn't tracing doesn't pay for it.
 
 import ./code { Address, Word }
-import ./stack { Frame, Mark }
+import ./stack { Frame, Mark, are_in_order, has_token }
 import ./violation { CulpritKind, Reason }
 
 // Turns tracing on, when it's passed to `Machine.new`.
@@ -45,6 +45,7 @@ pub type Tracer {
   // The latest is last. Only a violation looks one up, so they don't need an index.
   pub readonly dead: Deque<Death> = Deque(),
 }
+  claim @dead.size <= @max_dead_tokens
 
 pub fn Tracer.new(tracing: Tracing) -> Tracer {
   Tracer { max_dead_tokens: tracing.max_dead_tokens }
@@ -76,7 +77,21 @@ pub fn Tracer.note_birth(edit self, token: Word, target: Address, by: Act) {
 }
 
 pub fn Tracer.note_death(edit self, token: Word, by: Act, reason: Reason) {
-  birth = @live.swap_remove(token) else panic("every live token has a record")
+  proved require @live.has(token)
+
+  claim @has_only_tokens_changed(old self)
+  claim every other: Word {
+    identical(@live.get(other), if other == token { none } else { (old @live).get(other) })
+  }
+
+  claim every death: Death {
+    if @remembers(death) and not (old self).remembers(death) {
+      death.token == token and (old self).would_note(death, by, reason)
+    }
+  }
+
+  birth = @live[token]
+  @live.swap_remove(token)
 
   // Making room first keeps the deque from doubling for the sake of one more.
   if @dead.size == @max_dead_tokens { @dead.pop_front() }
@@ -85,13 +100,76 @@ pub fn Tracer.note_death(edit self, token: Word, by: Act, reason: Reason) {
 
 // The marks die in order, so the oldest has to be first.
 pub fn Tracer.note_deaths(edit self, marks: [Mark], by: Act, reason: Reason) {
-  for mark in marks { @note_death(mark.token, by, reason) }
+  proved require are_in_order(marks)
+  proved require every token: Word {
+    if has_token(marks, token) { @live.has(token) }
+  }
+
+  claim @has_only_tokens_changed(old self)
+  claim @has_buried(old self, marks, by, reason)
+
+  for i, mark in marks {
+    invariant @has_only_tokens_changed(old self) and @has_buried(old self, marks[..i], by, reason)
+
+    @note_death(mark.token, by, reason)
+  }
 }
 
 pub fn Tracer.death_of(self, token: Word) -> Death? {
+  claim if result is some(death) { death.token == token and @remembers(death) }
+  claim if result is none {
+    every death: Death {
+      if @remembers(death) { death.token != token }
+    }
+  }
+
   for death in @dead {
     if death.token == token { return death }
   }
 
   none
+}
+
+pub spec fn Tracer.remembers(self, death: Death) -> Bool {
+  opaque
+  any each in @dead.items() { identical(each, death) }
+}
+
+// Where the frames of a token's stack saved their return addresses.
+pub spec fn Tracer.saved_by(self, token: Word) -> [Word] {
+  if @suspended.get(token) is some(saved_at) { saved_at } else { [] }
+}
+
+pub spec fn Tracer.would_note(self, death: Death, by: Act, reason: Reason) -> Bool {
+  identical(@live.get(death.token), some(death.birth))
+    and identical(death.by, by)
+    and death.reason == reason
+}
+
+pub spec fn Tracer.has_only_tokens_changed(self, earlier: Tracer) -> Bool {
+  identical(
+    (@max_dead_tokens, @writes, @saved_at, @suspended),
+    (earlier.max_dead_tokens, earlier.writes, earlier.saved_at, earlier.suspended),
+  )
+}
+
+// Whether just these marks have died since.
+pub spec fn Tracer.has_buried(
+  self,
+  earlier: Tracer,
+  marks: [Mark],
+  by: Act,
+  reason: Reason,
+) -> Bool {
+  every token: Word {
+    identical(
+      @live.get(token),
+      if has_token(marks, token) { none } else { earlier.live.get(token) },
+    )
+  }
+    and every death: Death {
+      if @remembers(death) and not earlier.remembers(death) {
+        has_token(marks, death.token) and earlier.would_note(death, by, reason)
+      }
+    }
 }

@@ -4,12 +4,36 @@
 part of machine
 
 fn Machine.run_traced(edit self, max_steps: Size) -> Outcome {
+  proved require @tracer is not none
+
+  claim any trace: Trace { trace.leads(old self, self) }
+  claim match result {
+    :out_of_steps => @steps - old @steps == max_steps
+    :halted => @steps - old @steps < max_steps and @is_at_halt()
+    :violation(_) => @steps - old @steps < max_steps and not @is_at_halt() and not @may_step()
+  }
+
+  claim if result is :violation(violation) { @is_explained_by(violation) }
+  claim revives_nothing(old self, self)
+
+  spec var trace = Trace { states: [self] }
   var tracer = @tracer.take() else panic("the machine is tracing")
-  for _ in 0..max_steps {
+  for done in 0..max_steps {
+    invariant @tracer is none and is_up_to_date(tracer, @stack, @parking)
+    invariant @steps == old @steps + done and revives_nothing(old self, self)
+    invariant trace.leads(old self, Machine { ..self, tracer })
+
+    spec was = tracer
+    spec before = Machine { ..self, tracer }
     @step_traced(edit tracer) catch stop {
       @tracer = tracer
       return @outcome_of(stop)
     }
+
+    proof stays_up_to_date(before.untraced(), self, was, tracer)
+    spec after = Machine { ..self, tracer }
+    proof rules_ignore_tracing(before, after)
+    spec trace = Trace { states: trace.states + [after] }
   }
 
   @tracer = tracer
@@ -19,13 +43,19 @@ fn Machine.run_traced(edit self, max_steps: Size) -> Outcome {
 // Each case looks at the machine before the instruction runs, but only tells the tracer afterward,
 // since an instruction that's refused has to leave no record.
 fn Machine.step_traced(edit self, edit tracer: Tracer) fails Stop {
+  proved require @tracer is none and is_up_to_date(tracer, @stack, @parking)
+
+  claim if fails stop { (old self).is_stopped_by(stop) }
+  claim if succeeds {
+    is_traced_step(old self, self, old tracer, tracer)
+  } else {
+    identical((self, tracer), old (self, tracer))
+  }
+
   match @program.instructions.get(@pc) else :halt {
     :store(_, base, offset) => @trace_write(edit tracer, :store, @register(base) +% offset)
     :push(_) => @trace_write(edit tracer, :push, @register(:sp) -% 1)
-    :call(_) | :call_computed(_, _) => {
-      @trace_write(edit tracer, :call, @register(:sp) -% 1)
-      tracer.enter_frame(@register(:sp))
-    }
+    :call(_) | :call_computed(_, _) => @trace_write(edit tracer, :call, @register(:sp) -% 1)
     :ret => @trace_ret(edit tracer)
     :mark(into, handler) => @trace_birth(edit tracer, :mark, into, handler)
     :drop_mark(token) => @trace_mark_use(edit tracer, :drop_mark, @register(token), :dropped)
@@ -40,12 +70,37 @@ fn Machine.step_traced(edit self, edit tracer: Tracer) fails Stop {
 
 fn Machine.trace_write(edit self, edit tracer: Tracer, kind: CulpritKind, address: Word)
     fails Stop {
+  proved require @tracer is none and is_up_to_date(tracer, @stack, @parking)
+  proved require kind == @next_kind() and match @next_instruction() {
+    :store(_, base, offset) => address == @value(base) +% offset
+    :push(_) | :call(_) | :call_computed(_, _) => address == @value(:sp) -% 1
+    else => false
+  }
+
+  claim if fails stop { (old self).is_stopped_by(stop) }
+  claim if succeeds {
+    is_traced_step(old self, self, old tracer, tracer)
+  } else {
+    identical((self, tracer), old (self, tracer))
+  }
+
   by = @next_act(kind)
   @advance()
   tracer.note_write(address, @memory[address], by)
+  if kind == :call { tracer.enter_frame(address) }
 }
 
 fn Machine.trace_ret(edit self, edit tracer: Tracer) fails Stop {
+  proved require @tracer is none and is_up_to_date(tracer, @stack, @parking)
+  proved require @next_instruction() is :ret
+
+  claim if fails stop { (old self).is_stopped_by(stop) }
+  claim if succeeds {
+    is_traced_step(old self, self, old tracer, tracer)
+  } else {
+    identical((self, tracer), old (self, tracer))
+  }
+
   by = @next_act(:ret)
   marks = @stack.innermost_marks()
   @advance()
@@ -60,6 +115,21 @@ fn Machine.trace_birth(
   into: Register,
   target: Word,
 ) fails Stop {
+  proved require @tracer is none and is_up_to_date(tracer, @stack, @parking)
+  proved require match @next_instruction() {
+    :mark(register, handler) => (kind, into, target) == (:mark, register, handler)
+    :new_stack(register, entry, _, _) =>
+      (kind, into, target) == (:new_stack, register, @value(entry))
+    else => false
+  }
+
+  claim if fails stop { (old self).is_stopped_by(stop) }
+  claim if succeeds {
+    is_traced_step(old self, self, old tracer, tracer)
+  } else {
+    identical((self, tracer), old (self, tracer))
+  }
+
   by = @next_act(kind)
   @advance()
   tracer.note_birth(@register(into), target, by)
@@ -72,6 +142,20 @@ fn Machine.trace_mark_use(
   token: Word,
   reason: Reason,
 ) fails Stop {
+  proved require @tracer is none and is_up_to_date(tracer, @stack, @parking)
+  proved require match @next_instruction() {
+    :drop_mark(register) => (kind, token, reason) == (:drop_mark, @value(register), :dropped)
+    :unwind(register) => (kind, token, reason) == (:unwind, @value(register), :used)
+    else => false
+  }
+
+  claim if fails stop { (old self).is_stopped_by(stop) }
+  claim if succeeds {
+    is_traced_step(old self, self, old tracer, tracer)
+  } else {
+    identical((self, tracer), old (self, tracer))
+  }
+
   by = @next_act(kind)
   later_marks = @stack.marks_after(token)
   @advance()
@@ -81,6 +165,16 @@ fn Machine.trace_mark_use(
 }
 
 fn Machine.trace_swap_stack(edit self, edit tracer: Tracer, register: Register) fails Stop {
+  proved require @tracer is none and is_up_to_date(tracer, @stack, @parking)
+  proved require @next_instruction() == :swap_stack(register)
+
+  claim if fails stop { (old self).is_stopped_by(stop) }
+  claim if succeeds {
+    is_traced_step(old self, self, old tracer, tracer)
+  } else {
+    identical((self, tracer), old (self, tracer))
+  }
+
   by = @next_act(:swap_stack)
   spent = @register(register)
   @advance()
@@ -90,6 +184,16 @@ fn Machine.trace_swap_stack(edit self, edit tracer: Tracer, register: Register) 
 }
 
 fn Machine.trace_end_stack(edit self, edit tracer: Tracer, token: Word) fails Stop {
+  proved require @tracer is none and is_up_to_date(tracer, @stack, @parking)
+  proved require @next_instruction() is :end_stack(register) and token == @value(register)
+
+  claim if fails stop { (old self).is_stopped_by(stop) }
+  claim if succeeds {
+    is_traced_step(old self, self, old tracer, tracer)
+  } else {
+    identical((self, tracer), old (self, tracer))
+  }
+
   by = @next_act(:end_stack)
   marks = copy @stack.marks
   @advance()
@@ -99,6 +203,16 @@ fn Machine.trace_end_stack(edit self, edit tracer: Tracer, token: Word) fails St
 }
 
 fn Machine.trace_discard_stack(edit self, edit tracer: Tracer, token: Word) fails Stop {
+  proved require @tracer is none and is_up_to_date(tracer, @stack, @parking)
+  proved require @next_instruction() is :discard_stack(register) and token == @value(register)
+
+  claim if fails stop { (old self).is_stopped_by(stop) }
+  claim if succeeds {
+    is_traced_step(old self, self, old tracer, tracer)
+  } else {
+    identical((self, tracer), old (self, tracer))
+  }
+
   by = @next_act(:discard_stack)
   marks = @parking.marks_of(token)
   @advance()
@@ -108,14 +222,44 @@ fn Machine.trace_discard_stack(edit self, edit tracer: Tracer, token: Word) fail
 }
 
 // `step` is inline, so this keeps it from being copied into each case.
-fn Machine.advance(edit self) fails Stop { _ = @step(@pc) }
+fn Machine.advance(edit self) fails Stop {
+  proved require @tracer is none
+
+  claim if fails stop { (old self).is_stopped_by(stop) }
+  claim if succeeds {
+    keeps_rules(old self, self) and @tracer is none
+  } else {
+    identical(self, old self)
+  }
+
+  claim revives_nothing(old self, self)
+
+  _ = @step(@pc)
+}
 
 // Describes the instruction that's about to run.
 fn Machine.next_act(self, kind: CulpritKind) -> Act {
+  claim result.kind == kind and @is_at(result)
+
   var frames = [Frame { callee: 0, return_to: 0 }; max_calls]
   for i in 0..max_calls {
     if @stack.frames.get(@stack.frames.size - 1 - i) is some(frame) { frames[i] = frame }
   }
 
   Act { kind, pc: @pc, step: @steps, stack: @stack.number, frames, depth: @stack.frames.size }
+}
+
+spec fn is_traced_step(before: Machine, after: Machine, was: Tracer, now: Tracer) -> Bool {
+  after.tracer is none
+    and keeps_rules(before, after)
+    and revives_nothing(before, after)
+    and keeps_notes(before, after, was, now)
+}
+
+// What `Machine` claims of every pub method.
+spec fn revives_nothing(before: Machine, after: Machine) -> Bool {
+  identical(after.program, before.program) and every token: Word {
+    (not before.has_ended(token) or after.has_ended(token))
+      and (not before.parking.is_spent(token) or after.parking.is_spent(token))
+  }
 }

@@ -9,6 +9,7 @@ spec fn Machine.is_explained_by(self, violation: Violation) -> Bool {
     and @has_calls(violation.calls)
     and @has_history(violation.history)
     and @gives_reason(violation)
+    and @gives_cause(violation)
 }
 
 // Whether these are the calls in progress, with the innermost first.
@@ -201,10 +202,14 @@ spec fn Machine.describes_word(self, word: Word, actual: Actual) -> Bool {
 }
 
 // A refused token that's still live, whatever its kind or stack, is given with where it leads. A
-// dead one's target comes from the latest event that has the token, if there is one.
+// dead one's target comes from the tracer, or else from the latest event that has the token.
 spec fn Machine.knows_target(self, token: Word, target: Site?) -> Bool {
   if @is_live(token) {
     return target is some(site) and @leads_to(token, site.address)
+  }
+
+  if @tracer is some(tracer) and tracer.death_of(token) is some(death) {
+    return target is some(site) and site.address == death.birth.target
   }
 
   entries = @recent.remembered()

@@ -1,0 +1,241 @@
+// What a machine that's tracing has to note at each instruction, and how a cause is read from those
+// notes, in the same form as the rules in rules.stet.
+
+part of machine
+
+// Tracing stays on or off, and if it's on, the notes are about the instruction that ran.
+spec fn keeps_tracing_rules(before: Machine, after: Machine) -> Bool {
+  opaque
+  was = before.tracer else return after.tracer is none
+  after.tracer is some(now) and keeps_notes(before.untraced(), after.untraced(), was, now)
+}
+
+spec fn Machine.untraced(self) -> Machine { Machine { ..self, tracer: none } }
+
+spec fn keeps_notes(before: Machine, after: Machine, was: Tracer, now: Tracer) -> Bool {
+  now.max_dead_tokens == was.max_dead_tokens
+    and notes_writes(before, after, was, now)
+    and notes_frames(before, after, was, now)
+    and notes_births(before, after, was, now)
+    and notes_deaths(before, was, now)
+}
+
+// A store, a push or a call becomes the writer of its word, and no other word's writer changes.
+spec fn notes_writes(before: Machine, after: Machine, was: Tracer, now: Tracer) -> Bool {
+  written: Int? = match before.next_instruction() {
+    :store(_, base, offset) => before.value(base) +% offset
+    :push(_) | :call(_) | :call_computed(_, _) => after.value(:sp)
+    else => none
+  }
+
+  every address: Word {
+    if address == written {
+      now.writes.get(address) is some(write)
+        and before.is_about_to(write.by)
+        and after.memory.get(address) == write.value
+    } else {
+      identical(now.writes.get(address), was.writes.get(address))
+    }
+  }
+}
+
+// A call notes where it saved its return address, and that stays with its frame.
+spec fn notes_frames(before: Machine, after: Machine, was: Tracer, now: Tracer) -> Bool {
+  running = match before.next_instruction() {
+    :call(_) | :call_computed(_, _) => now.saved_at == was.saved_at + [after.value(:sp)]
+    :swap_stack(token) | :end_stack(token) => now.saved_at == was.saved_by(before.value(token))
+    else => now.saved_at.is_prefix_of(was.saved_at) and now.saved_at.size == after.stack.frames.size
+  }
+
+  running and every token: Word {
+    if before.next_instruction() is :swap_stack(into) and token == after.value(into) {
+      now.saved_by(token) == was.saved_at
+    } else if before.ending_of(token) is none {
+      now.saved_by(token) == was.saved_by(token)
+    } else {
+      now.saved_by(token).size == 0
+    }
+  }
+}
+
+// A token is noted with the instruction that gave it out, and keeps that note for as long as it
+// lives.
+spec fn notes_births(before: Machine, after: Machine, was: Tracer, now: Tracer) -> Bool {
+  every token: Word {
+    if token == new_token(before, after) {
+      now.live.get(token) is some(birth)
+        and before.is_about_to(birth.by)
+        and after.leads_to(token, birth.target)
+    } else if before.ending_of(token) is none {
+      identical(now.live.get(token), was.live.get(token))
+    } else {
+      not now.live.has(token)
+    }
+  }
+}
+
+// A death is only noted by the instruction that ends that token, and is never changed afterward.
+spec fn notes_deaths(before: Machine, was: Tracer, now: Tracer) -> Bool {
+  every death: Death {
+    if now.remembers(death) and not was.remembers(death) {
+      before.is_about_to(death.by)
+        and before.ending_of(death.token) == death.reason
+        and identical(was.live.get(death.token), some(death.birth))
+    }
+  }
+}
+
+// The token that an instruction gave out.
+spec fn new_token(before: Machine, after: Machine) -> Word? {
+  match before.next_instruction() {
+    :mark(into, _) | :new_stack(into, _, _, _) | :swap_stack(into) => after.value(into)
+    else => none
+  }
+}
+
+// Why the next instruction ends this token, if it does. See `only_endings_end_tokens`.
+spec fn Machine.ending_of(self, token: Word) -> Reason? {
+  match @next_instruction() {
+    :unwind(used) if token == @value(used) => :used
+    :drop_mark(used) if token == @value(used) => :dropped
+    :unwind(used) | :drop_mark(used) if @stack.has_mark(token) and token > @value(used) => {
+      :earlier_mark
+    }
+    :ret if @stack.has_innermost_mark(token) => :frame_returned
+    :swap_stack(used) | :end_stack(used) if token == @value(used) => :resumed
+    :discard_stack(used) if token == @value(used) => :discarded
+    :end_stack(_) if @stack.has_mark(token) => :stack_ended
+    :discard_stack(used) => {
+      discarded = try @parking.stack_for(@value(used))
+      if discarded.stack.has_mark(token) { :stack_ended } else { none }
+    }
+    else => none
+  }
+}
+
+// Whether this describes the next instruction, and the innermost 8 calls in progress.
+spec fn Machine.is_about_to(self, act: Act) -> Bool { act.kind == @next_kind() and @is_at(act) }
+
+spec fn Machine.is_at(self, act: Act) -> Bool {
+  opaque
+  (act.pc, act.step, act.stack, act.depth) == (@pc, @steps, @stack.number, @stack.frames.size)
+    and every i in 0..min(act.depth, 8) { act.frames[i] == @stack.frames[act.depth - 1 - i] }
+}
+
+spec fn Machine.next_kind(self) -> CulpritKind? {
+  match @next_instruction() {
+    :store(_, _, _) => :store
+    :push(_) => :push
+    :call(_) | :call_computed(_, _) => :call
+    :ret => :ret
+    :mark(_, _) => :mark
+    :drop_mark(_) => :drop_mark
+    :unwind(_) => :unwind
+    :new_stack(_, _, _, _) => :new_stack
+    :swap_stack(_) => :swap_stack
+    :end_stack(_) => :end_stack
+    :discard_stack(_) => :discard_stack
+    else => none
+  }
+}
+
+// The tracer has a note for each live token and each frame, and for no other.
+spec fn is_up_to_date(tracer: Tracer, running: Stack, parking: Parking) -> Bool {
+  opaque
+  tracer.saved_at.size == running.frames.size and every token: Word {
+    waiting = parking.stack_for(token)
+    tracer.saved_by(token).size == (waiting?.stack.frames.size else 0)
+      and tracer.live.has(token)
+        == (running.has_mark(token) or parking.has_mark(token) or waiting is not none)
+  }
+}
+
+// Only a return_mismatch and a refused token have a cause, and only with tracing on.
+spec fn Machine.gives_cause(self, violation: Violation) -> Bool {
+  tracer = @tracer else return violation.cause is none
+  if violation.kind == :return_mismatch {
+    violation.cause is some(cause) and @is_return_cause(tracer, cause)
+  } else if violation.actual is :token(token, _) {
+    violation.cause is some(cause) and @is_token_cause(tracer, token, cause)
+  } else {
+    violation.cause is none
+  }
+}
+
+spec fn Machine.is_return_cause(self, tracer: Tracer, cause: Cause) -> Bool {
+  opaque
+  (:overwritten(bad_return) | :sp_moved(bad_return)) = cause else return false
+  bad_return.sp == @value(:sp)
+    and bad_return.saved_at == tracer.saved_at.last()
+    and (cause is :overwritten(_)) == (bad_return.sp == bad_return.saved_at)
+    and @is_writer(tracer, bad_return.sp, bad_return.writer)
+}
+
+spec fn Machine.is_writer(self, tracer: Tracer, address: Word, writer: Writer?) -> Bool {
+  word = @memory.get(address) else return writer is none
+  last = tracer.writes.get(address)
+  match writer {
+    some(:instruction(culprit)) =>
+      last is some(write) and write.value == word and shows(culprit, write.by)
+    some(:host) => word != (last?.value else 0)
+    some(:never_written) => last is none and word == 0
+    none => false
+  }
+}
+
+// A token is said to have ended just when it has, and is only forgotten once it's dead.
+spec fn Machine.is_token_cause(self, tracer: Tracer, token: Word, cause: Cause) -> Bool {
+  opaque
+  match cause {
+    :token(BadToken { made, ended: none }) => {
+      @is_live(token) and tracer.live.get(token) is some(birth) and shows(made, birth.by)
+    }
+    :token(BadToken { made, ended: some(ending) }) => {
+      not @is_live(token)
+        and tracer.death_of(token) is some(death)
+        and shows(made, death.birth.by)
+        and shows(ending.by, death.by)
+        and ending.reason == death.reason
+    }
+    :forgotten => not @is_live(token) and tracer.death_of(token) is none
+    else => false
+  }
+}
+
+spec fn shows(culprit: Culprit, act: Act) -> Bool {
+  opaque
+  (culprit.kind, culprit.at.address, culprit.step) == (act.kind, act.pc, act.step)
+    and (culprit.stack, culprit.depth) == (act.stack, act.depth)
+    and culprit.calls.size == min(act.depth, 8)
+    and every i, call in culprit.calls {
+      call.from.address == act.frames[i].return_to - 1 and call.to.address == act.frames[i].callee
+    }
+}
+
+// A token lives from the instruction that gives it out to the one that `ending_of` names.
+pub proof fn only_endings_end_tokens(before: Machine, after: Machine, token: Word) {
+  require keeps_rules(before, after)
+
+  claim if before.ending_of(token) is not none { before.is_live(token) }
+  claim if token == new_token(before, after) { not before.is_live(token) }
+  claim after.is_live(token)
+    == (token == new_token(before, after)
+      or before.is_live(token) and before.ending_of(token) is none)
+}
+
+proof fn stays_up_to_date(before: Machine, after: Machine, was: Tracer, now: Tracer) {
+  require keeps_rules(before, after), keeps_notes(before, after, was, now)
+  require is_up_to_date(was, before.stack, before.parking)
+
+  claim is_up_to_date(now, after.stack, after.parking)
+
+  prove every token: Word { now.live.has(token) == after.is_live(token) } by {
+    only_endings_end_tokens(before, after, token)
+  }
+}
+
+proof fn rules_ignore_tracing(before: Machine, after: Machine) {
+  require keeps_rules(before.untraced(), after.untraced())
+
+  claim keeps_rules(before, after)
+}
