@@ -12,6 +12,21 @@ spec fn keeps_tracing_rules(before: Machine, after: Machine) -> Bool {
 
 spec fn Machine.untraced(self) -> Machine { Machine { ..self, tracer: none } }
 
+// With tracing on or off, an instruction does exactly what it does with tracing off.
+spec fn runs_as_untraced(before: Machine, after: Machine) -> Bool {
+  opaque
+  identical(after.untraced(), stepped(before.untraced()))
+}
+
+// Only claims call this. It isn't a spec function, since it has to run the real `step`.
+fn stepped(machine: Machine) -> Machine {
+  proved require machine.tracer is none
+
+  var next = copy machine
+  _ = next.step(next.pc) catch _ { 0 }
+  next
+}
+
 spec fn keeps_notes(before: Machine, after: Machine, was: Tracer, now: Tracer) -> Bool {
   now.max_dead_tokens == was.max_dead_tokens
     and notes_writes(before, after, was, now)
@@ -210,6 +225,14 @@ spec fn shows(culprit: Culprit, act: Act) -> Bool {
     and every i, call in culprit.calls {
       call.from.address == act.frames[i].return_to - 1 and call.to.address == act.frames[i].callee
     }
+}
+
+// What `Machine` claims of every pub method.
+spec fn revives_nothing(before: Machine, after: Machine) -> Bool {
+  identical(after.program, before.program) and every token: Word {
+    (not before.has_ended(token) or after.has_ended(token))
+      and (not before.parking.is_spent(token) or after.parking.is_spent(token))
+  }
 }
 
 // A token lives from the instruction that gives it out to the one that `ending_of` names.

@@ -13,7 +13,9 @@ spec fn Trace.leads(self, start: Machine, end: Machine) -> Bool {
     and identical(@states[0], start)
     and identical(@states[@states.size - 1], end)
     and every i in 1..@states.size {
-      keeps_rules(@states[i - 1], @states[i]) and keeps_tracing_rules(@states[i - 1], @states[i])
+      keeps_rules(@states[i - 1], @states[i])
+        and keeps_tracing_rules(@states[i - 1], @states[i])
+        and runs_as_untraced(@states[i - 1], @states[i])
     }
 }
 

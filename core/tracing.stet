@@ -46,11 +46,16 @@ fn Machine.step_traced(edit self, edit tracer: Tracer) fails Stop {
   proved require @tracer is none and is_up_to_date(tracer, @stack, @parking)
 
   claim if fails stop { (old self).is_stopped_by(stop) }
-  claim if succeeds {
-    is_traced_step(old self, self, old tracer, tracer)
-  } else {
-    identical((self, tracer), old (self, tracer))
-  }
+  claim if fails { identical((self, tracer), old (self, tracer)) }
+  claim if succeeds { keeps_rules(old self, self) and @tracer is none }
+  claim revives_nothing(old self, self) and identical(self, stepped(old self))
+
+  // These make up `keeps_notes`, and are claimed one by one to keep each proof short.
+  claim tracer.max_dead_tokens == old tracer.max_dead_tokens
+  claim if succeeds { notes_writes(old self, self, old tracer, tracer) }
+  claim if succeeds { notes_frames(old self, self, old tracer, tracer) }
+  claim if succeeds { notes_births(old self, self, old tracer, tracer) }
+  claim if succeeds { notes_deaths(old self, old tracer, tracer) }
 
   match @program.instructions.get(@pc) else :halt {
     :store(_, base, offset) => @trace_write(edit tracer, :store, @register(base) +% offset)
@@ -68,39 +73,15 @@ fn Machine.step_traced(edit self, edit tracer: Tracer) fails Stop {
   }
 }
 
-fn Machine.trace_write(edit self, edit tracer: Tracer, kind: CulpritKind, address: Word)
+inline fn Machine.trace_write(edit self, edit tracer: Tracer, kind: CulpritKind, address: Word)
     fails Stop {
-  proved require @tracer is none and is_up_to_date(tracer, @stack, @parking)
-  proved require kind == @next_kind() and match @next_instruction() {
-    :store(_, base, offset) => address == @value(base) +% offset
-    :push(_) | :call(_) | :call_computed(_, _) => address == @value(:sp) -% 1
-    else => false
-  }
-
-  claim if fails stop { (old self).is_stopped_by(stop) }
-  claim if succeeds {
-    is_traced_step(old self, self, old tracer, tracer)
-  } else {
-    identical((self, tracer), old (self, tracer))
-  }
-
   by = @next_act(kind)
   @advance()
   tracer.note_write(address, @memory[address], by)
   if kind == :call { tracer.enter_frame(address) }
 }
 
-fn Machine.trace_ret(edit self, edit tracer: Tracer) fails Stop {
-  proved require @tracer is none and is_up_to_date(tracer, @stack, @parking)
-  proved require @next_instruction() is :ret
-
-  claim if fails stop { (old self).is_stopped_by(stop) }
-  claim if succeeds {
-    is_traced_step(old self, self, old tracer, tracer)
-  } else {
-    identical((self, tracer), old (self, tracer))
-  }
-
+inline fn Machine.trace_ret(edit self, edit tracer: Tracer) fails Stop {
   by = @next_act(:ret)
   marks = @stack.innermost_marks()
   @advance()
@@ -108,54 +89,25 @@ fn Machine.trace_ret(edit self, edit tracer: Tracer) fails Stop {
   tracer.leave_frames(@stack.frames.size)
 }
 
-fn Machine.trace_birth(
+inline fn Machine.trace_birth(
   edit self,
   edit tracer: Tracer,
   kind: CulpritKind,
   into: Register,
   target: Word,
 ) fails Stop {
-  proved require @tracer is none and is_up_to_date(tracer, @stack, @parking)
-  proved require match @next_instruction() {
-    :mark(register, handler) => (kind, into, target) == (:mark, register, handler)
-    :new_stack(register, entry, _, _) =>
-      (kind, into, target) == (:new_stack, register, @value(entry))
-    else => false
-  }
-
-  claim if fails stop { (old self).is_stopped_by(stop) }
-  claim if succeeds {
-    is_traced_step(old self, self, old tracer, tracer)
-  } else {
-    identical((self, tracer), old (self, tracer))
-  }
-
   by = @next_act(kind)
   @advance()
   tracer.note_birth(@register(into), target, by)
 }
 
-fn Machine.trace_mark_use(
+inline fn Machine.trace_mark_use(
   edit self,
   edit tracer: Tracer,
   kind: CulpritKind,
   token: Word,
   reason: Reason,
 ) fails Stop {
-  proved require @tracer is none and is_up_to_date(tracer, @stack, @parking)
-  proved require match @next_instruction() {
-    :drop_mark(register) => (kind, token, reason) == (:drop_mark, @value(register), :dropped)
-    :unwind(register) => (kind, token, reason) == (:unwind, @value(register), :used)
-    else => false
-  }
-
-  claim if fails stop { (old self).is_stopped_by(stop) }
-  claim if succeeds {
-    is_traced_step(old self, self, old tracer, tracer)
-  } else {
-    identical((self, tracer), old (self, tracer))
-  }
-
   by = @next_act(kind)
   later_marks = @stack.marks_after(token)
   @advance()
@@ -164,17 +116,7 @@ fn Machine.trace_mark_use(
   tracer.leave_frames(@stack.frames.size)
 }
 
-fn Machine.trace_swap_stack(edit self, edit tracer: Tracer, register: Register) fails Stop {
-  proved require @tracer is none and is_up_to_date(tracer, @stack, @parking)
-  proved require @next_instruction() == :swap_stack(register)
-
-  claim if fails stop { (old self).is_stopped_by(stop) }
-  claim if succeeds {
-    is_traced_step(old self, self, old tracer, tracer)
-  } else {
-    identical((self, tracer), old (self, tracer))
-  }
-
+inline fn Machine.trace_swap_stack(edit self, edit tracer: Tracer, register: Register) fails Stop {
   by = @next_act(:swap_stack)
   spent = @register(register)
   @advance()
@@ -183,17 +125,7 @@ fn Machine.trace_swap_stack(edit self, edit tracer: Tracer, register: Register) 
   tracer.swap_frames(spent, @register(register))
 }
 
-fn Machine.trace_end_stack(edit self, edit tracer: Tracer, token: Word) fails Stop {
-  proved require @tracer is none and is_up_to_date(tracer, @stack, @parking)
-  proved require @next_instruction() is :end_stack(register) and token == @value(register)
-
-  claim if fails stop { (old self).is_stopped_by(stop) }
-  claim if succeeds {
-    is_traced_step(old self, self, old tracer, tracer)
-  } else {
-    identical((self, tracer), old (self, tracer))
-  }
-
+inline fn Machine.trace_end_stack(edit self, edit tracer: Tracer, token: Word) fails Stop {
   by = @next_act(:end_stack)
   marks = copy @stack.marks
   @advance()
@@ -202,17 +134,7 @@ fn Machine.trace_end_stack(edit self, edit tracer: Tracer, token: Word) fails St
   tracer.resume_frames(token)
 }
 
-fn Machine.trace_discard_stack(edit self, edit tracer: Tracer, token: Word) fails Stop {
-  proved require @tracer is none and is_up_to_date(tracer, @stack, @parking)
-  proved require @next_instruction() is :discard_stack(register) and token == @value(register)
-
-  claim if fails stop { (old self).is_stopped_by(stop) }
-  claim if succeeds {
-    is_traced_step(old self, self, old tracer, tracer)
-  } else {
-    identical((self, tracer), old (self, tracer))
-  }
-
+inline fn Machine.trace_discard_stack(edit self, edit tracer: Tracer, token: Word) fails Stop {
   by = @next_act(:discard_stack)
   marks = @parking.marks_of(token)
   @advance()
@@ -226,13 +148,9 @@ fn Machine.advance(edit self) fails Stop {
   proved require @tracer is none
 
   claim if fails stop { (old self).is_stopped_by(stop) }
-  claim if succeeds {
-    keeps_rules(old self, self) and @tracer is none
-  } else {
-    identical(self, old self)
-  }
-
-  claim revives_nothing(old self, self)
+  claim if fails { identical(self, old self) }
+  claim if succeeds { keeps_rules(old self, self) and @tracer is none }
+  claim revives_nothing(old self, self) and identical(self, stepped(old self))
 
   _ = @step(@pc)
 }
@@ -247,19 +165,4 @@ fn Machine.next_act(self, kind: CulpritKind) -> Act {
   }
 
   Act { kind, pc: @pc, step: @steps, stack: @stack.number, frames, depth: @stack.frames.size }
-}
-
-spec fn is_traced_step(before: Machine, after: Machine, was: Tracer, now: Tracer) -> Bool {
-  after.tracer is none
-    and keeps_rules(before, after)
-    and revives_nothing(before, after)
-    and keeps_notes(before, after, was, now)
-}
-
-// What `Machine` claims of every pub method.
-spec fn revives_nothing(before: Machine, after: Machine) -> Bool {
-  identical(after.program, before.program) and every token: Word {
-    (not before.has_ended(token) or after.has_ended(token))
-      and (not before.parking.is_spent(token) or after.parking.is_spent(token))
-  }
 }
