@@ -108,11 +108,7 @@ pub fn Tracer.note_deaths(edit self, marks: [Mark], by: Act, reason: Reason) {
   claim @has_only_tokens_changed(old self)
   claim @has_buried(old self, marks, by, reason)
 
-  for i, mark in marks {
-    invariant @has_only_tokens_changed(old self) and @has_buried(old self, marks[..i], by, reason)
-
-    @note_death(mark.token, by, reason)
-  }
+  for mark in marks { @note_death(mark.token, by, reason) }
 }
 
 pub fn Tracer.death_of(self, token: Word) -> Death? {

@@ -19,6 +19,7 @@ fn Machine.run_traced(edit self, max_steps: Size) -> Outcome {
   spec var trace = Trace { states: [self] }
   var tracer = @tracer.take() else panic("the machine is tracing")
   for done in 0..max_steps {
+    // This is why each lookup in the tracer finds its note.
     invariant @tracer is none and is_up_to_date(tracer, @stack, @parking)
     invariant @steps == old @steps + done and revives_nothing(old self, self)
     invariant trace.leads(old self, Machine { ..self, tracer })
