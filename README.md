@@ -47,7 +47,8 @@ return_mismatch at parse+2 (4), step 3, stack 0: the two copies of the return ad
 ```
 
 A `Violation` has all of that as fields too: `kind`, `at`, `step`, `stack`, `expected`, `actual`,
-`calls` and `history`. It gives both the calls in progress and the latest events.
+`calls` and `history`. It gives both the calls in progress and the latest events. With tracing on
+(see below), it can also have a `cause`.
 
 demo/main.stet has a generator that throws, and four mistakes that the core catches. Build and run
 it with `stet build demo/main.stet -o tmp/demo && tmp/demo`.
@@ -86,13 +87,14 @@ instruction. Each of these is a method of `Builder`, and core/builder.stet has t
 - A swap or an `end_stack` accepts a token that's kept in sp, and leaves the new token or 0 there.
   The resumed stack's own sp is then lost.
 
-`Machine.new(program, memory_words: 65_536, history_size: 32)` shows the defaults. `run(max_steps)`
-carries on from where it last stopped, so `run(1)` takes a single step. Between runs you can change
-`memory`, use `register` and `set_register`, and read `pc`, `steps`, `calls()` and `history()`.
+`Machine.new(program, memory_words: 65_536, history_size: 32, tracing: none)` shows the defaults.
+`run(max_steps)` carries on from where it last stopped, so `run(1)` takes a single step. Between
+runs you can change `memory`, use `register` and `set_register`, and read `pc`, `steps`, `calls()`
+and `history()`.
 
-The core forgets a token once it's dead, so a violation says where that token led only if it's still
-in the history. If it isn't, run again with a larger `history_size`. For a word that was never a
-token of either kind, `actual` is `never_a_token`.
+With tracing off, the core forgets a token once it's dead, so a violation says where that token led
+only if it's still in the history. If it isn't, run again with tracing, or a larger `history_size`.
+For a word that was never a token of either kind, `actual` is `never_a_token`.
 
 ### Tokens
 Any two tokens that a machine gives out differ by at least 256. So one that's off by 1 to 255, or
@@ -105,13 +107,52 @@ machines may give out the same ones. A copy of a machine is a snapshot, with its
 In its life, a machine can give out 2^53 tokens for marks, and 2^54 - 2^30 for stacks (2^24 - 1 from
 each of 2^30 slots, which each hold one suspended stack at a time). It panics if it needs more.
 
+## Tracing
+A violation shows where damage was noticed. To see which instruction did it, import `Tracing` and
+make the machine with `Machine.new(program, tracing: Tracing {})`. The example above then adds:
+
+```text
+  cause:    overwritten: sp is 65535, and the return address was saved at 65535
+    the word at sp was written by the store at parse+1 (3), step 2, stack 0, inside 1 call:
+      parse (2), called from main (0)
+```
+
+A `return_mismatch` and a refused token have a `cause`, whatever the history's size, and no other
+violation has one. It names each instruction as a `Culprit`: its `kind` (a computed call counts as a
+call), site, step and stack, the innermost 8 `calls` in progress just before it ran, and their full
+`depth`. core/cause.stet has all the fields.
+
+| Cause | What it says |
+|-|-|
+| `overwritten` | sp is where this frame's call saved its return address. It gives both, and the `writer` of the word at sp. |
+| `sp_moved` | The same, but sp is somewhere else. |
+| `token` | The `mark`, `new_stack` or `swap_stack` that `made` the token. If it's dead, also what `ended` it, and the reason. |
+| `forgotten` | The token died too long ago. Run again with a larger `max_dead_tokens`. |
+
+The writer is the last store, push or call that wrote the word, on any stack, even if it left the
+value the same. If the word no longer holds what that wrote, the writer is the `host`. A word that
+no instruction wrote is `never_written` if it holds 0, and otherwise the host's. If sp is outside
+memory, there's no writer. **A change by the host that leaves a word as it was can't be seen.**
+
+A mark ends for one of the reasons `used`, `dropped`, `earlier_mark` (one was used or dropped, even
+if that also ended this mark's frame), `frame_returned` and `stack_ended`. A stack's token is
+`resumed` or `discarded`.
+
+Tracing remembers every live token, and the dead ones of both kinds that died latest:
+`Tracing { max_dead_tokens: 65_536 }` shows the default, and it may be 0. Of those that die in one
+step, marks die first, oldest first, and then the stack's token. A remembered token's target is
+given even if the history has lost it. Tracing carries on across runs, and a copy of a machine has
+its own records.
+
 ## What's proved
-These hold for every program and every call of `run`, whatever is in memory and the registers. The
-rules are stated in the five files core/*rules.stet, and most are claimed in core/machine.stet.
+These hold for every program and every call of `run`, whatever is in memory and the registers, with
+tracing on or off. The rules are stated in the six files core/*rules.stet, and most are claimed in
+core/machine.stet.
 
 **Runs**
 - A new machine has no frames, marks or tokens. A run does nothing but run instructions that keep
-  the rules below, and no other method changes a protected stack, a token or the history.
+  the rules below, and no other method changes a protected stack, a token, the history or
+  tracing's records.
 - A run stops only when its steps are used up, at a halt, or at an instruction that breaks a rule,
   leaves memory or is past the end of the code. That instruction changes nothing.
 - Short of running out of memory, a run always ends, and can only panic at the run-time checks named
@@ -137,15 +178,26 @@ rules are stated in the five files core/*rules.stet, and most are claimed in cor
   A tail call is only a jump, so it doesn't end the frame or its marks.
 - Any two tokens of a machine, of either kind, live or dead, differ by at least 256, and each is far
   above any address. All five instructions that take a token refuse a word that's 1 to 255 away from
-  one, as `not_a_token` and with no target.
+  one, as `not_a_token`, and say that it was never a token.
 
 **Violations**
 - A violation has the right kind, instruction, step and stack, the expected and the actual address,
   label or token, the calls in progress and the history. For a refused token, it lists the ones
   that would have worked. It says where that token leads if it's still live, and otherwise where it
-  led, if the history still has that.
+  led, if tracing or the history still has that.
+- A refused word is said to be never a token just when the machine hasn't given it out as one.
 - The history has the latest `history_size` events, in order. An event is a call, a return, a
   computed jump, or an instruction that makes or uses a token.
+
+**Tracing** (core/cause_rules.stet)
+- With tracing on, each instruction does exactly what it does with tracing off, and gives the same
+  token. A run stops at the same instruction, with the same kind of violation.
+- A violation has a cause just when tracing is on, and it's a `return_mismatch` or a refused token.
+- A return's cause has sp and the address where this frame's call saved its return address, and says
+  `overwritten` just when they're equal. Its writer is as "Tracing" says.
+- A token's cause names the instruction that gave out that token. It has an ending just when the
+  token is dead, with the instruction that ended it and the reason. Only a dead token is forgotten.
+- Each instruction in a cause has the right kind, address, step, stack, depth and innermost calls.
 
 **The builder** (core/builder.stet)
 - A new builder is empty. Each method adds just the instruction of its name, with the operands and
@@ -163,12 +215,14 @@ machine some other way.
 ## What's only tested
 - That the offset of a `load` or a `store` is 0 when it's left out.
 - That a machine can give out as many tokens as "Tokens" says, which is tried at each limit's edge.
+- That the dead tokens that tracing remembers are the `max_dead_tokens` that died latest.
+- That tracing keeps nothing else for a stack that has ended.
 - A violation's text, and the names of its sites.
 - That building a program or printing a violation never reaches a call of `panic`.
 
-The control flow is also compared with a plain model, on random operations (tests/model.tests), and
-tried at a hundred thousand frames, half a million places and millions of steps (tests/scale.tests,
-tests/runs.tests).
+The control flow and the causes are also compared with a plain model, on random operations
+(tests/model.tests). The core is tried at a hundred thousand frames, half a million places and
+millions of steps (tests/scale.tests, tests/runs.tests).
 
 These are checked at run time, and would panic: that the 64-bit counts of steps and stacks don't
 overflow, that the machine hasn't run out of tokens for marks or slots for stacks, and that the
@@ -177,3 +231,19 @@ builder has kept track of each place and label.
 ## Speed
 In bench/main.stet, on one server core, an instruction takes 3 to 5 ns and a swap about 20 ns. A
 million coroutines are started in 0.15 s, and a violation a million calls deep is gathered in 0.1 s.
+
+Tracing costs nothing when it's off. These are the benchmark's times for an instruction:
+
+| Program | Tracing off | Tracing on |
+|-|-:|-:|
+| Arithmetic | 2.5 ns | 5 ns |
+| Recursive calls | 3 ns | 12 ns |
+| Exceptions | 3 ns | 19 ns |
+| Swaps | 7 ns | 30 ns |
+| Starting a million coroutines | 12 ns | 120 ns |
+| Stores, inside no calls | 2 ns | 8 ns |
+| Stores, inside 100,000 calls | 2 ns | 9 to 11 ns |
+
+Tracing takes about 200 bytes for each word of memory that the program has written and each live
+token, 8 for each frame, and 370 for each dead token that it remembers, which is 24 MB by default.
+A run that kept making and ending tokens took 24 MB after 20 million steps, and after 600 million.
