@@ -1,7 +1,11 @@
 # Notes
 
 ## Open questions about the spec
-None.
+- Is it all right that a restarted machine gives out different tokens from a new one? A restarted
+  program is meant to take the same path as on a new machine with that memory. But old tokens can
+  survive in memory or with the host, and giving out the same words again would make those copies
+  work again, against rules 4 and 5. The rules win. So the paths can differ for a program that uses
+  a token from before the restart, or that depends on a token's bits.
 
 ## Rules that must always hold
 1. No store, to any address, changes my protected stack.
@@ -18,6 +22,9 @@ None.
 10. A cause is true. It names the instruction that really did it, and never one that belongs to
     another word or token.
 11. Tracing never changes what a program does, which tokens it gets, or where and why it's stopped.
+12. A restart never changes a word of memory, or its size.
+13. However the program had stopped, a restart begins it again at its first instruction, with no
+    calls in progress.
 
 ## Other rules
 - Using or dropping a mark also ends the marks that were made after it on that stack, as leaving a
@@ -37,3 +44,12 @@ None.
 - A forgotten token still has its target if the history has it.
 - Tracing keeps a word's writer when the host cuts that word off the end of memory. If the host puts
   it back, it's judged by what it then holds, as any other word is.
+- A restart ends every live token. It's then refused as an `expired_mark` or a `spent_token`, since
+  the machine did give it out.
+- After a restart, slots are used in a new machine's order, so new tokens compare with each other as
+  they would there, unless a slot has given out all of its tokens.
+- Tracing keeps its writers and dead tokens across a restart, so a cause may name an instruction from
+  before it, with the number that its stack had then.
+- A token that a restart ended has the cause `restarted`, which names only the instruction that made
+  it. Such tokens count toward `max_dead_tokens`. The marks die first and then the stacks' tokens,
+  each with the oldest first.
