@@ -14,11 +14,18 @@ pub data Suspended { stack: Stack, pc: Address, sp: Word }
 
 type Slot { generation: Generation, suspended: Suspended? }
 
-pub type Parking { slots: List<Slot> = [], vacant: List<SlotIndex> = [] }
-  claim @slots.size <= tokens.max_slots
+pub type Parking {
+  slots: List<Slot> = [],
+  // Only this many slots have been needed since the last `clear`. The rest are empty, and are kept
+  // for their generations.
+  reached: Size = 0,
+  vacant: List<SlotIndex> = [],
+}
+  claim @reached <= @slots.size <= tokens.max_slots
+  claim every index in @reached..@slots.size { @slots[index].suspended is none }
   claim every slot in @slots { slot.generation < retired or slot.suspended is none }
   claim every index in @vacant {
-    index < @slots.size and @slots[index].suspended is none and @slots[index].generation < retired
+    index < @reached and @slots[index].suspended is none and @slots[index].generation < retired
   }
   claim every j in 0..@vacant.size {
     every i in 0..j { @vacant[i] != @vacant[j] }
@@ -40,16 +47,26 @@ pub inline fn Parking.park(edit self, take suspended: Suspended) -> Word {
     other == result or identical(@stack_for(other), (old self).stack_for(other))
   }
 
-  index = @vacant.pop() else { @add_slot() }
+  index = @vacant.pop() else { @reach_slot() }
   edit slot = @slots[index]
   slot.suspended = suspended
   tokens.for_resuming(index, slot.generation)
+}
+
+fn Parking.reach_slot(edit self) -> SlotIndex {
+  for index in @reached..@slots.size {
+    @reached = index + 1
+    if @slots[index].generation < retired { return index }
+  }
+
+  @add_slot()
 }
 
 fn Parking.add_slot(edit self) -> SlotIndex {
   // That many slots take about 100 GB, so this is treated like running out of memory.
   index = SlotIndex.of(@slots.size) else panic("a machine has only 2^30 slots for stacks")
   @slots.push(Slot { generation: 0, suspended: none })
+  @reached = @slots.size
   index
 }
 
@@ -71,6 +88,18 @@ pub inline fn Parking.redeem(edit self, token: Word) -> Suspended? {
   suspended
 }
 
+// Ends every stack, and spends its token. The slots are then filled in the same order as new ones,
+// so that how two tokens compare doesn't depend on what came before.
+pub fn Parking.clear(edit self) {
+  for index in 0..@reached {
+    edit slot = @slots[index]
+    if slot.suspended.take() is not none { slot.generation += 1 }
+  }
+
+  @vacant.clear()
+  @reached = 0
+}
+
 pub fn Parking.is_spent(self, token: Word) -> Bool {
   claim if result { @stack_for(token) is none }
 
@@ -86,7 +115,7 @@ pub fn Parking.waiting(self) -> List<(Word, Address)> {
   }
 
   var waiting = List<(Word, Address)>()
-  for index, slot in @slots {
+  for index, slot in @slots[..@reached] {
     if slot.suspended is some(suspended) {
       waiting.push((tokens.for_resuming(index, slot.generation), suspended.pc))
     }
@@ -107,7 +136,7 @@ pub fn Parking.handler_of(self, mark_token: Word) -> Address? {
   claim (result is not none) == @has_mark(mark_token)
   claim if result is some(handler) { @has_handler(mark_token, handler) }
 
-  for index, slot in @slots {
+  for index, slot in @slots[..@reached] {
     suspended = slot.suspended else continue
     prove identical(@stack_for(tokens.for_resuming(index, slot.generation)), some(suspended))
     if suspended.stack.handler_of(mark_token) is some(handler) { return handler }
