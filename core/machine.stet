@@ -55,8 +55,8 @@ pub type Machine {
     }
   }
   claim every pub method { identical(@program, old @program) }
-  // Only running instructions changes the protected state, or the record of what has run.
-  claim every pub method except [run] {
+  // Only a run or a restart changes the protected state, or the record of what has run.
+  claim every pub method except [run, restart] {
     identical((@stack, @parking, @next_mark, @pc), old (@stack, @parking, @next_mark, @pc))
       and identical(
         (@steps, @next_stack, @recent, @tracer),
@@ -126,6 +126,21 @@ pub fn Machine.set_register(edit self, register: Register, value: Word) {
   }
 
   @registers[Int(register)] = value
+}
+
+// Goes back to the start of the program, as on a new machine, but keeps memory and the count of
+// steps. Every live token ends. None is ever given out again, since memory or the host may still
+// hold a copy.
+pub fn Machine.restart(edit self) {
+  @pc = 0
+  @registers = [0; 16]
+  @set_register(:sp, @memory.size)
+  @output.clear()
+  @recent = History.new(@recent.capacity)
+  @stack = Stack.new(0)
+  @next_stack = 1
+  @parking.clear()
+  if edit @tracer is some(tracer) { tracer.note_restart() }
 }
 
 // Runs at most max_steps instructions. Another call carries on from where this one stopped, and

@@ -111,6 +111,13 @@ pub fn Tracer.note_deaths(edit self, marks: [Mark], by: Act, reason: Reason) {
   for mark in marks { @note_death(mark.token, by, reason) }
 }
 
+// Every frame and token ends. The writers are kept, since the words that they wrote are.
+pub fn Tracer.note_restart(edit self) {
+  @live = Map()
+  @suspended = Map()
+  @saved_at.clear()
+}
+
 pub fn Tracer.death_of(self, token: Word) -> Death? {
   claim if result is some(death) { death.token == token and @remembers(death) }
   claim if result is none {
