@@ -6,6 +6,7 @@ pub type Cause =
   | overwritten(BadReturn)  // sp is where the call saved its return address.
   | sp_moved(BadReturn)
   | token(BadToken)
+  | restarted(Culprit)  // A restart ended the token, which this instruction had made.
   | forgotten  // The token is dead, and isn't one of the `max_dead_tokens` that died latest.
 
 pub data BadReturn {

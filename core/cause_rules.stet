@@ -93,8 +93,9 @@ spec fn notes_births(before: Machine, after: Machine, was: Tracer, now: Tracer) 
 spec fn notes_deaths(before: Machine, was: Tracer, now: Tracer) -> Bool {
   every death: Death {
     if now.remembers(death) and not was.remembers(death) {
-      before.is_about_to(death.by)
-        and before.ending_of(death.token) == death.reason
+      death.fate is :ended(by, reason)
+        and before.is_about_to(by)
+        and before.ending_of(death.token) == reason
         and identical(was.live.get(death.token), some(death.birth))
     }
   }
@@ -209,8 +210,15 @@ spec fn Machine.is_token_cause(self, tracer: Tracer, token: Word, cause: Cause) 
       not @is_live(token)
         and tracer.death_of(token) is some(death)
         and shows(made, death.birth.by)
-        and shows(ending.by, death.by)
-        and ending.reason == death.reason
+        and death.fate is :ended(by, reason)
+        and shows(ending.by, by)
+        and ending.reason == reason
+    }
+    :restarted(made) => {
+      not @is_live(token)
+        and tracer.death_of(token) is some(death)
+        and shows(made, death.birth.by)
+        and death.fate is :restarted
     }
     :forgotten => not @is_live(token) and tracer.death_of(token) is none
     else => false

@@ -149,8 +149,11 @@ fn Machine.token_cause(self, token: Word) -> Cause? {
   }
 
   death = tracer.death_of(token) else return :forgotten
-  ended = Ending { by: @culprit(death.by), reason: death.reason }
-  :token(BadToken { made: @culprit(death.birth.by), ended })
+  made = @culprit(death.birth.by)
+  match death.fate {
+    :ended(by, reason) => :token(BadToken { made, ended: Ending { by: @culprit(by), reason } })
+    :restarted => :restarted(made)
+  }
 }
 
 fn Machine.refusal(

@@ -31,7 +31,9 @@ pub data Write { value: Word, by: Act }
 // Where a token leads, and what made it.
 pub data Birth { target: Address, by: Act }
 
-pub data Death { token: Word, birth: Birth, by: Act, reason: Reason }
+pub data Death { token: Word, birth: Birth, fate: Fate }
+
+pub type Fate = ended(Act, Reason) | restarted
 
 pub type Tracer {
   pub readonly max_dead_tokens: Size,
@@ -76,7 +78,7 @@ pub fn Tracer.note_birth(edit self, token: Word, target: Address, by: Act) {
   @live[token] = Birth { target, by }
 }
 
-pub fn Tracer.note_death(edit self, token: Word, by: Act, reason: Reason) {
+pub fn Tracer.note_death(edit self, token: Word, fate: Fate) {
   proved require @live.has(token)
 
   claim @has_only_tokens_changed(old self)
@@ -86,7 +88,7 @@ pub fn Tracer.note_death(edit self, token: Word, by: Act, reason: Reason) {
 
   claim every death: Death {
     if @remembers(death) and not (old self).remembers(death) {
-      death.token == token and (old self).would_note(death, by, reason)
+      death.token == token and (old self).would_note(death, fate)
     }
   }
 
@@ -95,25 +97,27 @@ pub fn Tracer.note_death(edit self, token: Word, by: Act, reason: Reason) {
 
   // Making room first keeps the deque from doubling for the sake of one more.
   if @dead.size == @max_dead_tokens { @dead.pop_front() }
-  if @max_dead_tokens > 0 { @dead.push_back(Death { token, birth, by, reason }) }
+  if @max_dead_tokens > 0 { @dead.push_back(Death { token, birth, fate }) }
 }
 
 // The marks die in order, so the oldest has to be first.
-pub fn Tracer.note_deaths(edit self, marks: [Mark], by: Act, reason: Reason) {
+pub fn Tracer.note_deaths(edit self, marks: [Mark], fate: Fate) {
   proved require are_in_order(marks)
   proved require every token: Word {
     if has_token(marks, token) { @live.has(token) }
   }
 
   claim @has_only_tokens_changed(old self)
-  claim @has_buried(old self, marks, by, reason)
+  claim @has_buried(old self, marks, fate)
 
-  for mark in marks { @note_death(mark.token, by, reason) }
+  for mark in marks { @note_death(mark.token, fate) }
 }
 
 // Every frame and token ends. The writers are kept, since the words that they wrote are.
 pub fn Tracer.note_restart(edit self) {
-  @live = Map()
+  // As in a step, the marks die first, and the oldest of them first.
+  dying = @live.map((token, birth) => (birth.by.kind != :mark, birth.by.step, token)).sorted()
+  for (_, _, token) in dying { @note_death(token, :restarted) }
   @suspended = Map()
   @saved_at.clear()
 }
@@ -143,10 +147,8 @@ pub spec fn Tracer.saved_by(self, token: Word) -> [Word] {
   if @suspended.get(token) is some(saved_at) { saved_at } else { [] }
 }
 
-pub spec fn Tracer.would_note(self, death: Death, by: Act, reason: Reason) -> Bool {
-  identical(@live.get(death.token), some(death.birth))
-    and identical(death.by, by)
-    and death.reason == reason
+pub spec fn Tracer.would_note(self, death: Death, fate: Fate) -> Bool {
+  identical(@live.get(death.token), some(death.birth)) and identical(death.fate, fate)
 }
 
 pub spec fn Tracer.has_only_tokens_changed(self, earlier: Tracer) -> Bool {
@@ -157,13 +159,7 @@ pub spec fn Tracer.has_only_tokens_changed(self, earlier: Tracer) -> Bool {
 }
 
 // Whether just these marks have died since.
-pub spec fn Tracer.has_buried(
-  self,
-  earlier: Tracer,
-  marks: [Mark],
-  by: Act,
-  reason: Reason,
-) -> Bool {
+pub spec fn Tracer.has_buried(self, earlier: Tracer, marks: [Mark], fate: Fate) -> Bool {
   every token: Word {
     identical(
       @live.get(token),
@@ -172,7 +168,7 @@ pub spec fn Tracer.has_buried(
   }
     and every death: Death {
       if @remembers(death) and not earlier.remembers(death) {
-        has_token(marks, death.token) and earlier.would_note(death, by, reason)
+        has_token(marks, death.token) and earlier.would_note(death, fate)
       }
     }
 }

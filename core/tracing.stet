@@ -86,7 +86,7 @@ inline fn Machine.trace_ret(edit self, edit tracer: Tracer) fails Stop {
   by = @next_act(:ret)
   marks = @stack.innermost_marks()
   @advance()
-  tracer.note_deaths(marks, by, :frame_returned)
+  tracer.note_deaths(marks, :ended(by, :frame_returned))
   tracer.leave_frames(@stack.frames.size)
 }
 
@@ -112,8 +112,8 @@ inline fn Machine.trace_mark_use(
   by = @next_act(kind)
   later_marks = @stack.marks_after(token)
   @advance()
-  tracer.note_death(token, by, reason)
-  tracer.note_deaths(later_marks, by, :earlier_mark)
+  tracer.note_death(token, :ended(by, reason))
+  tracer.note_deaths(later_marks, :ended(by, :earlier_mark))
   tracer.leave_frames(@stack.frames.size)
 }
 
@@ -121,7 +121,7 @@ inline fn Machine.trace_swap_stack(edit self, edit tracer: Tracer, register: Reg
   by = @next_act(:swap_stack)
   spent = @register(register)
   @advance()
-  tracer.note_death(spent, by, :resumed)
+  tracer.note_death(spent, :ended(by, :resumed))
   tracer.note_birth(@register(register), by.pc + 1, by)
   tracer.swap_frames(spent, @register(register))
 }
@@ -130,8 +130,8 @@ inline fn Machine.trace_end_stack(edit self, edit tracer: Tracer, token: Word) f
   by = @next_act(:end_stack)
   marks = copy @stack.marks
   @advance()
-  tracer.note_deaths(marks, by, :stack_ended)
-  tracer.note_death(token, by, :resumed)
+  tracer.note_deaths(marks, :ended(by, :stack_ended))
+  tracer.note_death(token, :ended(by, :resumed))
   tracer.resume_frames(token)
 }
 
@@ -139,8 +139,8 @@ inline fn Machine.trace_discard_stack(edit self, edit tracer: Tracer, token: Wor
   by = @next_act(:discard_stack)
   marks = @parking.marks_of(token)
   @advance()
-  tracer.note_deaths(marks, by, :stack_ended)
-  tracer.note_death(token, by, :discarded)
+  tracer.note_deaths(marks, :ended(by, :stack_ended))
+  tracer.note_death(token, :ended(by, :discarded))
   tracer.discard_frames(token)
 }
 

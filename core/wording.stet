@@ -60,6 +60,7 @@ fn cause_text(cause: Cause) -> Text {
     :overwritten(bad_return) => "overwritten: {bad_return_text(bad_return)}"
     :sp_moved(bad_return) => "sp moved: {bad_return_text(bad_return)}"
     :token(bad_token) => bad_token_text(bad_token)
+    :restarted(made) => "restarted: the token ended when the machine was restarted{made_text(made)}"
     :forgotten => "forgotten: the token died too long ago, so try a larger max_dead_tokens"
   }
 }
@@ -75,10 +76,12 @@ fn bad_return_text(bad_return: BadReturn) -> Text {
 }
 
 fn bad_token_text(bad_token: BadToken) -> Text {
-  made = indented(culprit_lines("it was made", bad_token.made))
+  made = made_text(bad_token.made)
   ended = bad_token.ended else return "the token hasn't ended{made}"
   "{reason_text(ended.reason)}{made}{indented(culprit_lines("it was ended", ended.by))}"
 }
+
+fn made_text(made: Culprit) -> Text { indented(culprit_lines("it was made", made)) }
 
 table reason_text(reason: Reason) -> Str {
   :used           => "used: the mark was already unwound to"

@@ -26,6 +26,11 @@ pub fn traced(code: Builder, tracing: Tracing = Tracing {}) -> Machine {
   Machine.new(code.finish(), history_size: 0, tracing: tracing)
 }
 
+// Runs the test with tracing off, and then on.
+pub fn each_tracing() -> Tracing? {
+  if each(false, true) { Tracing {} } else { none }
+}
+
 // A culprit's kind, site, step, stack and depth.
 pub fn summary(culprit: Culprit) -> (CulpritKind, Text, Int, Int, Int) {
   (culprit.kind, culprit.at.name, culprit.step, culprit.stack, culprit.depth)

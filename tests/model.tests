@@ -382,6 +382,7 @@ fn sort_of(cause: Cause) -> Text {
     :overwritten(bad_return) => "overwritten, {sort_of_writer(bad_return.writer)}"
     :sp_moved(bad_return) => "sp moved, {sort_of_writer(bad_return.writer)}"
     :token(token) => token.ended.map(end => "{end.by.kind.name}, {end.reason.name}") else "live"
+    :restarted(_) => "restarted"
     :forgotten => "forgotten"
   }
 }

@@ -1,11 +1,7 @@
 // A restart begins the program again, and keeps memory and the count of steps.
 
 import shadowcore { Builder, Machine, Register, Tracing }
-import ./helpers { next_violation, summary }
-
-fn each_tracing() -> Tracing? {
-  if each(false, true) { Tracing {} } else { none }
-}
+import ./helpers { each_tracing, next_violation, summary }
 
 // Adds 1 to word 100, and outputs it.
 fn counter() -> Builder {
