@@ -75,17 +75,22 @@ data ModelMark { stack: Int, frame: Int, handler: Int, sp: Int, made: Int, is_us
 data ModelResume { stack: Int, is_used: Bool = false }
 
 // An operation that ran, with the address and value that it wrote, the token that it made and where
-// that leads, and the tokens that it ended, in order.
-data Logged { culprit: Culprit, wrote: (Int, Int)?, made: (Int, Int)?, ended: List<(Int, Reason)> }
+// that leads.
+data Logged { culprit: Culprit, wrote: (Int, Int)?, made: (Int, Int)? }
+
+// A token that a restart ended has no ending.
+data ModelDeath { token: Int, ending: Ending? }
 
 data Model {
   memory: List<Int> = List.filled(memory_words, 0),
   stacks: List<ModelStack> = [ModelStack { frames: [bottom(0)], pc: 0, sp: memory_words }],
   running: Int = 0,
+  first_stack: Int = 0,  // The one that the program last started on.
   marks: Map<Int, ModelMark> = Map(),
   resumes: Map<Int, ModelResume> = Map(),
   clock: Int = 0,
   log: List<Frozen<Logged>> = [],
+  deaths: List<Frozen<ModelDeath>> = [],
 }
 
 fn bottom(id: Int) -> ModelFrame { ModelFrame { id, return_to: -1 } }
@@ -235,7 +240,7 @@ fn Model.note(
     kind,
     at: program.site(address(program, operation.name) + 1),
     step,
-    stack: before.running,
+    stack: before.running - @first_stack,
     calls: copy calls.first_items(8),
     depth: calls.size,
   }
@@ -275,7 +280,26 @@ fn Model.note(
   }
 
   made = token.map(word => (word, @live_target(word) else panic("a new token is live")))
-  @log.push(Frozen.of(Logged { culprit, wrote: written.map(at => (at, @memory[at])), made, ended }))
+  @log.push(Frozen.of(Logged { culprit, wrote: written.map(at => (at, @memory[at])), made }))
+  for (dead, reason) in ended {
+    @deaths.push(Frozen.of(ModelDeath { token: dead, ending: Ending { by: culprit, reason } }))
+  }
+}
+
+// Every stack ends, and the program starts on another.
+fn Model.restart(edit self) {
+  for token in @tokens() {
+    if @live_target(token) is not none {
+      @deaths.push(Frozen.of(ModelDeath { token, ending: none }))
+    }
+  }
+
+  for edit stack in @stacks { stack.frames.clear() }
+  for _, edit resume in @resumes { resume.is_used = true }
+  @clock += 1
+  @first_stack = @stacks.size
+  @running = @first_stack
+  @stacks.push(ModelStack { frames: [bottom(@clock)], pc: 0, sp: @memory.size })
 }
 
 fn Model.writer(self, at: Int) -> Writer? {
@@ -298,18 +322,20 @@ fn Model.return_cause(self) -> Cause {
 fn Model.with_cause(self, violation: Violation, program: Program, tracing: Tracing) -> Violation {
   if violation.kind == :return_mismatch { return Violation { ..violation, cause: @return_cause() } }
   :token(token, _) = violation.actual else return violation
-  deaths = @log.flat_map(logged => logged.ended.map(((dead, reason)) => (dead, reason, logged)))
-  death = deaths.last_items(tracing.max_dead_tokens).first_where(each => each.0 == token)
+  death = @deaths.last_items(tracing.max_dead_tokens).first_where(each => each.token == token)
   if death is none and @live_target(token) is none {
     return Violation { ..violation, cause: :forgotten }
   }
 
   maker = @log.first_where(logged => logged.made?.0 == token) else panic("nothing made it")
-  ended = death.map(((_, reason, logged)) => Ending { by: logged.culprit, reason })
   Violation {
     ..violation,
     actual: :token(token, maker.made.map(((_, target)) => program.site(target))),
-    cause: :token(BadToken { made: maker.culprit, ended }),
+    cause: if death is some(dead) and dead.ending is none {
+      :restarted(maker.culprit)
+    } else {
+      :token(BadToken { made: maker.culprit, ended: death?.ending })
+    },
   }
 }
 
@@ -397,7 +423,7 @@ fn sort_of_writer(writer: Writer?) -> Str {
 }
 
 // Tries random operations on the model, a machine, and its twin that's tracing.
-fn compare(seed: u64, count: Int, edit seen: Seen) {
+fn compare(seed: u64, count: Int, edit seen: Seen, restarts: Bool = false) {
   program = puppet()
   var rng = random.new(seed)
   var machine = Machine.new(program, memory_words, history_size: 3), model = Model {}
@@ -411,6 +437,13 @@ fn compare(seed: u64, count: Int, edit seen: Seen) {
       twin.memory = model.memory
       machine.set_register(:sp, model.stacks[model.running].sp)
       twin.set_register(:sp, model.stacks[model.running].sp)
+    }
+
+    if restarts and rng.chance(0.03) {
+      model.restart()
+      machine.restart()
+      twin.restart()
+      expect visible(machine) == (0, twin.steps, 0, model.memory.size, model.memory, [], [])
     }
 
     operation = Operation.all[rng.weighted(weights) else panic("no weights")]
@@ -462,7 +495,8 @@ fn return_addresses(stack: ModelStack) -> List<Int> {
 fn expect_violation(outcome: Outcome, kind: Kind, model: Model) {
   :violation(violation) = outcome else panic("the core allowed a {kind.name}")
   stack = model.stacks[model.running]
-  expect violation.kind == kind and violation.stack == model.running and violation.cause is none
+  expect violation.kind == kind and violation.cause is none
+  expect violation.stack == model.running - model.first_stack
   expect violation.calls.map(call => call.from.address + 1) == return_addresses(stack)
   if violation.actual is :token(token, target) and model.live_target(token) is some(live) {
     expect target?.address == live
@@ -487,6 +521,17 @@ fn expect_violation(outcome: Outcome, kind: Kind, model: Model) {
 test "the core agrees with the model" (seed: u64) {
   var seen = Seen {}
   compare(seed, 300, edit seen)
+}
+
+test "the core agrees with the model across restarts" (seed: u64) {
+  var seen = Seen {}
+  compare(seed, 300, edit seen, restarts: true)
+}
+
+test "the comparison reaches a token that a restart ended" {
+  var seen = Seen {}
+  for seed in 0..5 { compare(u64(seed), 300, edit seen, restarts: true) }
+  expect seen.causes.has("restarted")
 }
 
 test "the comparison reaches every way that an operation can end, and every sort of cause" {

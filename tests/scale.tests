@@ -1,7 +1,7 @@
 // The core has no limit of its own on frames, marks, stacks or the size of a program.
 
 import shadowcore { Builder, Machine, Tracing }
-import ./helpers { next_violation, summary }
+import ./helpers { each_tracing, next_violation, summary }
 
 const many = 100_000
 
@@ -147,4 +147,26 @@ test "by default, tracing remembers just the latest 65,536 of the marks that one
     and summary(ending.by) == (:unwind, "throw", machine.steps - 1, 0, many)
   machine.set_register(:r2, machine.output[oldest - 1])
   expect next_violation(edit machine).cause == :forgotten
+}
+
+// If a restart or a violation went through every slot that was ever needed, this would run out of
+// time.
+test "one input that leaves a hundred thousand stacks doesn't slow down those after it" {
+  var code = Builder.new()
+  code.set_address(:r1, "make")
+  code.place("make")
+  code.landing("entry")
+  code.new_stack(:r2, entry: :r1, label: "entry", sp: :sp)
+  code.add_constant(:r0, :r0, -1)
+  code.jump_if_less(:r3, :r0, "make")
+  code.swap_stack(:r3)
+  var machine = Machine.new(code.finish(), tracing: each_tracing())
+  machine.set_register(:r0, many)
+  expect machine.run(5 * many) is :violation(first)
+    and first.expected is :suspended_stacks(stacks)
+    and stacks.size == many
+  for _ in 0..many {
+    machine.restart()
+    expect next_violation(edit machine).expected is :suspended_stacks([_])
+  }
 }
