@@ -101,6 +101,20 @@ spec fn notes_deaths(before: Machine, was: Tracer, now: Tracer) -> Bool {
   }
 }
 
+// A restart keeps the choice of tracing and each word's writer. It's only blamed for the tokens
+// that were live.
+spec fn notes_restart(before: Tracer?, after: Tracer?) -> Bool {
+  was = before else return after is none
+  now = after else return false
+  now.max_dead_tokens == was.max_dead_tokens
+    and identical(now.writes, was.writes)
+    and every death: Death {
+      if now.remembers(death) and not was.remembers(death) {
+        death.fate is :restarted and identical(was.live.get(death.token), some(death.birth))
+      }
+    }
+}
+
 // The token that an instruction gave out.
 spec fn new_token(before: Machine, after: Machine) -> Word? {
   match before.next_instruction() {

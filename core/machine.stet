@@ -132,6 +132,22 @@ pub fn Machine.set_register(edit self, register: Register, value: Word) {
 // steps. Every live token ends. None is ever given out again, since memory or the host may still
 // hold a copy.
 pub fn Machine.restart(edit self) {
+  claim @memory == old @memory and @steps == old @steps
+  claim @pc == 0 and @stack.frames.size == 0
+  claim @stack.number == 0 and @next_stack == 1 and @output.size == 0
+  claim @recent.capacity == old @recent.capacity and @recent.remembered().size == 0
+  claim every register: Register {
+    @value(register) == if register == :sp { @memory.size } else { 0 }
+  }
+
+  claim every token: Word {
+    not @is_live(token) and @has_given(token) == (old self).has_given(token)
+  }
+
+  claim notes_restart(old @tracer, @tracer)
+  claim never panics
+  claim terminates
+
   @pc = 0
   @registers = [0; 16]
   @set_register(:sp, @memory.size)

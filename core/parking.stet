@@ -91,6 +91,11 @@ pub inline fn Parking.redeem(edit self, token: Word) -> Suspended? {
 // Ends every stack, and spends its token. The slots are then filled in the same order as new ones,
 // so that how two tokens compare doesn't depend on what came before.
 pub fn Parking.clear(edit self) {
+  claim every token: Word { @stack_for(token) is none }
+  claim every token: Word {
+    @is_spent(token) == ((old self).is_spent(token) or (old self).stack_for(token) is not none)
+  }
+
   for index in 0..@reached {
     edit slot = @slots[index]
     if slot.suspended.take() is not none { slot.generation += 1 }

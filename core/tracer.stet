@@ -115,9 +115,29 @@ pub fn Tracer.note_deaths(edit self, marks: [Mark], fate: Fate) {
 
 // Every frame and token ends. The writers are kept, since the words that they wrote are.
 pub fn Tracer.note_restart(edit self) {
+  claim @max_dead_tokens == old @max_dead_tokens and identical(@writes, old @writes)
+  claim @saved_at.size == 0 and @suspended.size == 0
+  claim every token: Word { not @live.has(token) }
+  claim every death: Death {
+    if @remembers(death) and not (old self).remembers(death) {
+      (old self).would_note(death, :restarted)
+    }
+  }
+
   // As in a step, the marks die first, and the oldest of them first.
-  dying = @live.map((token, birth) => (birth.by.kind != :mark, birth.by.step, token)).sorted()
-  for (_, _, token) in dying { @note_death(token, :restarted) }
+  dying = @live.keys().sorted_by(token => (@live[token].by.kind != :mark, @live[token].by.step))
+  for done, token in dying {
+    invariant @has_only_tokens_changed(old self)
+    invariant every other: Word {
+      identical(
+        @live.get(other),
+        if dying[..done].has(other) { none } else { (old @live).get(other) },
+      )
+    }
+
+    @note_death(token, :restarted)
+  }
+
   @suspended = Map()
   @saved_at.clear()
 }
