@@ -121,6 +121,14 @@ pub fn Parking.waiting(self) -> List<(Word, Address)> {
 
   var waiting = List<(Word, Address)>()
   for index, slot in @slots[..@reached] {
+    invariant every token: Word {
+      if @stack_for(token) is not none
+          and tokens.slot_and_generation(token) is some((at, _))
+          and at < index {
+        waiting.any(each => each.0 == token)
+      }
+    }
+
     if slot.suspended is some(suspended) {
       waiting.push((tokens.for_resuming(index, slot.generation), suspended.pc))
     }
