@@ -132,6 +132,23 @@ fn time_once(name: Str, code: Builder, tracing: Tracing?) {
   Console.print("{name}: {ending} after {steps} in {elapsed.ms()} ms, {each_step} ns each")
 }
 
+// Runs a short program and restarts it, a million times.
+fn time_restarts(memory_words: Size) {
+  var code = Builder.new()
+  code.call("function")
+  code.place("function")
+  code.halt()
+  var machine = Machine.new(code.finish(), memory_words)
+  start = Clock.monotonic()
+  for _ in 0..1_000_000 {
+    _ = machine.run(10)
+    machine.restart()
+  }
+
+  each_run = ((Clock.monotonic() - start).float_seconds() * 1e9 / F64(machine.steps)).to_fixed(1)
+  Console.print("restarts with {memory_words.with_noun("word")}: {each_run} ns each")
+}
+
 fn main() {
   time("arithmetic", arithmetic())
   time("fibonacci", fibonacci())
@@ -140,4 +157,5 @@ fn main() {
   time("many stacks", many_stacks())
   time("overflow", overflow())
   for depth in [0, 1, 8, 100_000] { time("stores at depth {depth}", stores(depth)) }
+  for memory_words in [200, 10_000_000] { time_restarts(memory_words) }
 }
