@@ -107,6 +107,29 @@ machines may give out the same ones. A copy of a machine is a snapshot, with its
 In its life, a machine can give out 2^53 tokens for marks, and 2^54 - 2^30 for stacks (2^24 - 1 from
 each of 2^30 slots, which each hold one suspended stack at a time). It panics if it needs more.
 
+## Restarting
+`machine.restart()` begins the program again and keeps its memory, whether it has halted, been
+refused, run out of steps or not run at all.
+
+```stet
+for input in inputs {
+  machine.restart()
+  machine.memory[100] = input
+  if machine.run(1000) is :violation(violation) { Console.print("{input}: {violation}") }
+}
+```
+
+The pc and the registers are then 0, except for sp, which is just past the end of memory as it is
+now. The running stack is stack 0, and the next is stack 1. There are no calls, marks or suspended
+stacks, and the output and the history are empty. `steps` carries on, and the history's size and
+your choice of tracing stay as they were.
+
+**A token from before a restart never works after it,** even if it's still in memory, so make your
+marks and coroutines again. An old token is refused as an `expired_mark` or a `spent_token`, and
+only tracing can say where it led, or that the restart ended it. The new tokens are different words.
+So the program takes the path that it would on a new machine with that memory, unless it uses an old
+token or depends on a token's bits.
+
 ## Tracing
 A violation shows where damage was noticed. To see which instruction did it, import `Tracing` and
 make the machine with `Machine.new(program, tracing: Tracing {})`. The example above then adds:
@@ -127,6 +150,7 @@ call), site, step and stack, the innermost 8 `calls` in progress just before it 
 | `overwritten` | sp is where this frame's call saved its return address. It gives both, and the `writer` of the word at sp. |
 | `sp_moved` | The same, but sp is somewhere else. |
 | `token` | The `mark`, `new_stack` or `swap_stack` that `made` the token. If it's dead, also what `ended` it, and the reason. |
+| `restarted` | A restart ended the token. It gives the instruction that made it. |
 | `forgotten` | The token died too long ago. Run again with a larger `max_dead_tokens`. |
 
 The writer is the last store, push or call that wrote the word, on any stack, even if it left the
@@ -141,8 +165,8 @@ if that also ended this mark's frame), `frame_returned` and `stack_ended`. A sta
 Tracing remembers every live token, and the dead ones of both kinds that died latest:
 `Tracing { max_dead_tokens: 65_536 }` shows the default, and it may be 0. Of those that die in one
 step, marks die first, oldest first, and then the stack's token. A remembered token's target is
-given even if the history has lost it. Tracing carries on across runs, and a copy of a machine has
-its own records.
+given even if the history has lost it. Tracing carries on across runs and restarts, and a copy of a
+machine has its own records.
 
 ## What's proved
 These hold for every program and every call of `run`, whatever is in memory and the registers, with
@@ -151,12 +175,19 @@ core/machine.stet.
 
 **Runs**
 - A new machine has no frames, marks or tokens. A run does nothing but run instructions that keep
-  the rules below, and no other method changes a protected stack, a token, the history or
-  tracing's records.
+  the rules below, and no other method but `restart` changes a protected stack, a token, the
+  history or tracing's records.
 - A run stops only when its steps are used up, at a halt, or at an instruction that breaks a rule,
   leaves memory or is past the end of the code. That instruction changes nothing.
 - Short of running out of memory, a run always ends, and can only panic at the run-time checks named
   below. No index or conversion anywhere in the package can panic.
+
+**Restarts**
+- A restart never changes a word of memory, its size, the count of steps or the program.
+- However the program had stopped, a restart leaves it at its first instruction with no calls in
+  progress. The registers, stacks, output, history and choice of tracing are as "Restarting" says.
+- It ends every live token. No token from before it ever works again, or is given out again.
+- It keeps each word's writer, and is only said to have ended a token that was live until then.
 
 **Calls and jumps**
 - No store changes a protected stack, running or suspended. Nor does any other instruction, apart
@@ -174,8 +205,8 @@ core/machine.stet.
 - No token is given to two stacks. Until it's used, no instruction spends it or changes its stack.
 - Unwinding only removes frames, and leaves just those that were live when the mark was made.
 - A mark ends when it or an earlier mark of its stack is used or dropped, or when its frame or its
-  stack ends, and no sooner. Its token then never works again, and is never given to another mark.
-  A tail call is only a jump, so it doesn't end the frame or its marks.
+  stack ends, as all do at a restart, and no sooner. Its token then never works again, and is never
+  given to another mark. A tail call is only a jump, so it doesn't end the frame or its marks.
 - Any two tokens of a machine, of either kind, live or dead, differ by at least 256, and each is far
   above any address. All five instructions that take a token refuse a word that's 1 to 255 away from
   one, as `not_a_token`, and say that it was never a token.
@@ -186,8 +217,8 @@ core/machine.stet.
   that would have worked. It says where that token leads if it's still live, and otherwise where it
   led, if tracing or the history still has that.
 - A refused word is said to be never a token just when the machine hasn't given it out as one.
-- The history has the latest `history_size` events, in order. An event is a call, a return, a
-  computed jump, or an instruction that makes or uses a token.
+- The history has the latest `history_size` events since any restart, in order. An event is a call,
+  a return, a computed jump, or an instruction that makes or uses a token.
 
 **Tracing** (core/cause_rules.stet)
 - With tracing on, each instruction does exactly what it does with tracing off, and gives the same
@@ -195,8 +226,9 @@ core/machine.stet.
 - A violation has a cause just when tracing is on, and it's a `return_mismatch` or a refused token.
 - A return's cause has sp and the address where this frame's call saved its return address, and says
   `overwritten` just when they're equal. Its writer is as "Tracing" says.
-- A token's cause names the instruction that gave out that token. It has an ending just when the
-  token is dead, with the instruction that ended it and the reason. Only a dead token is forgotten.
+- A token's cause names the instruction that gave out that token. Just when the token is dead, it
+  also gives the instruction that ended it and the reason, or says that a restart did. Only a dead
+  token is forgotten.
 - Each instruction in a cause has the right kind, address, step, stack, depth and innermost calls.
 
 **The builder** (core/builder.stet)
@@ -216,13 +248,15 @@ machine some other way.
 - That the offset of a `load` or a `store` is 0 when it's left out.
 - That a machine can give out as many tokens as "Tokens" says, which is tried at each limit's edge.
 - That the dead tokens that tracing remembers are the `max_dead_tokens` that died latest.
+- That a restarted program takes a new machine's path, with its tokens in the same order, and that a
+  restart is as quick with a large memory.
 - That tracing keeps nothing else for a stack that has ended.
 - A violation's text, and the names of its sites.
 - That building a program or printing a violation never reaches a call of `panic`.
 
-The control flow and the causes are also compared with a plain model, on random operations
-(tests/model.tests). The core is tried at a hundred thousand frames, half a million places and
-millions of steps (tests/scale.tests, tests/runs.tests).
+The control flow and the causes are also compared with a plain model, on random operations and
+restarts (tests/model.tests). The core is tried at a hundred thousand frames, half a million places
+and millions of steps (tests/scale.tests, tests/runs.tests).
 
 These are checked at run time, and would panic: that the 64-bit counts of steps and stacks don't
 overflow, that the machine hasn't run out of tokens for marks or slots for stacks, and that the
@@ -231,6 +265,9 @@ builder has kept track of each place and label.
 ## Speed
 In bench/main.stet, on one server core, an instruction takes 3 to 5 ns and a swap about 20 ns. A
 million coroutines are started in 0.15 s, and a violation a million calls deep is gathered in 0.1 s.
+
+A restart takes about 20 ns, with 200 words of memory or 10 million, plus the time to end the tokens
+that are live. A million stacks and a million marks take 4 ms, or 0.7 s with tracing on.
 
 Tracing costs nothing when it's off. These are the benchmark's times for an instruction:
 
