@@ -128,7 +128,8 @@ your choice of tracing stay as they were.
 marks and coroutines again. An old token is refused as an `expired_mark` or a `spent_token`, and
 only tracing can say where it led, or that the restart ended it. The new tokens are different words.
 So the program takes the path that it would on a new machine with that memory, unless it uses an old
-token or depends on a token's bits.
+token or depends on a token's bits. Don't rely on which of two stacks' tokens is smaller, either:
+that can change from one run to the next, about once in 16 million swaps.
 
 ## Tracing
 A violation shows where damage was noticed. To see which instruction did it, import `Tracing` and
@@ -140,10 +141,10 @@ make the machine with `Machine.new(program, tracing: Tracing {})`. The example a
       parse (2), called from main (0)
 ```
 
-A `return_mismatch` and a refused token have a `cause`, whatever the history's size, and no other
-violation has one. It names each instruction as a `Culprit`: its `kind` (a computed call counts as a
-call), site, step and stack, the innermost 8 `calls` in progress just before it ran, and their full
-`depth`. core/cause.stet has all the fields.
+A `return_mismatch` and a refused token have a `cause`, whatever the history's size. No other
+violation has one, and nor does a word that was never a token. A cause names each instruction as a
+`Culprit`: its `kind` (a computed call counts as a call), site, step and stack, the innermost 8
+`calls` in progress just before it ran, and their full `depth`. core/cause.stet has all the fields.
 
 | Cause | What it says |
 |-|-|
@@ -174,20 +175,21 @@ tracing on or off. The rules are stated in the six files core/*rules.stet, and m
 core/machine.stet.
 
 **Runs**
-- A new machine has no frames, marks or tokens. A run does nothing but run instructions that keep
-  the rules below, and no other method but `restart` changes a protected stack, a token, the
-  history or tracing's records.
+- A new machine has no frames, marks or suspended stacks.
+- A run does nothing but run instructions that keep the rules below. Only `run` and `restart` change
+  a protected stack, a token, the history or tracing's records.
 - A run stops only when its steps are used up, at a halt, or at an instruction that breaks a rule,
   leaves memory or is past the end of the code. That instruction changes nothing.
-- Short of running out of memory, a run always ends, and can only panic at the run-time checks named
-  below. No index or conversion anywhere in the package can panic.
+- Short of running out of memory, a run always ends, and can only panic at the checks that are named
+  at the end of "What's only tested". No index or conversion anywhere in the package can panic.
 
 **Restarts**
 - A restart never changes a word of memory, its size, the count of steps or the program.
 - However the program had stopped, a restart leaves it at its first instruction with no calls in
   progress. The registers, stacks, output, history and choice of tracing are as "Restarting" says.
 - It ends every live token. No token from before it ever works again, or is given out again.
-- It keeps each word's writer, and is only said to have ended a token that was live until then.
+- With tracing on, it keeps the record of what wrote each word. A cause only blames a restart for a
+  token that was live until then.
 
 **Calls and jumps**
 - No store changes a protected stack, running or suspended. Nor does any other instruction, apart
@@ -204,9 +206,9 @@ core/machine.stet.
   too, unless the token is kept in sp.
 - No token is given to two stacks. Until it's used, no instruction spends it or changes its stack.
 - Unwinding only removes frames, and leaves just those that were live when the mark was made.
-- A mark ends when it or an earlier mark of its stack is used or dropped, or when its frame or its
-  stack ends, as all do at a restart, and no sooner. Its token then never works again, and is never
-  given to another mark. A tail call is only a jump, so it doesn't end the frame or its marks.
+- A mark ends when it or an earlier mark of its stack is used or dropped, when its frame or its
+  stack ends, or at a restart. Nothing else ends it, not even a tail call, which is only a jump.
+- Once a mark has ended, its token never works again, and is never given to another mark.
 - Any two tokens of a machine, of either kind, live or dead, differ by at least 256, and each is far
   above any address. All five instructions that take a token refuse a word that's 1 to 255 away from
   one, as `not_a_token`, and say that it was never a token.
@@ -221,14 +223,15 @@ core/machine.stet.
   a return, a computed jump, or an instruction that makes or uses a token.
 
 **Tracing** (core/cause_rules.stet)
-- With tracing on, each instruction does exactly what it does with tracing off, and gives the same
-  token. A run stops at the same instruction, with the same kind of violation.
-- A violation has a cause just when tracing is on, and it's a `return_mismatch` or a refused token.
+- From the same state, an instruction does exactly the same with tracing on as with it off, and
+  gives the same token. A run stops at the same instruction, with the same kind of violation.
+- With tracing on, a `return_mismatch` has a cause, and so does a refused token that the machine
+  gave out. No other violation has one.
 - A return's cause has sp and the address where this frame's call saved its return address, and says
   `overwritten` just when they're equal. Its writer is as "Tracing" says.
-- A token's cause names the instruction that gave out that token. Just when the token is dead, it
-  also gives the instruction that ended it and the reason, or says that a restart did. Only a dead
-  token is forgotten.
+- A live token's cause names the instruction that made it, and never says that it has ended.
+- A dead token's cause is either `forgotten`, or names the instruction that made it and what ended
+  it: a restart, or an instruction and the reason. Which ones are remembered is only tested.
 - Each instruction in a cause has the right kind, address, step, stack, depth and innermost calls.
 
 **The builder** (core/builder.stet)
@@ -248,10 +251,13 @@ machine some other way.
 - That the offset of a `load` or a `store` is 0 when it's left out.
 - That a machine can give out as many tokens as "Tokens" says, which is tried at each limit's edge.
 - That the dead tokens that tracing remembers are the `max_dead_tokens` that died latest.
-- That a restarted program takes a new machine's path, with its tokens in the same order, and that a
-  restart is as quick with a large memory.
+- That `new` and `restart` leave a machine in the same state with tracing on as with it off, so that
+  it goes on to give out the same tokens.
+- That a new machine doesn't mistake some word for the token of a mark that has ended.
+- That a restarted program takes a new machine's path, within the limits that "Restarting" gives.
+- That a restart is as quick with a large memory.
 - That tracing keeps nothing else for a stack that has ended.
-- A violation's text, and the names of its sites.
+- A violation's text, the names of its sites, and which place a `BuildError` names.
 - That building a program or printing a violation never reaches a call of `panic`.
 
 The control flow and the causes are also compared with a plain model, on random operations and
