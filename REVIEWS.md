@@ -60,3 +60,64 @@ README.md or NOTES.md names each of these gaps. I tried them, and each could hur
    the handler of a function that left by a tail call. A function that pushes a copy of its return
    address returns with sp one too low. An inner mark's token minus 256 unwinds to the outer mark.
    A swap with its token in sp is only noticed at the next push, as a `bad_address`.
+
+## 2027-01-09, second review, at 500da67
+The code is the same as above, so those two bugs still stand. I looked where that review didn't: at
+the printed text, old tokens, memory use and other kinds of build.
+- 150,000 random programs were run beside a separate model in Python, in optimized and development
+  builds. Between runs the host restarted the machine, restored snapshots, changed and resized
+  memory, and offered live, dead and earlier runs' tokens. Every violation's whole text agreed, with
+  tracing off and at five sizes of `max_dead_tokens`. The model copies the package's wording and its
+  layout of tokens, so it checks the facts in the text, and I judged the words by reading them.
+- Tracing stayed quick with up to 900,000 live tokens, and over 100,000 refused runs on a heap of
+  3 million traced words. A slot's first and last tokens stayed spent once it had run out.
+- Copies of one machine in 64 tasks gave the answers that they give one by one. One program with
+  64-bit arithmetic and a spent token ran correctly in JavaScript and in WebAssembly.
+
+I found no way to redirect a return, use a token twice or revive a frame. I found two more bugs.
+
+### Bug 3: suspended coroutines take gigabytes for calls that have already returned
+**Input.** Each of N coroutines recurses D deep on a shared ordinary stack, returns all the way, and
+yields. The machine has the default sizes. `main:` set_address r1 task; set r14 N. `again:`
+new_stack r0 r1 "co" sp; swap_stack r0; add_constant r14 r14 -1; jump_if_less r13 r14 again; halt.
+`task:` landing "co"; set r2 D; call down; swap_stack r0. `down:` add_constant r2 r2 -1;
+jump_if_equal r2 r13 up; call down. `up:` ret.
+
+**Right answer.** Tens of megabytes. There are never more than D frames in all, and no suspended
+stack has any. README.md says that tracing takes 200 bytes for each word written and each live
+token, 8 for each frame and 370 for each dead token, which is about 8 MB for the third row. The
+tracing ticket lets it grow with those things, "but not with the length of the run".
+
+**What it did.** It halted, with these peaks. In the third row, tracing adds 1,270 MB.
+
+| N | D | Tracing off | Tracing on |
+|-:|-:|-:|-:|
+| 10,000 | 1 | 13 MB | 17 MB |
+| 10,000 | 1,000 | 160 MB | 256 MB |
+| 10,000 | 10,000 | 2,494 MB | 3,763 MB |
+| 20,000 | 10,000 | 4,996 MB | 7,529 MB |
+
+With the third row's calls made on the main stack, and as many coroutines left suspended, it takes
+13 MB, or 19 MB with tracing on.
+
+### Bug 4 (small): a mark that a restart ended is explained wrongly, as a stack's token is in bug 2
+**Input.** Tracing is off, and `history_size` is a million. `main:` load r1 r13 0;
+jump_if_different r1 r13 throw; mark r1 done; store r1 r13 0. `done:` halt. `throw:` unwind r1.
+Run it, restart, run it again and print the violation.
+
+**Right answer.** An `expired_mark`, with a text that allows for the restart. It shouldn't point to
+the history either, since a restart empties that. The tracing ticket objected to the same words for
+a word that was never a token: they send the author looking for a larger history, which can't help.
+
+**What it did.** It printed "the mark was used or dropped, or its frame or an earlier mark has
+ended", and "token 0x2000000000000000, which isn't in the history". The program has no call and no
+other mark, and never used or dropped this one. That list of reasons also leaves out a stack's end,
+and is all that's said of a mark at the bottom of a coroutine that has run `end_stack`.
+
+### For the owner to decide
+5. **Only `max_steps` limits the host's memory.** README.md's proofs hold "short of running out of
+   memory", and `memory_words` doesn't bound frames, marks or stacks. With 100 words, a loop that
+   forgets `drop_mark` took 1.5 GB in 100 million steps, which is half a second. With tracing on it
+   took 2.3 GB in 20 million. A loop of `new_stack` took 3.8 GB in 100 million. Ten million rounds
+   of `call` and `pop`, and then a `ret`, took 1.2 GB to report. So a leak in a runtime could kill
+   its host before any violation explains it. Should the protected state have a limit?
