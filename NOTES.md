@@ -1,11 +1,7 @@
 # Notes
 
 ## Open questions about the spec
-- Is it all right that a restarted machine gives out different tokens from a new one? A restarted
-  program is meant to take the same path as on a new machine with that memory. But old tokens can
-  survive in memory or with the host, and giving out the same words again would make those copies
-  work again, against rules 4 and 5. The rules win. So the paths can differ for a program that uses
-  a token from before the restart, or that depends on a token's bits.
+None.
 
 ## Rules that must always hold
 1. No store, to any address, changes my protected stack.
@@ -13,7 +9,7 @@
 3. A computed call or jump only ever arrives at a landing with the label that it asked for.
 4. A token resumes a suspended stack at most once, however many copies of it there are.
 5. Unwinding never brings back a frame that has ended, and a mark's token works at most once.
-6. Control flow that keeps these rules is never refused.
+6. Control flow that keeps these rules and stays within my limit is never refused.
 7. A violation changes nothing, and tells me the expected target, the actual one and the calls that
    led there.
 8. A word that's within 255 of a token, and isn't that token, never unwinds, drops a mark, or
@@ -25,6 +21,10 @@
 12. A restart never changes a word of memory, or its size.
 13. However the program had stopped, a restart begins it again at its first instruction, with no
     calls in progress.
+14. A restarted machine gives out different tokens from a new one, since it never repeats a token,
+    and the old ones never work. The order of tokens isn't promised.
+15. No stack ever holds more frames or marks than my limit, and no machine more suspended stacks.
+16. Whatever a violation tells me is true, in its text as in its fields.
 
 ## Other rules
 - Using or dropping a mark also ends the marks that were made after it on that stack, as leaving a
@@ -46,8 +46,6 @@
   it back, it's judged by what it then holds, as any other word is.
 - A restart ends every live token. It's then refused as an `expired_mark` or a `spent_token`, since
   the machine did give it out.
-- After a restart, slots are used in a new machine's order, so new tokens compare with each other as
-  they would there, unless a slot has given out all of its tokens.
 - Tracing keeps its writers and dead tokens across a restart, so a cause may name an instruction from
   before it, with the number that its stack had then.
 - A token that a restart ended has the cause `restarted`, which names only the instruction that made

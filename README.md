@@ -128,8 +128,8 @@ your choice of tracing stay as they were.
 marks and coroutines again. An old token is refused as an `expired_mark` or a `spent_token`, and
 only tracing can say where it led, or that the restart ended it. The new tokens are different words.
 So the program takes the path that it would on a new machine with that memory, unless it uses an old
-token or depends on a token's bits. Don't rely on which of two stacks' tokens is smaller, either:
-that can change from one run to the next, about once in 16 million swaps.
+token or depends on a token's bits. The order of tokens isn't promised, either: which of two is
+smaller can change from one run to the next.
 
 ## Tracing
 A violation shows where damage was noticed. To see which instruction did it, import `Tracing` and
