@@ -1,18 +1,21 @@
 // A suspended stack's memory follows what it holds now, and not the most that it has held.
 
+import runtime
 import shadowcore { Builder, Machine, Tracing }
+import sim
 import tasks
 import ./helpers { each_tracing }
 
-// Starts this many coroutines at "task", one after another, and leaves each one suspended.
-fn starting_tasks(count: Int) -> Builder {
+// Starts this many coroutines at "task", one after another. It swaps to each one `turns` times, and
+// leaves it suspended.
+fn starting_tasks(count: Int, turns: Int = 1) -> Builder {
   var code = Builder.new()
   code.place("main")
   code.set_address(:r1, "task")
   code.set(:r14, count)
   code.place("again")
   code.new_stack(:r0, entry: :r1, label: "co", sp: :sp)
-  code.swap_stack(:r0)
+  for _ in 0..turns { code.swap_stack(:r0) }
   code.add_constant(:r14, :r14, -1)
   code.jump_if_less(:r13, :r14, "again")
   code.halt()
@@ -59,4 +62,80 @@ test "coroutines keep no memory for marks that were dropped" {
   code.place("out")
   code.swap_stack(:r0)
   expect steps_within(100, code, each_tracing()) == 60_018_002
+}
+
+type Depth = Int where 0 <= it <= 300
+type Exit = returns | throws | drops_marks | stays
+
+// A coroutine makes a mark, then calls + 1 frames, then more marks. It may yield before it exits.
+data Dive { calls: Depth, marks: Depth, yields: Bool, exit: Exit }
+
+type Dives = List<Dive> where it.size <= 4
+
+fn add_dive(edit code: Builder, name: Str, dive: Dive) {
+  code.mark(:r3, "{name}.end")
+  code.set(:r2, dive.calls)
+  code.call("{name}.down")
+  code.drop_mark(:r3)
+  code.jump("{name}.end")
+  code.place("{name}.down")
+  code.jump_if_equal(:r2, :r13, "{name}.bottom")
+  code.add_constant(:r2, :r2, -1)
+  code.call("{name}.down")
+  code.ret()
+  code.place("{name}.bottom")
+  for _ in 0..dive.marks { code.mark(:r4, "{name}.end") }
+  if dive.yields { code.swap_stack(:r0) }
+  match dive.exit {
+    :returns => code.ret()
+    :throws => code.unwind(:r3)
+    :drops_marks => code.drop_mark(:r3)
+    :stays => {}
+  }
+
+  code.place("{name}.end")
+}
+
+// Returns the bytes that a machine holds once this many coroutines have made the dives and yielded.
+fn bytes_held(count: Int, dives: [Dive], tracing: Tracing?) -> Int {
+  var code = starting_tasks(count, turns: dives.count(dive => dive.yields) + 1)
+  for number, dive in dives { add_dive(edit code, "dive {number}", dive) }
+  code.swap_stack(:r0)
+  program = code.finish()
+  tasks.isolated(limits: tasks.Limits { memory: 100_000_000 }, () => {
+    var machine = Machine.new(program, memory_words: 2000, tracing: tracing)
+    before = memory_left()
+    expect machine.run(1_000_000) == :halted
+    held = before - memory_left()
+    expect machine.calls().is_empty()  // This also keeps the machine until it has been measured.
+    held
+  })
+}
+
+fn memory_left() -> Int {
+  runtime.read(:memory_left) else panic("there's no limit on memory")
+}
+
+test "a suspended stack's memory follows what it holds, however it got there" (dives: Dives) {
+  tracing = each_tracing().map(_ => Tracing { max_dead_tokens: 0 })
+  frames = dives.sum(dive => if dive.exit is :drops_marks | :stays { dive.calls + 1 } else { 0 })
+  marks = dives.sum(dive => if dive.exit == :stays { dive.marks + 1 } else { 0 })
+
+  // The machine's own tables double now and then, so the cheapest of three coroutines is judged.
+  held = List.filled_by(4, i => bytes_held(i + 1, dives, tracing))
+  expect [1, 2, 3].any(i => held[i] - held[i - 1] <= 2000 + 200 * frames + 300 * marks)
+}
+
+// Giving memory back mustn't cost a copy of all that's held at each yield.
+test "what a turn allocates follows its dive, however much the coroutine holds" (dive: Dive) {
+  turn = Dive { ..dive, exit: each(Exit.returns, Exit.throws) }
+  var code = starting_tasks(1, turns: 100)
+  add_dive(edit code, "held", Dive { calls: 300, marks: 300, yields: false, exit: :stays })
+  code.place("turn")
+  add_dive(edit code, "turn", turn)
+  code.swap_stack(:r0)
+  code.jump("turn")
+  var machine = Machine.new(code.finish(), memory_words: 2000)
+  bytes = sim.bytes_allocated(() => { expect machine.run(1_000_000) == :halted })
+  expect bytes <= 100_000 + 100 * 200 * (turn.calls + turn.marks + 2)
 }
