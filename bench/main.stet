@@ -90,6 +90,28 @@ fn many_stacks() -> Builder {
   code
 }
 
+// A coroutine goes this many calls deep between yields, and returns from them all.
+fn dives(depth: Int) -> Builder {
+  var code = Builder.new()
+  code.set_address(:r0, "diver")
+  code.new_stack(:r0, entry: :r0, label: "entry", sp: :sp)
+  repeat(edit code, 20_000_000 / depth, (edit body) => body.swap_stack(:r0))
+  code.place("diver")
+  code.landing("entry")
+  code.place("again")
+  code.set(:r2, depth)
+  code.call("down")
+  code.swap_stack(:r0)
+  code.jump("again")
+  code.place("down")
+  code.add_constant(:r2, :r2, -1)
+  code.jump_if_equal(:r2, :r13, "up")
+  code.call("down")
+  code.place("up")
+  code.ret()
+  code
+}
+
 // Recurses until memory runs out, so the violation has a million calls to explain.
 fn overflow() -> Builder {
   var code = Builder.new()
@@ -155,6 +177,7 @@ fn main() {
   time("exceptions", exceptions())
   time("swaps", swaps())
   time("many stacks", many_stacks())
+  for depth in [10, 20, 100, 10_000, 1_000_000] { time("dives to depth {depth}", dives(depth)) }
   time("overflow", overflow())
   for depth in [0, 1, 8, 100_000] { time("stores at depth {depth}", stores(depth)) }
   for memory_words in [200, 10_000_000] { time_restarts(memory_words) }

@@ -366,6 +366,7 @@ inline fn Machine.swap_stack(edit self, register: Register) -> Address fails Sto
   proved require @tracer is none
 
   Suspended { stack, pc, sp } = take @redeem(:swap_stack, @register(register))
+  if @stack.is_worth_trimming() { @stack.trim() }
   left = Suspended { stack: replace(edit @stack, stack), pc: @pc + 1, sp: @register(:sp) }
   @set_register(:sp, sp)
   @set_register(register, @parking.park(left))

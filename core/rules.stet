@@ -131,7 +131,9 @@ spec fn resumes_as_left(before: Machine, after: Machine) -> Bool {
   if token != :sp and after.value(:sp) != resumed.sp { return false }
   if before.next_instruction() is :end_stack(_) { return after.value(token) == 0 }
   left = after.parking.stack_for(after.value(token)) else return false
-  identical(left.stack, before.stack) and left.pc == before.pc + 1 and left.sp == before.value(:sp)
+  left.stack.holds_same_as(before.stack)
+    and left.pc == before.pc + 1
+    and left.sp == before.value(:sp)
 }
 
 // Whether the next instruction keeps the rules, and so has to be run.

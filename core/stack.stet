@@ -22,6 +22,8 @@ pub type Stack {
   pub readonly number: Int,
   pub readonly frames: List<Frame> = [],
   pub readonly marks: List<Mark> = [],
+  // The most frames and marks that it has held at once since it was last trimmed.
+  peak: Int = 0,
 }
   // For as long as a mark exists, so does every frame that was live when it was made.
   claim every mark in @marks {
@@ -35,7 +37,10 @@ pub type Stack {
 
 pub fn Stack.new(number: Int) -> Stack { Stack { number } }
 
-pub inline fn Stack.enter(edit self, frame: Frame) { @frames.push(frame) }
+pub inline fn Stack.enter(edit self, frame: Frame) {
+  @frames.push(frame)
+  @peak = max(@peak, @held())
+}
 
 // Ends the innermost frame, and its marks with it.
 pub inline fn Stack.leave(edit self) {
@@ -56,6 +61,7 @@ pub inline fn Stack.mark(edit self, token: Word, handler: Address, sp: Word) {
   proved require every mark in @marks { mark.token < token }
 
   @marks.push(Mark { token, depth: @frames.size, handler, sp, frames_then: proof_only(@frames) })
+  @peak = max(@peak, @held())
 }
 
 // Removes the mark with this token and all that were made after it, and returns that mark. The
@@ -89,6 +95,21 @@ pub inline fn Stack.unwind(edit self, token: Word) -> Mark? {
   mark
 }
 
+// Gives back the memory of the frames and marks that have ended.
+pub fn Stack.trim(edit self) {
+  claim @holds_same_as(old self)
+
+  @frames.shrink_to_fit()
+  @marks.shrink_to_fit()
+  @peak = @held()
+}
+
+// Trimming copies the lists, so it waits until more has ended than is left to copy. A little room
+// is always kept, so that a few calls between yields don't allocate.
+pub inline fn Stack.is_worth_trimming(self) -> Bool { @peak > 2 * @held() + 16 }
+
+inline fn Stack.held(self) -> Int { @frames.size + @marks.size }
+
 // Returns the address of a mark's handler, if that mark is on this stack.
 pub fn Stack.handler_of(self, token: Word) -> Address? {
   claim (result is not none) == @has_mark(token)
@@ -116,6 +137,11 @@ pub fn Stack.marks_after(self, token: Word) -> List<Mark> {
 
   last_older = @marks.find_last_where(mark => mark.token <= token) else -1
   copy @marks[last_older + 1..]
+}
+
+// Whether the two stacks are the same, apart from their spare room.
+pub spec fn Stack.holds_same_as(self, other: Stack) -> Bool {
+  identical((@number, @frames, @marks), (other.number, other.frames, other.marks))
 }
 
 pub spec fn Stack.has_mark(self, token: Word) -> Bool {

@@ -62,6 +62,9 @@ pub fn Tracer.enter_frame(edit self, saved_at: Word) { @saved_at.push(saved_at) 
 // Forgets the running stack's frames, apart from the outermost `depth` of them.
 pub fn Tracer.leave_frames(edit self, depth: Size) { @saved_at.truncate(depth) }
 
+// Gives back the memory of the running stack's frames that have ended, as `Stack.trim` does.
+pub fn Tracer.trim_frames(edit self) { @saved_at.shrink_to_fit() }
+
 // Goes on with the frames of the stack that this token resumed, and returns those that it had.
 pub fn Tracer.resume_frames(edit self, token: Word) -> ignorable List<Word> {
   replace(edit @saved_at, @suspended.swap_remove(token) else [])
@@ -139,7 +142,7 @@ pub fn Tracer.note_restart(edit self) {
   }
 
   @suspended = Map()
-  @saved_at.clear()
+  @saved_at = []
 }
 
 pub fn Tracer.death_of(self, token: Word) -> Death? {

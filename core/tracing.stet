@@ -120,7 +120,9 @@ inline fn Machine.trace_mark_use(
 inline fn Machine.trace_swap_stack(edit self, edit tracer: Tracer, register: Register) fails Stop {
   by = @next_act(:swap_stack)
   spent = @register(register)
+  is_trimmed = @stack.is_worth_trimming()
   @advance()
+  if is_trimmed { tracer.trim_frames() }
   tracer.note_death(spent, :ended(by, :resumed))
   tracer.note_birth(@register(register), by.pc + 1, by)
   tracer.swap_frames(spent, @register(register))
