@@ -1,5 +1,6 @@
 // A refusal doesn't get slower as tracing remembers more dead tokens.
 
+import runtime
 import shadowcore { Builder, Kind, Machine, Tracing }
 import ./helpers { next_violation }
 
@@ -41,4 +42,68 @@ test "a machine that's restarted for each input refuses dead tokens quickly" {
       and token.ended is some(ending)
       and (ending.by.kind.name, ending.by.step) == (ender, violation.step - 5)
   }
+}
+
+type User = unwind | drop_mark | swap_stack | end_stack | discard_stack
+
+// Makes and ends a mark and a stack in each round, and then leaves one of each live. It outputs
+// each token, and gives r0 to the user.
+fn offering(rounds: Int, user: User) -> Builder {
+  var code = Builder.new()
+  code.set_address(:r3, "again")
+  code.set(:r14, rounds)
+  code.place("again")
+  code.landing("co")
+  code.mark(:r1, "again")
+  code.new_stack(:r2, entry: :r3, label: "co", sp: :sp)
+  code.output(:r1)
+  code.output(:r2)
+  code.jump_if_equal(:r14, :r13, "offer")
+  code.drop_mark(:r1)
+  code.discard_stack(:r2)
+  code.add_constant(:r14, :r14, -1)
+  code.jump("again")
+  code.place("offer")
+  match user {
+    :unwind => code.unwind(:r0)
+    :drop_mark => code.drop_mark(:r0)
+    :swap_stack => code.swap_stack(:r0)
+    :end_stack => code.end_stack(:r0)
+    :discard_stack => code.discard_stack(:r0)
+  }
+
+  code
+}
+
+// Returns the most work that it takes to refuse a word, over every token of this run and of one
+// before a restart. Tracing remembers three quarters of them.
+fn most_work(rounds: Size, user: User) -> Int {
+  tracing = Tracing { max_dead_tokens: 3 * rounds }
+  var machine = Machine.new(offering(rounds, user).finish(), memory_words: 0, tracing: tracing)
+  _ = next_violation(edit machine)
+  earlier = copy machine.output
+  machine.restart()
+  _ = next_violation(edit machine)
+
+  // The last two are live, and one of them would work.
+  var words = earlier + machine.output + [0]
+  words.remove(words.size - if user is :unwind | :drop_mark { 3 } else { 2 })
+  var most = 0
+  for word in words {
+    machine.set_register(:r0, word)
+    before = work_done()
+    expect machine.run(1) is :violation(_)
+    most = max(most, work_done() - before)
+  }
+
+  most
+}
+
+fn work_done() -> Int {
+  runtime.read(:test_steps) else panic("a test counts its steps")
+}
+
+test "no refusal takes more work for a hundred times as many dead tokens" {
+  user = each(User.all)
+  expect most_work(2000, user) <= 2 * most_work(20, user)
 }
