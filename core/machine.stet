@@ -95,7 +95,7 @@ pub fn Machine.new(
   }
 
   claim result.tracer?.max_dead_tokens == tracing?.max_dead_tokens
-  claim if result.tracer is some(tracer) { tracer.writes.size == 0 and tracer.dead.size == 0 }
+  claim if result.tracer is some(tracer) { tracer.writes.size == 0 and tracer.dead.size() == 0 }
 
   claim result.memory.size == memory_words and result.memory.all(word => word == 0)
   claim every register: Register {

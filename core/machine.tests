@@ -43,5 +43,5 @@ test "the tracer keeps nothing for stacks that have ended, apart from the latest
   expect machine.run(1 + 16 * 1000) == :out_of_steps and machine.pc == 1
   tracer = machine.tracer else panic("it's tracing")
   expect tracer.live.is_empty() and tracer.suspended.is_empty() and tracer.saved_at.is_empty()
-  expect tracer.dead.size == 5 and tracer.writes.size == 1
+  expect tracer.dead.size() == 5 and tracer.writes.size == 1
 }

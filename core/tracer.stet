@@ -2,6 +2,7 @@
 // here, and none in a frame or a stack, so that a machine that isn't tracing doesn't pay for it.
 
 import ./code { Address, Word }
+import ./deaths { Deaths }
 import ./stack { Frame, Mark, are_in_order, has_token }
 import ./violation { CulpritKind, Reason }
 
@@ -44,13 +45,12 @@ pub type Tracer {
   // The same for each suspended stack that has run, by its token.
   pub readonly suspended: Map<Word, List<Word>> = Map(),
   pub readonly live: Map<Word, Birth> = Map(),
-  // The latest is last. Only a violation looks one up, so they don't need an index.
-  pub readonly dead: Deque<Death> = Deque(),
+  pub readonly dead: Deaths,
 }
-  claim @dead.size <= @max_dead_tokens
+  claim @dead.capacity == @max_dead_tokens
 
 pub fn Tracer.new(tracing: Tracing) -> Tracer {
-  Tracer { max_dead_tokens: tracing.max_dead_tokens }
+  Tracer { max_dead_tokens: tracing.max_dead_tokens, dead: Deaths.new(tracing.max_dead_tokens) }
 }
 
 pub fn Tracer.note_write(edit self, address: Word, value: Word, by: Act) {
@@ -97,10 +97,7 @@ pub fn Tracer.note_death(edit self, token: Word, fate: Fate) {
 
   birth = @live[token]
   @live.swap_remove(token)
-
-  // Making room first keeps the deque from doubling for the sake of one more.
-  if @dead.size == @max_dead_tokens { @dead.pop_front() }
-  if @max_dead_tokens > 0 { @dead.push_back(Death { token, birth, fate }) }
+  @dead.add(Death { token, birth, fate })
 }
 
 // The marks die in order, so the oldest has to be first.
@@ -145,25 +142,9 @@ pub fn Tracer.note_restart(edit self) {
   @saved_at = []
 }
 
-pub fn Tracer.death_of(self, token: Word) -> Death? {
-  claim if result is some(death) { death.token == token and @remembers(death) }
-  claim if result is none {
-    every death: Death {
-      if @remembers(death) { death.token != token }
-    }
-  }
+pub fn Tracer.death_of(self, token: Word) -> Death? { @dead.find(token) }
 
-  for death in @dead {
-    if death.token == token { return death }
-  }
-
-  none
-}
-
-pub spec fn Tracer.remembers(self, death: Death) -> Bool {
-  opaque
-  any each in @dead.items() { identical(each, death) }
-}
+pub spec fn Tracer.remembers(self, death: Death) -> Bool { @dead.has(death) }
 
 // Where the frames of a token's stack saved their return addresses.
 pub spec fn Tracer.saved_by(self, token: Word) -> [Word] {
