@@ -463,6 +463,8 @@ fn compare(seed: u64, count: Int, edit seen: Seen, restarts: Bool = false) {
       :violation(violation) = outcome else panic("it was refused")
       explained = model.with_cause(violation, program, tracing)
       expect traced_outcome == :violation(explained) and traced.run(1) == traced_outcome
+      expect_true_text(violation, model)
+      expect_true_text(explained, model)
       if explained.cause is some(cause) { seen.causes.add(sort_of(cause)) }
       continue
     }
@@ -515,6 +517,31 @@ fn expect_violation(outcome: Outcome, kind: Kind, model: Model) {
         == model.live_resumes().sorted()
     }
     else => expect kind is :return_without_call | :bad_landing | :bad_address
+  }
+}
+
+// The words that allow for each way that a token can end. It has no reason if a restart ended it.
+table words_for(reason: Reason?) -> Str {
+  some(:used | :resumed | :discarded) => "used"
+  some(:dropped)                      => "dropped"
+  some(:earlier_mark)                 => "an earlier mark"
+  some(:frame_returned)               => "its frame"
+  some(:stack_ended)                  => "its stack"
+  none                                => "restart"
+}
+
+// The text about a token has to fit what really became of it.
+fn expect_true_text(violation: Violation, model: Model) {
+  :token(token, _) = violation.actual else return
+  text = "{violation}"
+  if violation.kind is :expired_mark | :spent_token {
+    death = model.deaths.first_where(each => each.token == token) else panic("it's live")
+    expect text.lines()[0].contains(words_for(death.ending?.reason))
+  }
+
+  if text.contains("isn't in the history") {
+    expect violation.history.all(event => event.token != token)
+    expect text.contains("a restart empties the history")
   }
 }
 
