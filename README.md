@@ -93,7 +93,9 @@ runs you can change `memory`, use `register` and `set_register`, and read `pc`, 
 and `history()`.
 
 With tracing off, the core forgets a token once it's dead, so a violation says where that token led
-only if it's still in the history. If it isn't, run again with tracing, or a larger `history_size`.
+only if it's still in the history. If it isn't, run again with tracing, or a larger `history_size`,
+which won't help if a restart has emptied the history since. The first line of the text lists every
+way that such a token can end, and only tracing says which it was.
 For a word that was never a token of either kind, `actual` is `never_a_token`.
 
 ### Tokens

@@ -20,13 +20,14 @@ pub Violation is Shown {
   }
 }
 
+// Only tracing knows how a dead token ended, so these list every way that it could have.
 table meaning(kind: Kind) -> Str {
   :return_mismatch     => "the two copies of the return address differ"
   :return_without_call => "this stack has no call to return from"
   :bad_landing         => "the target isn't a landing with the right label"
-  :expired_mark        => "the mark was used or dropped, or its frame or an earlier mark has ended"
+  :expired_mark        => "the mark or an earlier mark was used or dropped, its frame or its stack ended, or a restart ended it"
   :foreign_mark        => "the mark is on a suspended stack"
-  :spent_token         => "the token has already been used"
+  :spent_token         => "the token was used to resume or discard its stack, or a restart ended it"
   :not_a_token         => "the word was never given out as a token of this kind"
   :bad_address         => "the address is outside memory"
   :end_of_code         => "the program ran past its last instruction"
@@ -49,7 +50,9 @@ fn actual_text(actual: Actual) -> Text {
     :code(site) => site_text(site)
     :landing(site, label) => "{site_text(site)}, a landing labeled \"{label}\""
     :token(token, some(site)) => "{token_text(token)}, which led to {site_text(site)}"
-    :token(token, none) => "{token_text(token)}, which isn't in the history"
+    :token(token, none) => {
+      "{token_text(token)}, which isn't in the history (a restart empties the history)"
+    }
     :never_a_token(word) => "{word_text(word)}, which was never a token"
     :outside_memory(address) => "memory address {address}, which doesn't exist"
   }

@@ -61,7 +61,7 @@ test "an expired mark says what ended it, and why" {
 
 test "the text of a dead token's cause" {
   expect "{refusal(marking_in_a_call((edit code) => code.ret()))}" == """
-    expired_mark at throw (2), step 4, stack 0: the mark was used or dropped, or its frame or an earlier mark has ended
+    expired_mark at throw (2), step 4, stack 0: the mark or an earlier mark was used or dropped, its frame or its stack ended, or a restart ended it
       expected: one of this stack's marks:
         token 0x2000000000000000, which leads to throw (2)
       actual:   token 0x2000000000000100, which led to throw (2)

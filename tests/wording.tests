@@ -58,7 +58,7 @@ test "a token that's used twice" {
   code.landing("entry")
   code.swap_stack(:r1)
   expect "{violation_of(code)}" == """
-    spent_token at worker+1 (5), step 5, stack 1: the token has already been used
+    spent_token at worker+1 (5), step 5, stack 1: the token was used to resume or discard its stack, or a restart ended it
       expected: one of the suspended stacks:
         token 0x4000000000000100, which leads to worker (4)
       actual:   token 0x4000000000000000, which led to worker (4)
@@ -106,7 +106,8 @@ test "a dead token that the history has lost" {
   code.unwind(:r0)
   var machine = Machine.new(code.finish(), history_size: 0)
   text = "{next_violation(edit machine)}"
-  expect text.lines()[2] == "  actual:   token 0x2000000000000000, which isn't in the history"
+  expect text.lines()[2]
+    == "  actual:   token 0x2000000000000000, which isn't in the history (a restart empties the history)"
 }
 
 test "a long list of calls is cut short, and says so" {
