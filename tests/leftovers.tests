@@ -1,6 +1,6 @@
 // What becomes of the tokens and words that a program leaves in memory before a restart.
 
-import shadowcore { Builder, Kind, Machine, Tracing, Violation }
+import shadowcore { Builder, Culprit, Kind, Machine, Tracing, Violation }
 import ./helpers { each_tracing, next_violation, summary, traced }
 
 // Stores four live tokens at 0 to 3, in the order that it makes them: a stack's, a mark on the
@@ -110,4 +110,55 @@ test "a word that was written before a restart isn't blamed on the host" {
   expect next_violation(edit machine).cause is some(:sp_moved(bad_return))
     and bad_return.writer is some(:instruction(writer))
     and summary(writer) == (:store, "f+2", 3, 0, 1)
+}
+
+// Returns the writer that an sp_moved at f+1 names, and the line that says so.
+fn writer_at(edit machine: Machine, step: Int) -> (Culprit, Text) {
+  violation = next_violation(edit machine)
+  expect (violation.kind, violation.at.name, violation.step) == (:return_mismatch, "f+1", step)
+  some(:sp_moved(bad_return)) = violation.cause else panic("sp didn't move")
+  some(:instruction(writer)) = bad_return.writer else panic("no instruction wrote the word")
+  (writer, "{violation}".lines()[4])
+}
+
+// Ends the program with a call that returns through word 198.
+fn moving_sp(take code: Builder) -> Machine {
+  code.call("f")
+  code.halt()
+  code.place("f")
+  code.add_constant(:sp, :sp, -1)
+  code.ret()
+  Machine.new(code.finish(), memory_words: 200, tracing: Tracing {})
+}
+
+test "a writer from an earlier input is said to have run before the latest restart" {
+  var code = Builder.new()
+  code.place("main")
+  code.load(:r0, :r13, 0)
+  code.jump_if_different(:r0, :r13, "second")
+  code.set(:r1, 7)
+  code.store(:r1, :r13, 198)
+  code.halt()
+  code.place("second")
+  var machine = moving_sp(code)
+  expect machine.run(100) == :halted
+  for _ in 0..each(1, 2) { machine.restart() }
+  machine.memory[0] = 1
+  (writer, line) = writer_at(edit machine, 8)
+  expect summary(writer) == (:store, "main+3", 3, 0, 0)
+  expect line.ends_with("(3), step 3, stack 0, before the latest restart, inside no calls")
+}
+
+test "a writer from this input isn't said to have run before a restart" {
+  var code = Builder.new()
+  code.place("main")
+  code.set(:r1, 7)
+  code.store(:r1, :r13, 198)
+  var machine = moving_sp(code)
+  for (refused_at, written_at) in [(4, 1), (8, 5)] {
+    (writer, line) = writer_at(edit machine, refused_at)
+    expect summary(writer) == (:store, "main+1", written_at, 0, 0)
+    expect not line.contains("restart")
+    machine.restart()
+  }
 }
