@@ -45,6 +45,8 @@ pub data Culprit {
   stack: Int,
   calls: List<Call>,  // The innermost 8 at most, with the innermost first.
   depth: Size,        // How many calls there were.
+  // Whether it ran before the latest restart. If so, `stack` is the number that its stack had then.
+  before_restart: Bool = false,
 }
 
 // A computed call counts as a `call`.

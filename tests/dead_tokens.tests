@@ -38,6 +38,7 @@ test "a stack's token that only a restart ended" {
   } else {
     expect violation.cause is some(:restarted(made))
       and summary(made) == (:new_stack, "main+3", 3, 0, 0)
+      and made.before_restart
   }
 }
 

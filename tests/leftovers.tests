@@ -145,7 +145,7 @@ test "a writer from an earlier input is said to have run before the latest resta
   for _ in 0..each(1, 2) { machine.restart() }
   machine.memory[0] = 1
   (writer, line) = writer_at(edit machine, 8)
-  expect summary(writer) == (:store, "main+3", 3, 0, 0)
+  expect summary(writer) == (:store, "main+3", 3, 0, 0) and writer.before_restart
   expect line.ends_with("(3), step 3, stack 0, before the latest restart, inside no calls")
 }
 
@@ -157,7 +157,7 @@ test "a writer from this input isn't said to have run before a restart" {
   var machine = moving_sp(code)
   for (refused_at, written_at) in [(4, 1), (8, 5)] {
     (writer, line) = writer_at(edit machine, refused_at)
-    expect summary(writer) == (:store, "main+1", written_at, 0, 0)
+    expect summary(writer) == (:store, "main+1", written_at, 0, 0) and not writer.before_restart
     expect not line.contains("restart")
     machine.restart()
   }

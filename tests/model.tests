@@ -294,6 +294,16 @@ fn Model.restart(edit self) {
     }
   }
 
+  for edit logged in @log {
+    logged.edit_value(each => each.culprit.before_restart = true)
+  }
+
+  for edit death in @deaths {
+    death.edit_value(each => if edit each.ending is some(ending) {
+      ending.by.before_restart = true
+    })
+  }
+
   for edit stack in @stacks { stack.frames.clear() }
   for _, edit resume in @resumes { resume.is_used = true }
   @clock += 1
@@ -400,8 +410,25 @@ fn poised(machine: Machine, operation: Operation, r0: Int, r1: Int) -> Machine {
   trial
 }
 
-// Each operation with how it ended, and each sort of cause.
-data Seen { endings: Set<(Operation, Kind?)> = Set(), causes: Set<Text> = Set() }
+// Each operation with how it ended, each sort of cause, and which of a cause's instructions ran
+// before a restart.
+data Seen {
+  endings: Set<(Operation, Kind?)> = Set(),
+  causes: Set<Text> = Set(),
+  runs: Set<List<Bool>> = Set(),
+}
+
+// The instructions that a cause names, in the order of its text.
+fn culprits(cause: Cause) -> List<Culprit> {
+  match cause {
+    :overwritten(bad_return) | :sp_moved(bad_return) => {
+      if bad_return.writer is some(:instruction(writer)) { [writer] } else { [] }
+    }
+    :token(BadToken { made, ended: some(ending) }) => [made, ending.by]
+    :token(BadToken { made, ended: none }) | :restarted(made) => [made]
+    :forgotten => []
+  }
+}
 
 fn sort_of(cause: Cause) -> Text {
   match cause {
@@ -465,7 +492,11 @@ fn compare(seed: u64, count: Int, edit seen: Seen, restarts: Bool = false) {
       expect traced_outcome == :violation(explained) and traced.run(1) == traced_outcome
       expect_true_text(violation, model)
       expect_true_text(explained, model)
-      if explained.cause is some(cause) { seen.causes.add(sort_of(cause)) }
+      if explained.cause is some(cause) {
+        seen.causes.add(sort_of(cause))
+        seen.runs.add(culprits(cause).map(culprit => culprit.before_restart))
+      }
+
       continue
     }
 
@@ -530,10 +561,14 @@ table words_for(reason: Reason?) -> Str {
   none                                => "restart"
 }
 
-// The text about a token has to fit what really became of it.
+// The text has to fit when each instruction ran, and what really became of a token.
 fn expect_true_text(violation: Violation, model: Model) {
-  :token(token, _) = violation.actual else return
   text = "{violation}"
+  named = text.lines().filter(line => line.contains(", inside "))
+  expect named.map(line => line.contains("before the latest restart"))
+    == (violation.cause.map(culprits) else []).map(culprit => culprit.before_restart)
+
+  :token(token, _) = violation.actual else return
   if violation.kind is :expired_mark | :spent_token {
     death = model.deaths.first_where(each => each.token == token) else panic("it's live")
     expect text.lines()[0].contains(words_for(death.ending?.reason))
@@ -555,10 +590,11 @@ test "the core agrees with the model across restarts" (seed: u64) {
   compare(seed, 300, edit seen, restarts: true)
 }
 
-test "the comparison reaches a token that a restart ended" {
+test "the comparison reaches a token that a restart ended, and culprits on each side of one" {
   var seen = Seen {}
   for seed in 0..5 { compare(u64(seed), 300, edit seen, restarts: true) }
   expect seen.causes.has("restarted")
+  expect seen.runs.has_all(Set.of([[false], [true], [false, false], [true, true]]))
 }
 
 test "the comparison reaches every way that an operation can end, and every sort of cause" {
