@@ -146,7 +146,8 @@ make the machine with `Machine.new(program, tracing: Tracing {})`. The example a
 A `return_mismatch` and a refused token have a `cause`, whatever the history's size. No other
 violation has one, and nor does a word that was never a token. A cause names each instruction as a
 `Culprit`: its `kind` (a computed call counts as a call), site, step and stack, the innermost 8
-`calls` in progress just before it ran, and their full `depth`. core/cause.stet has all the fields.
+`calls` in progress just before it ran, and their full `depth`. If it ran before the latest restart,
+`before_restart` is true, and the text says so. core/cause.stet has all the fields.
 
 | Cause | What it says |
 |-|-|
@@ -235,6 +236,7 @@ core/machine.stet.
 - A dead token's cause is either `forgotten`, or names the instruction that made it and what ended
   it: a restart, or an instruction and the reason. Which ones are remembered is only tested.
 - Each instruction in a cause has the right kind, address, step, stack, depth and innermost calls.
+  `before_restart` is true just when its step is one from before the latest restart.
 
 **The builder** (core/builder.stet)
 - A new builder is empty. Each method adds just the instruction of its name, with the operands and

@@ -206,7 +206,7 @@ spec fn Machine.is_writer(self, tracer: Tracer, address: Word, writer: Writer?) 
   last = tracer.writes.get(address)
   match writer {
     some(:instruction(culprit)) =>
-      last is some(write) and write.value == word and shows(culprit, write.by)
+      last is some(write) and write.value == word and @shows(culprit, write.by)
     some(:host) => word != (last?.value else 0)
     some(:never_written) => last is none and word == 0
     none => false
@@ -218,20 +218,20 @@ spec fn Machine.is_token_cause(self, tracer: Tracer, token: Word, cause: Cause) 
   opaque
   match cause {
     :token(BadToken { made, ended: none }) => {
-      @is_live(token) and tracer.live.get(token) is some(birth) and shows(made, birth.by)
+      @is_live(token) and tracer.live.get(token) is some(birth) and @shows(made, birth.by)
     }
     :token(BadToken { made, ended: some(ending) }) => {
       not @is_live(token)
         and tracer.death_of(token) is some(death)
-        and shows(made, death.birth.by)
+        and @shows(made, death.birth.by)
         and death.fate is :ended(by, reason)
-        and shows(ending.by, by)
+        and @shows(ending.by, by)
         and ending.reason == reason
     }
     :restarted(made) => {
       not @is_live(token)
         and tracer.death_of(token) is some(death)
-        and shows(made, death.birth.by)
+        and @shows(made, death.birth.by)
         and death.fate is :restarted
     }
     :forgotten => not @is_live(token) and tracer.death_of(token) is none
@@ -239,10 +239,11 @@ spec fn Machine.is_token_cause(self, tracer: Tracer, token: Word, cause: Cause) 
   }
 }
 
-spec fn shows(culprit: Culprit, act: Act) -> Bool {
+spec fn Machine.shows(self, culprit: Culprit, act: Act) -> Bool {
   opaque
   (culprit.kind, culprit.at.address, culprit.step) == (act.kind, act.pc, act.step)
     and (culprit.stack, culprit.depth) == (act.stack, act.depth)
+    and culprit.before_restart == (act.step < @restarted_at)
     and culprit.calls.size == min(act.depth, 8)
     and every i, call in culprit.calls {
       call.from.address == act.frames[i].return_to - 1 and call.to.address == act.frames[i].callee

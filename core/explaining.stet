@@ -58,7 +58,7 @@ fn Machine.writer_of(self, tracer: Tracer, address: Word) -> Writer? {
 }
 
 fn Machine.culprit(self, act: Act) -> Culprit {
-  claim shows(result, act)
+  claim @shows(result, act)
 
   Culprit {
     kind: act.kind,
@@ -67,6 +67,7 @@ fn Machine.culprit(self, act: Act) -> Culprit {
     stack: act.stack,
     calls: act.frames.first_items(act.depth).map(frame => @call_of(frame)),
     depth: act.depth,
+    before_restart: act.step < @restarted_at,
   }
 }
 

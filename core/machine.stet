@@ -26,6 +26,8 @@ pub type Machine {
   // The next instruction to run, and how many have run so far.
   pub readonly pc: Address = 0,
   pub readonly steps: Int = 0,
+  // How many had run at the latest restart, which is the step of the first one after it.
+  restarted_at: Int = 0,
   pub readonly program: Program,
   // The protected state: the running stack, and the suspended ones.
   stack: Stack = Stack.new(0),
@@ -59,8 +61,8 @@ pub type Machine {
   claim every pub method except [run, restart] {
     identical((@stack, @parking, @next_mark, @pc), old (@stack, @parking, @next_mark, @pc))
       and identical(
-        (@steps, @next_stack, @recent, @tracer),
-        old (@steps, @next_stack, @recent, @tracer),
+        (@steps, @restarted_at, @next_stack, @recent, @tracer),
+        old (@steps, @restarted_at, @next_stack, @recent, @tracer),
       )
   }
 
@@ -87,6 +89,7 @@ pub fn Machine.new(
   tracing: Tracing? = none,
 ) -> Machine {
   claim identical(result.program, old program) and result.pc == 0 and result.steps == 0
+  claim result.restarted_at == 0
   claim result.stack.frames.size == 0 and result.stack.marks.size == 0
   claim result.stack.number == 0 and result.next_stack == 1
   claim result.recent.capacity == history_size and result.recent.remembered().size == 0
@@ -132,7 +135,7 @@ pub fn Machine.set_register(edit self, register: Register, value: Word) {
 // steps. Every live token ends. None is ever given out again, since memory or the host may still
 // hold a copy.
 pub fn Machine.restart(edit self) {
-  claim @memory == old @memory and @steps == old @steps
+  claim @memory == old @memory and @steps == old @steps and @restarted_at == @steps
   claim @pc == 0 and @stack.frames.size == 0
   claim @stack.number == 0 and @next_stack == 1 and @output.size == 0
   claim @recent.capacity == old @recent.capacity and @recent.remembered().size == 0
@@ -149,6 +152,7 @@ pub fn Machine.restart(edit self) {
   claim terminates
 
   @pc = 0
+  @restarted_at = @steps
   @registers = [0; 16]
   @set_register(:sp, @memory.size)
   @output.clear()

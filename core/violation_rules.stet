@@ -35,6 +35,7 @@ spec fn Machine.has_history(self, events: [Event]) -> Bool {
 spec fn keeps_records(before: Machine, after: Machine) -> Bool {
   opaque
   after.steps == before.steps + 1
+    and after.restarted_at == before.restarted_at
     and records_history(before, after)
     and numbers_stacks(before, after)
 }

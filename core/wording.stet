@@ -98,7 +98,8 @@ table reason_text(reason: Reason) -> Str {
 
 fn culprit_lines(what_it_did: Str, culprit: Culprit) -> List<Text> {
   who = "the {culprit.kind.name} at {site_text(culprit.at)}"
-  when = "step {culprit.step}, stack {culprit.stack}"
+  run = if culprit.before_restart { ", before the latest restart" } else { "" }
+  when = "step {culprit.step}, stack {culprit.stack}{run}"
   inside = if culprit.depth == 0 { "no calls" } else { "{culprit.depth.with_noun("call")}:" }
   var lines: List<Text> = ["{what_it_did} by {who}, {when}, inside {inside}"]
   for call in culprit.calls { lines.push("  {call_text(call)}") }

@@ -73,7 +73,7 @@ test "tracing says that a restart ended a token, what made it and where it led" 
 test "the text of a token that a restart ended" {
   expect "{use_leftover(run_and_restart(Tracing {}), 3)}".lines()[4..6] == [
     "  cause:    restarted: the token ended when the machine was restarted",
-    "    it was made by the mark at task+2 (10), step 10, stack 1, inside no calls",
+    "    it was made by the mark at task+2 (10), step 10, stack 1, before the latest restart, inside no calls",
   ]
 }
 
