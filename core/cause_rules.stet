@@ -252,10 +252,12 @@ spec fn Machine.shows(self, culprit: Culprit, act: Act) -> Bool {
 
 // What `Machine` claims of every pub method.
 spec fn revives_nothing(before: Machine, after: Machine) -> Bool {
-  identical(after.program, before.program) and every token: Word {
-    (not before.has_ended(token) or after.has_ended(token))
-      and (not before.parking.is_spent(token) or after.parking.is_spent(token))
-  }
+  identical(after.program, before.program)
+    and after.protected_limit == before.protected_limit
+    and every token: Word {
+      (not before.has_ended(token) or after.has_ended(token))
+        and (not before.parking.is_spent(token) or after.parking.is_spent(token))
+    }
 }
 
 // A token lives from the instruction that gives it out to the one that `ending_of` names.

@@ -29,6 +29,8 @@ pub type Machine {
   // How many had run at the latest restart, which is the step of the first one after it.
   restarted_at: Int = 0,
   pub readonly program: Program,
+  // The most frames and the most marks that a stack may hold, and the most suspended stacks.
+  protected_limit: Size,
   // The protected state: the running stack, and the suspended ones.
   stack: Stack = Stack.new(0),
   parking: Parking = Parking.new(),
@@ -41,6 +43,7 @@ pub type Machine {
   claim every entry in @recent.remembered() { entry.token % tokens.spacing == 0 }
   claim marks_were_given(@stack, @parking, @next_mark)
   claim marks_are_distinct(@stack, @parking)
+  claim is_within_limit(@stack, @parking, @protected_limit)
   claim if @tracer is some(tracer) { is_up_to_date(tracer, @stack, @parking) }
   // Nothing that a program or its host does brings back a mark that has ended.
   claim every pub method {
@@ -50,13 +53,15 @@ pub type Machine {
       }
     }
   }
-  // Nor does it make a spent token good again, or change the code.
+  // Nor does it make a spent token good again, or change the code or the limit.
   claim every pub method {
     every token: Word {
       if (old @parking).is_spent(token) { @parking.is_spent(token) }
     }
   }
-  claim every pub method { identical(@program, old @program) }
+  claim every pub method {
+    identical(@program, old @program) and @protected_limit == old @protected_limit
+  }
   // Only a run or a restart changes the protected state, or the record of what has run.
   claim every pub method except [run, restart] {
     identical((@stack, @parking, @next_mark, @pc), old (@stack, @parking, @next_mark, @pc))
@@ -81,15 +86,17 @@ type Stop =
 
 // Memory and registers start at zero, except for sp, which is just past the end of memory. The
 // machine remembers its last history_size events, to explain a violation with. With tracing, it
-// also remembers enough to give a violation's cause.
+// also remembers enough to give a violation's cause. No stack may hold more than protected_limit
+// frames or marks, and no more than that many stacks may be suspended.
 pub fn Machine.new(
   take program: Program,
   memory_words: Size = 65_536,
   history_size: Size = 32,
   tracing: Tracing? = none,
+  protected_limit: Size = 1_048_576,
 ) -> Machine {
   claim identical(result.program, old program) and result.pc == 0 and result.steps == 0
-  claim result.restarted_at == 0
+  claim result.restarted_at == 0 and result.protected_limit == protected_limit
   claim result.stack.frames.size == 0 and result.stack.marks.size == 0
   claim result.stack.number == 0 and result.next_stack == 1
   claim result.recent.capacity == history_size and result.recent.remembered().size == 0
@@ -108,6 +115,7 @@ pub fn Machine.new(
   var machine = Machine {
     program,
     memory: List.filled(memory_words, 0),
+    protected_limit,
     recent: History.new(history_size),
     tracer: tracing.map(options => Tracer.new(options)),
   }

@@ -178,6 +178,8 @@ pub spec fn Parking.stack_for(self, token: Word) -> Suspended? {
   if slot.generation == generation { slot.suspended } else { none }
 }
 
+pub spec fn Parking.stack_count(self) -> Int { @slots.count(slot => slot.suspended is not none) }
+
 // Whether one of these stacks has a mark with this token.
 pub spec fn Parking.has_mark(self, mark_token: Word) -> Bool {
   any token: Word {

@@ -136,6 +136,17 @@ spec fn resumes_as_left(before: Machine, after: Machine) -> Bool {
     and left.sp == before.value(:sp)
 }
 
+// No stack holds more frames or more marks than the limit, and no more stacks are suspended.
+spec fn is_within_limit(running: Stack, parking: Parking, limit: Size) -> Bool {
+  holds_at_most(running, limit) and parking.stack_count() <= limit and every token: Word {
+    if parking.stack_for(token) is some(waiting) { holds_at_most(waiting.stack, limit) }
+  }
+}
+
+spec fn holds_at_most(stack: Stack, limit: Size) -> Bool {
+  stack.frames.size <= limit and stack.marks.size <= limit
+}
+
 // Whether the next instruction keeps the rules, and so has to be run.
 spec fn Machine.may_step(self) -> Bool {
   match @next_instruction() {
