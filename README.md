@@ -87,7 +87,12 @@ instruction. Each of these is a method of `Builder`, and core/builder.stet has t
 - A swap or an `end_stack` accepts a token that's kept in sp, and leaves the new token or 0 there.
   The resumed stack's own sp is then lost.
 
-`Machine.new(program, memory_words: 65_536, history_size: 32, tracing: none)` shows the defaults.
+These are a machine's defaults:
+
+```stet
+Machine.new(program, memory_words: 65_536, history_size: 32, tracing: none, protected_limit: 1_048_576)
+```
+
 `run(max_steps)` carries on from where it last stopped, so `run(1)` takes a single step. Between
 runs you can change `memory`, use `register` and `set_register`, and read `pc`, `steps`, `calls()`
 and `history()`.
@@ -97,6 +102,23 @@ only if it's still in the history. If it isn't, run again with tracing, or a lar
 which won't help if a restart has emptied the history since. The first line of the text lists every
 way that such a token can end, and only tracing says which it was.
 For a word that was never a token of either kind, `actual` is `never_a_token`.
+
+### The limit
+`protected_limit` stops a leak in a runtime, and explains it. It's the most frames that one stack
+may hold, the most marks that one stack may hold, and the most suspended stacks. Each is counted
+apart, and it may be 0.
+
+A call, a computed call, a `mark` or a `new_stack` that would pass it is refused as `protected_full`,
+unless it breaks another rule too, which is then reported. `expected` is `at_most(limit)`, and
+`actual` is `too_many` of `frames`, `marks` or `suspended_stacks`. There's no cause. Nothing else is
+refused for the limit, not even a swap.
+
+**It isn't a limit on the host's memory.** It doesn't bound:
+- The total over all stacks. Each suspended stack may hold as many frames and marks as the limit
+  allows, so only `max_steps` bounds a program that leaks deep stacks.
+- `memory`, `output` or the history, or a violation's own lists of calls and tokens.
+- Tracing's records of written words and dead tokens (see "Speed and memory").
+- The slots that have given out all of their tokens, about 100 bytes for every 16 million swaps.
 
 ### Tokens
 Any two tokens that a machine gives out differ by at least 256. So one that's off by 1 to 255, or
@@ -123,8 +145,8 @@ for input in inputs {
 
 The pc and the registers are then 0, except for sp, which is just past the end of memory as it is
 now. The running stack is stack 0, and the next is stack 1. There are no calls, marks or suspended
-stacks, and the output and the history are empty. `steps` carries on, and the history's size and
-your choice of tracing stay as they were.
+stacks, and the output and the history are empty. `steps` carries on, and the history's size,
+the limit and your choice of tracing stay as they were.
 
 **A token from before a restart never works after it,** even if it's still in memory, so make your
 marks and coroutines again. An old token is refused as an `expired_mark` or a `spent_token`, and
@@ -182,7 +204,10 @@ core/machine.stet.
 - A run does nothing but run instructions that keep the rules below. Only `run` and `restart` change
   a protected stack, a token, the history or tracing's records.
 - A run stops only when its steps are used up, at a halt, or at an instruction that breaks a rule,
-  leaves memory or is past the end of the code. That instruction changes nothing.
+  leaves memory, would pass the limit or is past the end of the code. That instruction changes
+  nothing.
+- No stack, running or suspended, ever holds more frames or marks than the `protected_limit` that
+  the machine was made with, and no more stacks than that are ever suspended.
 - Short of running out of memory, a run always ends, and can only panic at the checks that are named
   at the end of "What's only tested". No index or conversion anywhere in the package can panic.
 
@@ -221,6 +246,7 @@ core/machine.stet.
   label or token, the calls in progress and the history. For a refused token, it lists the ones
   that would have worked. It says where that token leads if it's still live, and otherwise where it
   led, if tracing or the history still has that.
+- A `protected_full` has the limit and what's full, and is only given if nothing else is wrong.
 - A refused word is said to be never a token just when the machine hasn't given it out as one.
 - The history has the latest `history_size` events since any restart, in order. An event is a call,
   a return, a computed jump, or an instruction that makes or uses a token.
@@ -272,7 +298,7 @@ These are checked at run time, and would panic: that the 64-bit counts of steps 
 overflow, that the machine hasn't run out of tokens for marks or slots for stacks, and that the
 builder has kept track of each place and label.
 
-## Speed
+## Speed and memory
 In bench/main.stet, on one server core, an instruction takes 3 to 5 ns and a swap about 20 ns. A
 million coroutines are started in 0.15 s, and a violation a million calls deep is gathered in 0.1 s.
 

@@ -29,6 +29,7 @@ pub type Violation = violation.Violation
 pub type Kind = violation.Kind
 pub type Expected = violation.Expected
 pub type Actual = violation.Actual
+pub type Protected = violation.Protected
 pub type Call = violation.Call
 pub type Waiting = violation.Waiting
 pub type Event = violation.Event

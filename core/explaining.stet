@@ -20,6 +20,7 @@ fn Machine.outcome_of(self, stop: Stop) -> Outcome {
     :bad_landing(target, label) => @refused_landing(target, label)
     :bad_mark(token) => @refused_mark(token)
     :bad_resume(token) => @refused_resume(token)
+    :full(what) => @refusal(:protected_full, :at_most(@protected_limit), :too_many(what))
   }
 }
 

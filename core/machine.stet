@@ -6,7 +6,7 @@ import ./parking { Parking, Suspended }
 import ./stack { Frame, Stack }
 import ./token as tokens
 import ./tracer { Act, Death, Tracer, Tracing, max_calls }
-import ./violation { Actual, Call, Event, Expected, Kind, Violation, Waiting }
+import ./violation { Actual, Call, Event, Expected, Kind, Protected, Violation, Waiting }
 import ./violation { BadReturn, BadToken, Cause, Culprit, CulpritKind, Ending, Reason, Writer }
 
 part cause_rules
@@ -83,6 +83,7 @@ type Stop =
   | bad_landing(Word, Label)
   | bad_mark(Word)
   | bad_resume(Word)
+  | full(Protected)
 
 // Memory and registers start at zero, except for sp, which is just past the end of memory. The
 // machine remembers its last history_size events, to explain a violation with. With tracing, it
@@ -312,6 +313,11 @@ inline fn Machine.record(
 inline fn Machine.call(edit self, callee: Address) -> Address fails Stop {
   proved require @tracer is none
 
+  if @stack.frames.size >= @protected_limit {
+    _ = @load(@register(:sp) -% 1)  // A bad address is reported first.
+    fail :full(:frames)
+  }
+
   return_to = @pc + 1
   @push(return_to)
   @stack.enter(Frame { callee, return_to })
@@ -329,9 +335,10 @@ inline fn Machine.ret(edit self) -> Address fails Stop {
 }
 
 // Returns the new mark's token.
-inline fn Machine.mark(edit self, handler: Address) -> Word {
+inline fn Machine.mark(edit self, handler: Address) -> Word fails Stop {
   proved require @tracer is none
 
+  if @stack.marks.size >= @protected_limit { fail :full(:marks) }
   token = @next_mark
   if token == tokens.first_resume { counter_is_full() }
   @next_mark += tokens.spacing
@@ -356,9 +363,10 @@ inline fn Machine.unwind(edit self, token: Word) -> Address fails Stop {
 }
 
 // Returns the new stack's token.
-fn Machine.new_stack(edit self, entry: Address, sp: Word) -> Word {
+fn Machine.new_stack(edit self, entry: Address, sp: Word) -> Word fails Stop {
   proved require @tracer is none
 
+  if @parking.size >= @protected_limit { fail :full(:suspended_stacks) }
   stack = Stack.new(@next_stack)
   @next_stack = @next_stack.checked_add(1) else counter_is_full()
   token = @parking.park(Suspended { stack, pc: entry, sp })

@@ -20,7 +20,10 @@ pub type Parking {
   // for their generations.
   reached: Size = 0,
   vacant: List<SlotIndex> = [],
+  // How many stacks are here.
+  pub readonly size: Size = 0,
 }
+  claim @size == @stack_count()
   claim @reached <= @slots.size <= tokens.max_slots
   claim every index in @reached..@slots.size { @slots[index].suspended is none }
   claim every slot in @slots { slot.generation < retired or slot.suspended is none }
@@ -47,9 +50,12 @@ pub inline fn Parking.park(edit self, take suspended: Suspended) -> Word {
     other == result or identical(@stack_for(other), (old self).stack_for(other))
   }
 
+  claim every token: Word { @is_spent(token) == (old self).is_spent(token) }
+
   index = @vacant.pop() else { @reach_slot() }
   edit slot = @slots[index]
   slot.suspended = suspended
+  @size += 1
   tokens.for_resuming(index, slot.generation)
 }
 
@@ -79,12 +85,17 @@ pub inline fn Parking.redeem(edit self, token: Word) -> Suspended? {
     other == token or identical(@stack_for(other), (old self).stack_for(other))
   }
 
+  claim every other: Word {
+    other == token or @is_spent(other) == (old self).is_spent(other)
+  }
+
   (index, generation) = try tokens.slot_and_generation(token)
   edit slot = try @slots.get(index)
   if slot.generation != generation { return none }
   suspended = try slot.suspended.take()
   slot.generation += 1
   if slot.generation < retired { @vacant.push(index) }
+  @size -= 1
   suspended
 }
 
@@ -103,6 +114,7 @@ pub fn Parking.clear(edit self) {
 
   @vacant.clear()
   @reached = 0
+  @size = 0
 }
 
 pub fn Parking.is_spent(self, token: Word) -> Bool {
@@ -178,7 +190,10 @@ pub spec fn Parking.stack_for(self, token: Word) -> Suspended? {
   if slot.generation == generation { slot.suspended } else { none }
 }
 
-pub spec fn Parking.stack_count(self) -> Int { @slots.count(slot => slot.suspended is not none) }
+pub spec fn Parking.stack_count(self) -> Int {
+  opaque
+  @slots.count(slot => slot.suspended is not none)
+}
 
 // Whether one of these stacks has a mark with this token.
 pub spec fn Parking.has_mark(self, mark_token: Word) -> Bool {

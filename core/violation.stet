@@ -16,6 +16,7 @@ pub type Kind =
   | not_a_token
   | bad_address
   | end_of_code
+  | protected_full
 
 // What the core would have accepted.
 pub type Expected =
@@ -26,6 +27,7 @@ pub type Expected =
   | suspended_stacks(List<Waiting>)
   | memory(Size)  // An address in a memory of this many words.
   | instruction
+  | at_most(Size)  // The machine's protected_limit.
 
 // What the instruction asked for.
 pub type Actual =
@@ -34,6 +36,10 @@ pub type Actual =
   | token(Word, Site?)   // With where it led, unless that's no longer known.
   | never_a_token(Word)  // A word that hasn't been given out as a token of either kind.
   | outside_memory(Word)
+  | too_many(Protected)  // One more of these, which are already at the limit.
+
+// What protected_limit bounds. The frames and marks are those of the running stack.
+pub type Protected = frames | marks | suspended_stacks
 
 // A call that hasn't ended yet.
 pub data Call { from: Site, to: Site }

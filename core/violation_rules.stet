@@ -99,6 +99,14 @@ spec fn Machine.gives_reason(self, violation: Violation) -> Bool {
       and site.address == @pc
   }
 
+  // The limit is only blamed when nothing else is wrong.
+  if @is_allowed() {
+    return violation.kind == :protected_full
+      and violation.expected == :at_most(@protected_limit)
+      and violation.actual is :too_many(what)
+      and @overfilled() == what
+  }
+
   match @next_instruction() {
     :load(_, base, offset) | :store(_, base, offset) => {
       @explains_address(violation, @value(base) +% offset)
@@ -233,22 +241,21 @@ spec fn Machine.leads_to(self, token: Word, address: Int) -> Bool {
 
 // Whether this is why the next instruction can't run. `step` passes it to `outcome_of`.
 spec fn Machine.is_stopped_by(self, stop: Stop) -> Bool {
-  not @may_step()
-    and stop == match @next_instruction() {
-      :load(_, base, offset) | :store(_, base, offset) => Stop.bad_address(@value(base) +% offset)
-      :push(_) | :call(_) => Stop.bad_address(@value(:sp) -% 1)
-      :pop(_) => Stop.bad_address(@value(:sp))
-      :ret => Stop.bad_return
-      :call_computed(target, label) if @is_landing(@value(target), label) => {
-        Stop.bad_address(@value(:sp) -% 1)
-      }
-      :call_computed(target, label) | :jump_computed(target, label) => {
-        Stop.bad_landing(@value(target), label)
-      }
-      :new_stack(_, entry, _, label) => Stop.bad_landing(@value(entry), label)
-      :drop_mark(token) | :unwind(token) => Stop.bad_mark(@value(token))
-      :swap_stack(token) | :end_stack(token) | :discard_stack(token) =>
-        Stop.bad_resume(@value(token))
-      else => if @is_at_halt() { Stop.halt } else { Stop.end_of_code }
+  if @is_allowed() { return stop is :full(what) and @overfilled() == what }
+  stop == match @next_instruction() {
+    :load(_, base, offset) | :store(_, base, offset) => Stop.bad_address(@value(base) +% offset)
+    :push(_) | :call(_) => Stop.bad_address(@value(:sp) -% 1)
+    :pop(_) => Stop.bad_address(@value(:sp))
+    :ret => Stop.bad_return
+    :call_computed(target, label) if @is_landing(@value(target), label) => {
+      Stop.bad_address(@value(:sp) -% 1)
     }
+    :call_computed(target, label) | :jump_computed(target, label) => {
+      Stop.bad_landing(@value(target), label)
+    }
+    :new_stack(_, entry, _, label) => Stop.bad_landing(@value(entry), label)
+    :drop_mark(token) | :unwind(token) => Stop.bad_mark(@value(token))
+    :swap_stack(token) | :end_stack(token) | :discard_stack(token) => Stop.bad_resume(@value(token))
+    else => if @is_at_halt() { Stop.halt } else { Stop.end_of_code }
+  }
 }

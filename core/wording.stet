@@ -31,6 +31,7 @@ table meaning(kind: Kind) -> Str {
   :not_a_token         => "the word was never given out as a token of this kind"
   :bad_address         => "the address is outside memory"
   :end_of_code         => "the program ran past its last instruction"
+  :protected_full      => "the instruction would pass the machine's protected_limit"
 }
 
 fn expected_text(expected: Expected) -> Text {
@@ -42,6 +43,7 @@ fn expected_text(expected: Expected) -> Text {
     :suspended_stacks(stacks) => "one of the suspended stacks:{shortened(stacks, waiting_text)}"
     :memory(size) => "an address in a memory of {size.with_noun("word")}"
     :instruction => "an instruction"
+    :at_most(limit) => "no more than the limit of {limit.with_commas()}"
   }
 }
 
@@ -55,6 +57,9 @@ fn actual_text(actual: Actual) -> Text {
     }
     :never_a_token(word) => "{word_text(word)}, which was never a token"
     :outside_memory(address) => "memory address {address}, which doesn't exist"
+    :too_many(:frames) => "too many frames on this stack"
+    :too_many(:marks) => "too many marks on this stack"
+    :too_many(:suspended_stacks) => "too many suspended stacks"
   }
 }
 

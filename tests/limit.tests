@@ -1,13 +1,18 @@
 // One limit bounds a stack's frames, a stack's marks and the suspended stacks, each counted apart.
 
-import shadowcore { Builder, Machine, Violation }
-import ./helpers { each_tracing }
+import shadowcore { Builder, Kind, Machine, Protected, Tracing, Violation }
+import ./helpers { each_tracing, next_violation }
+
+fn expect_full(violation: Violation, what: Protected, limit: Size, site: Str, step: Int) {
+  expect (violation.kind, violation.at.name, violation.step) == (:protected_full, site, step)
+  expect violation.expected == :at_most(limit) and violation.actual == :too_many(what)
+  expect violation.cause is none
+}
 
 // Runs a program that leaks on a machine of 100 words, and returns the violation and sp.
 fn leak(code: Builder) -> (Violation, Int) {
   var machine = Machine.new(code.finish(), memory_words: 100, tracing: each_tracing())
   :violation(violation) = machine.run(100_000_000) else panic("the leak wasn't stopped")
-  expect violation.kind.name == "protected_full" and violation.cause is none
   (violation, machine.register(:sp))
 }
 
@@ -17,7 +22,12 @@ test "a loop that forgets to drop its mark is stopped" {
   code.mark(:r1, "main")
   code.jump("main")
   (violation, _) = leak(code)
-  expect (violation.at.name, violation.step) == ("main", 2_097_152)
+  expect_full(violation, :marks, 1_048_576, "main", 2_097_152)
+  expect "{violation}".lines()[..3] == [
+    "protected_full at main (0), step 2097152, stack 0: the instruction would pass the machine's protected_limit",
+    "  expected: no more than the limit of 1,048,576",
+    "  actual:   too many marks on this stack",
+  ]
 }
 
 test "a loop that pops its return address is stopped" {
@@ -28,7 +38,8 @@ test "a loop that pops its return address is stopped" {
   code.pop(:r0)
   code.jump("main")
   (violation, sp) = leak(code)
-  expect (violation.at.name, violation.step) == ("main", 3_145_728)
+  expect_full(violation, :frames, 1_048_576, "main", 3_145_728)
+  expect "{violation}".lines()[2] == "  actual:   too many frames on this stack"
   expect violation.calls.size == 1_048_576 and sp == 100
 }
 
@@ -43,5 +54,73 @@ test "a loop that forgets its stacks is stopped" {
   code.landing("co")
   code.halt()
   (violation, _) = leak(code)
-  expect (violation.at.name, violation.step) == ("again", 2_097_153)
+  expect_full(violation, :suspended_stacks, 1_048_576, "again", 2_097_153)
+  expect "{violation}".lines()[2] == "  actual:   too many suspended stacks"
+}
+
+fn limited(code: Builder, limit: Size, tracing: Tracing?) -> Machine {
+  Machine.new(code.finish(), tracing: tracing, protected_limit: limit)
+}
+
+test "calls may reach the limit but not pass it, and a restart keeps it" {
+  var code = Builder.new()
+  code.place("main")
+  code.call("a")
+  code.halt()
+  code.place("a")
+  code.call("b")
+  code.ret()
+  code.place("b")
+  code.ret()
+  tracing = each_tracing()
+  var roomy = limited(code, 2, tracing), tight = limited(code, 1, tracing)
+  expect roomy.run(100) == :halted and roomy.steps == 4
+  for step in [1, 2] {
+    expect_full(next_violation(edit tight), :frames, 1, "a", step)
+    expect tight.memory[65534] == 0
+    tight.restart()
+  }
+}
+
+test "each stack's frames and marks are counted apart, and a swap is never refused" {
+  var code = Builder.new()
+  code.place("main")
+  code.set_address(:r0, "task")
+  code.set(:r4, 100)
+  code.new_stack(:r1, entry: :r0, label: "co", sp: :r4)
+  code.mark(:r2, "done")
+  code.call("f")
+  code.place("done")
+  code.halt()
+  code.place("f")
+  code.swap_stack(:r1)
+  code.ret()
+  code.place("task")
+  code.landing("co")
+  code.mark(:r3, "done")
+  code.call("g")
+  code.place("g")
+  code.swap_stack(:r1)
+  tracing = each_tracing()
+  var roomy = limited(code, 1, tracing), tight = limited(code, 0, tracing)
+  expect roomy.run(100) == :halted and roomy.steps == 11
+  expect_full(next_violation(edit tight), :suspended_stacks, 0, "main+2", 2)
+}
+
+test "any other violation comes before the limit" {
+  instruction = each("call", "call_computed", "new_stack")
+  var code = Builder.new()
+  code.place("main")
+  match instruction {
+    "call" => {
+      code.set(:sp, 0)
+      code.call("main")
+    }
+    "call_computed" => code.call_computed(:r0, "co")
+    else => code.new_stack(:r1, entry: :r0, label: "co", sp: :sp)
+  }
+
+  var machine = limited(code, 0, each_tracing())
+  expect next_violation(edit machine).kind
+    == if instruction == "call" { Kind.bad_address } else { Kind.bad_landing }
 }

@@ -4,7 +4,7 @@
 // It finds a cause by searching a log of every operation.
 
 import random
-import shadowcore { Builder, Kind, Machine, Outcome, Program }
+import shadowcore { Builder, Kind, Machine, Outcome, Program, Protected }
 import shadowcore {
   BadReturn, BadToken, Call, Cause, Culprit, CulpritKind, Ending, Reason, Tracing,
 }
@@ -82,6 +82,7 @@ data Logged { culprit: Culprit, wrote: (Int, Int)?, made: (Int, Int)? }
 data ModelDeath { token: Int, ending: Ending? }
 
 data Model {
+  limit: Int,
   memory: List<Int> = List.filled(memory_words, 0),
   stacks: List<ModelStack> = [ModelStack { frames: [bottom(0)], pc: 0, sp: memory_words }],
   running: Int = 0,
@@ -107,6 +108,7 @@ fn Model.store(edit self, at: Int, value: Int) fails Kind {
 fn Model.call(edit self, target: Int) fails Kind {
   return_to = @stacks[@running].pc
   @store(@stacks[@running].sp - 1, return_to)
+  @need_room(:frames)
   edit stack = @stacks[@running]
   stack.sp -= 1
   stack.frames.push(ModelFrame { id: @clock, return_to, callee: target, saved_at: stack.sp })
@@ -164,6 +166,7 @@ fn Model.apply(edit self, program: Program, operation: Operation, r0: Int, r1: I
       @stacks[here].sp -= 1
     }
     :mark | :other_mark => {
+      @need_room(:marks)
       stack = @stacks[here]
       frame = stack.frames[stack.frames.size - 1].id
       @marks[given] = ModelMark { stack: here, frame, handler: next, sp: stack.sp, made: @clock }
@@ -177,6 +180,7 @@ fn Model.apply(edit self, program: Program, operation: Operation, r0: Int, r1: I
       stack.sp = mark.sp
     }
     :new_stack => {
+      @need_room(:suspended_stacks)
       @resumes[given] = ModelResume { stack: @stacks.size }
       @stacks.push(ModelStack { frames: [bottom(@clock)], pc: r0, sp: r1 })
     }
@@ -192,6 +196,18 @@ fn Model.apply(edit self, program: Program, operation: Operation, r0: Int, r1: I
       discarded = @use_resume(r0)
       @stacks[discarded].frames.clear()
     }
+  }
+}
+
+fn Model.need_room(self, what: Protected) fails Kind {
+  if @count(what) + 1 > @limit { fail :protected_full }
+}
+
+fn Model.count(self, what: Protected) -> Int {
+  match what {
+    :frames => @stacks[@running].frames.size - 1
+    :marks => @live_marks().size
+    :suspended_stacks => @live_resumes().size
   }
 }
 
@@ -450,12 +466,20 @@ fn sort_of_writer(writer: Writer?) -> Str {
 }
 
 // Tries random operations on the model, a machine, and its twin that's tracing.
-fn compare(seed: u64, count: Int, edit seen: Seen, restarts: Bool = false) {
+fn compare(
+  seed: u64,
+  count: Int,
+  edit seen: Seen,
+  restarts: Bool = false,
+  limit: Size = 1_048_576,
+) {
   program = puppet()
   var rng = random.new(seed)
-  var machine = Machine.new(program, memory_words, history_size: 3), model = Model {}
+  var machine = Machine.new(program, memory_words, history_size: 3, protected_limit: limit)
+  var model = Model { limit }
   tracing = Tracing { max_dead_tokens: if rng.chance(0.5) { rng.below(12) } else { 65_536 } }
-  var twin = Machine.new(program, memory_words, history_size: 3, tracing: tracing)
+  var twin =
+    Machine.new(program, memory_words, history_size: 3, tracing: tracing, protected_limit: limit)
   weights = Operation.all.map(_ => rng.float() + 0.1)
   for _ in 0..count {
     if rng.chance(0.04) {
@@ -488,6 +512,7 @@ fn compare(seed: u64, count: Int, edit seen: Seen, restarts: Bool = false) {
       expect_violation(outcome, kind, model)
       expect visible(trial) == before and trial.run(1) == outcome
       :violation(violation) = outcome else panic("it was refused")
+      if violation.actual is :too_many(what) { expect what == added_by(operation) }
       explained = model.with_cause(violation, program, tracing)
       expect traced_outcome == :violation(explained) and traced.run(1) == traced_outcome
       expect_true_text(violation, model)
@@ -521,6 +546,13 @@ fn compare(seed: u64, count: Int, edit seen: Seen, restarts: Bool = false) {
   }
 }
 
+table added_by(operation: Operation) -> Protected? {
+  :call or :call_computed => :frames
+  :mark or :other_mark    => :marks
+  :new_stack              => :suspended_stacks
+  _                       => none
+}
+
 fn return_addresses(stack: ModelStack) -> List<Int> {
   stack.frames[1..].reversed().map(frame => frame.return_to)
 }
@@ -547,6 +579,7 @@ fn expect_violation(outcome: Outcome, kind: Kind, model: Model) {
       expect stacks.map(each => (each.token, each.target.address)).sorted()
         == model.live_resumes().sorted()
     }
+    :at_most(limit) => expect limit == model.limit and violation.actual is :too_many(_)
     else => expect kind is :return_without_call | :bad_landing | :bad_address
   }
 }
@@ -590,6 +623,18 @@ test "the core agrees with the model across restarts" (seed: u64) {
   compare(seed, 300, edit seen, restarts: true)
 }
 
+test "the core agrees with the model at a small limit" (seed: u64, limit: u8) {
+  var seen = Seen {}
+  compare(seed, 300, edit seen, restarts: true, limit: limit % 5)
+}
+
+test "the comparison reaches the limit with just the operations that add something" {
+  var seen = Seen {}
+  for seed in 0..5 { compare(u64(seed), 300, edit seen, limit: 2) }
+  expect Operation.all.filter(operation => seen.endings.has((operation, :protected_full)))
+    == [:call, :call_computed, :mark, :other_mark, :new_stack]
+}
+
 test "the comparison reaches a token that a restart ended, and culprits on each side of one" {
   var seen = Seen {}
   for seed in 0..5 { compare(u64(seed), 300, edit seen, restarts: true) }
@@ -600,6 +645,7 @@ test "the comparison reaches a token that a restart ended, and culprits on each 
 test "the comparison reaches every way that an operation can end, and every sort of cause" {
   var seen = Seen {}
   for seed in 0..100 { compare(u64(seed), 300, edit seen) }
+  compare(0, 300, edit seen, limit: 2)
   expect Operation.all.all(operation => seen.endings.has((operation, none)))
   expect Kind.all.all(kind => kind == :end_of_code or seen.endings.any(ending => ending.1 == kind))
   for writer in ["store", "push", "call", "host", "no writer"] {

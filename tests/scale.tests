@@ -1,4 +1,4 @@
-// The core has no limit of its own on frames, marks, stacks or the size of a program.
+// The core handles large programs, and as many frames, marks and stacks as its limit allows.
 
 import shadowcore { Builder, Machine, Tracing }
 import ./helpers { each_tracing, next_violation, summary }
