@@ -133,6 +133,7 @@ pub fn Parking.waiting(self) -> List<(Word, Address)> {
 
   var waiting = List<(Word, Address)>()
   for index, slot in @slots[..@reached] {
+    // Every stack in an earlier slot has been listed.
     invariant every token: Word {
       if @stack_for(token) is not none
           and tokens.slot_and_generation(token) is some((at, _))
