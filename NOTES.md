@@ -9,7 +9,7 @@ None.
 3. A computed call or jump only ever arrives at a landing with the label that it asked for.
 4. A token resumes a suspended stack at most once, however many copies of it there are.
 5. Unwinding never brings back a frame that has ended, and a mark's token works at most once.
-6. Control flow that keeps these rules and stays within my limit is never refused.
+6. Control flow that keeps these rules and stays within my `protected_limit` is never refused.
 7. A violation changes nothing, and tells me the expected target, the actual one and the calls that
    led there.
 8. A word that's within 255 of a token, and isn't that token, never unwinds, drops a mark, or

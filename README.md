@@ -100,18 +100,18 @@ and `history()`.
 With tracing off, the core forgets a token once it's dead, so a violation says where that token led
 only if it's still in the history. If it isn't, run again with tracing, or a larger `history_size`,
 which won't help if a restart has emptied the history since. The first line of the text lists every
-way that such a token can end, and only tracing says which it was.
-For a word that was never a token of either kind, `actual` is `never_a_token`.
+way that such a token can end, and tracing says which it was. For a word that was never a token
+of either kind, `actual` is `never_a_token`.
 
 ### The limit
 `protected_limit` stops a leak in a runtime, and explains it. It's the most frames that one stack
 may hold, the most marks that one stack may hold, and the most suspended stacks. Each is counted
 apart, and it may be 0.
 
-A call, a computed call, a `mark` or a `new_stack` that would pass it is refused as `protected_full`,
-unless it breaks another rule too, which is then reported. `expected` is `at_most(limit)`, and
-`actual` is `too_many` of `frames`, `marks` or `suspended_stacks`. There's no cause. Nothing else is
-refused for the limit, not even a swap.
+A call, a computed call, a `mark` or a `new_stack` that would pass it is refused as
+`protected_full`, unless it breaks another rule too, which is then reported. `expected` is
+`at_most(limit)`, and `actual` is `too_many` of `frames`, `marks` or `suspended_stacks`. There's no
+cause. Nothing else is refused for the limit, not even a swap.
 
 **It isn't a limit on the host's memory.** It doesn't bound:
 - The total over all stacks. Each suspended stack may hold as many frames and marks as the limit
@@ -279,6 +279,7 @@ machine some other way.
 
 ## What's only tested
 - That the offset of a `load` or a `store` is 0 when it's left out.
+- That `protected_limit` is 1,048,576 when it's left out.
 - That a machine can give out as many tokens as "Tokens" says, which is tried at each limit's edge.
 - That the dead tokens that tracing remembers are the `max_dead_tokens` that died latest.
 - That `new` and `restart` leave a machine in the same state with tracing on as with it off, so that
@@ -286,13 +287,16 @@ machine some other way.
 - That a new machine doesn't mistake some word for the token of a mark that has ended.
 - That a restarted program takes a new machine's path, within the limits that "Restarting" gives.
 - That a restart is as quick with a large memory.
+- That a suspended stack's memory follows what it holds, and that a yield doesn't copy all of that.
+- That a refusal takes no more work when more dead tokens are remembered.
 - That tracing keeps nothing else for a stack that has ended.
-- A violation's text, the names of its sites, and which place a `BuildError` names.
+- A violation's text, including that it allows for the way that a dead token really ended.
+- The names of a violation's sites, and which place a `BuildError` names.
 - That building a program or printing a violation never reaches a call of `panic`.
 
-The control flow and the causes are also compared with a plain model, on random operations and
-restarts (tests/model.tests). The core is tried at a hundred thousand frames, half a million places
-and millions of steps (tests/scale.tests, tests/runs.tests).
+The control flow and the causes are also compared with a plain model, on random operations, restarts
+and small limits (tests/model.tests). The core is tried at the default limit, and at half a million
+places and millions of steps (tests/limit.tests, tests/scale.tests, tests/runs.tests).
 
 These are checked at run time, and would panic: that the 64-bit counts of steps and stacks don't
 overflow, that the machine hasn't run out of tokens for marks or slots for stacks, and that the
@@ -305,6 +309,10 @@ million coroutines are started in 0.15 s, and a violation a million calls deep i
 A restart takes about 20 ns, with 200 words of memory or 10 million, plus the time to end the tokens
 that are live. A million stacks and a million marks take 4 ms, or 0.7 s with tracing on.
 
+A suspended stack takes about 90 bytes, and 16 for each frame and 32 for each mark that it holds. It
+may have room for a few times that many, or a few dozen more, and a swap gives back the rest. So
+10,000 coroutines that each went 10,000 deep and returned take 2 MB, or 16 MB with tracing on.
+
 Tracing costs nothing when it's off. These are the benchmark's times for an instruction:
 
 | Program | Tracing off | Tracing on |
@@ -313,10 +321,12 @@ Tracing costs nothing when it's off. These are the benchmark's times for an inst
 | Recursive calls | 3 ns | 12 ns |
 | Exceptions | 3 ns | 19 ns |
 | Swaps | 7 ns | 30 ns |
+| Going 10,000 calls deep between yields | 2 ns | 11 ns |
 | Starting a million coroutines | 12 ns | 120 ns |
 | Stores, inside no calls | 2 ns | 8 ns |
 | Stores, inside 100,000 calls | 2 ns | 9 to 11 ns |
 
 Tracing takes about 200 bytes for each word of memory that the program has written and each live
-token, 8 for each frame, and 370 for each dead token that it remembers, which is 24 MB by default.
-A run that kept making and ending tokens took 24 MB after 20 million steps, and after 600 million.
+token, 8 for each frame, and about 450 for each dead token that it remembers, which is 30 MB by
+default. A run that kept making and ending tokens took 30 MB after 600 million steps. Refusing a
+dead token takes the same time however many are remembered: 100,000 short refused runs take 0.04 s.
