@@ -78,13 +78,6 @@ test "each of a thousand labels matches only its own landing" {
   }
 }
 
-// Runs a program that should halt, and returns how many steps it took and its output.
-fn steps_and_output(code: Builder) -> (Int, List<Int>) {
-  var machine = Machine.new(code.finish())
-  expect machine.run(100) == :halted
-  (machine.steps, machine.output)
-}
-
 test "an unwind throws when its token is in r12" {
   var code = Builder.new()
   code.place("main")
@@ -95,7 +88,8 @@ test "an unwind throws when its token is in r12" {
   code.set(:r0, 2)
   code.output(:r0)
   code.halt()
-  expect steps_and_output(code) == (4, [2])
+  var machine = Machine.new(code.finish())
+  expect machine.run(100) == :halted and machine.steps == 4 and machine.output == [2]
 }
 
 test "a stack is discarded without running when its token is in r9" {
@@ -110,7 +104,8 @@ test "a stack is discarded without running when its token is in r9" {
   code.landing("co")
   code.output(:r3)
   code.halt()
-  expect steps_and_output(code) == (4, [])
+  var machine = Machine.new(code.finish())
+  expect machine.run(100) == :halted and machine.steps == 4 and machine.output == []
 }
 
 test "a store keeps an offset of 4096" {
@@ -122,7 +117,8 @@ test "a store keeps an offset of 4096" {
   code.load(:r2, :r1, 0)
   code.output(:r2)
   code.halt()
-  expect steps_and_output(code) == (6, [7, 0])
+  var machine = Machine.new(code.finish())
+  expect machine.run(100) == :halted and machine.steps == 6 and machine.output == [7, 0]
 }
 
 test "a call is still a call after two million instructions" {
@@ -134,5 +130,6 @@ test "a call is still a call after two million instructions" {
   code.halt()
   code.place("f")
   code.ret()
-  expect steps_and_output(code) == (3, [])
+  var machine = Machine.new(code.finish())
+  expect machine.run(100) == :halted and machine.steps == 3 and machine.output == []
 }

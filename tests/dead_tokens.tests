@@ -1,11 +1,7 @@
 // The text about a dead token is true however it ended, with tracing on or off.
 
-import shadowcore { Builder, Kind, Machine, Tracing, Violation }
-import ./helpers { each_tracing, next_violation, summary }
-
-fn place_of(violation: Violation) -> (Kind, Text, Int) {
-  (violation.kind, violation.at.name, violation.step)
-}
+import shadowcore { Builder, Machine, Tracing, Violation }
+import ./helpers { each_tracing, headline, next_violation, summary }
 
 // Runs a program to its halt, and again after a restart.
 fn second_run(code: Builder, tracing: Tracing?) -> Violation {
@@ -31,7 +27,7 @@ test "a stack's token that only a restart ended" {
   code.halt()
   tracing = each_tracing()
   violation = second_run(code, tracing)
-  expect place_of(violation) == (:spent_token, "use", 7)
+  expect headline(violation) == (:spent_token, "use", 7, 0)
   expect "{violation}".lines()[0].contains("restart")
   if tracing is none {
     expect "{violation}".contains("a restart empties the history")
@@ -54,7 +50,7 @@ test "a mark that only a restart ended" {
   code.place("throw")
   code.unwind(:r1)
   violation = second_run(code, each_tracing())
-  expect place_of(violation) == (:expired_mark, "throw", 6)
+  expect headline(violation) == (:expired_mark, "throw", 6, 0)
   expect "{violation}".lines()[0].contains("restart")
 }
 
@@ -73,6 +69,6 @@ test "a mark that ended with its stack" {
   code.halt()
   var machine = Machine.new(code.finish(), tracing: each_tracing())
   violation = next_violation(edit machine)
-  expect place_of(violation) == (:expired_mark, "main+3", 6)
+  expect headline(violation) == (:expired_mark, "main+3", 6, 0)
   expect "{violation}".lines()[0].contains("its stack")
 }

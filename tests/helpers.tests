@@ -1,4 +1,4 @@
-import shadowcore { Builder, Culprit, CulpritKind, Machine, Tracing, Violation }
+import shadowcore { Builder, Culprit, CulpritKind, Kind, Machine, Tracing, Violation }
 
 // Returns a machine with 64 words of memory, ready to run the program.
 pub fn machine_for(code: Builder) -> Machine { Machine.new(code.finish(), memory_words: 64) }
@@ -16,8 +16,8 @@ pub fn violation_of(code: Builder) -> Violation {
   next_violation(edit machine)
 }
 
-pub fn next_violation(edit machine: Machine) -> Violation {
-  :violation(violation) = machine.run(100_000) else panic("the program wasn't refused")
+pub fn next_violation(edit machine: Machine, max_steps: Size = 100_000) -> Violation {
+  :violation(violation) = machine.run(max_steps) else panic("the program wasn't refused")
   violation
 }
 
@@ -29,6 +29,11 @@ pub fn traced(code: Builder, tracing: Tracing = Tracing {}) -> Machine {
 // Runs the test with tracing off, and then on.
 pub fn each_tracing() -> Tracing? {
   if each(false, true) { Tracing {} } else { none }
+}
+
+// A violation's kind, site, step and stack, as on the first line of its text.
+pub fn headline(violation: Violation) -> (Kind, Text, Int, Int) {
+  (violation.kind, violation.at.name, violation.step, violation.stack)
 }
 
 // A culprit's kind, site, step, stack and depth.

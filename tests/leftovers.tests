@@ -1,7 +1,7 @@
 // What becomes of the tokens and words that a program leaves in memory before a restart.
 
 import shadowcore { Builder, Culprit, Kind, Machine, Tracing, Violation }
-import ./helpers { each_tracing, next_violation, summary, traced }
+import ./helpers { each_tracing, headline, next_violation, summary, traced }
 
 // Stores four live tokens at 0 to 3, in the order that it makes them: a stack's, a mark on the
 // first stack, the first stack's own, and a mark on the running stack. The one at 4 is spent.
@@ -112,13 +112,11 @@ test "a word that was written before a restart isn't blamed on the host" {
     and summary(writer) == (:store, "f+2", 3, 0, 1)
 }
 
-// Returns the writer that an sp_moved at f+1 names, and the line that says so.
-fn writer_at(edit machine: Machine, step: Int) -> (Culprit, Text) {
-  violation = next_violation(edit machine)
-  expect (violation.kind, violation.at.name, violation.step) == (:return_mismatch, "f+1", step)
+// Returns the instruction that wrote the word that sp has moved to.
+fn moved_writer(violation: Violation) -> Culprit {
   some(:sp_moved(bad_return)) = violation.cause else panic("sp didn't move")
   some(:instruction(writer)) = bad_return.writer else panic("no instruction wrote the word")
-  (writer, "{violation}".lines()[4])
+  writer
 }
 
 // Ends the program with a call that returns through word 198.
@@ -144,9 +142,12 @@ test "a writer from an earlier input is said to have run before the latest resta
   expect machine.run(100) == :halted
   for _ in 0..each(1, 2) { machine.restart() }
   machine.memory[0] = 1
-  (writer, line) = writer_at(edit machine, 8)
+  violation = next_violation(edit machine)
+  expect headline(violation) == (:return_mismatch, "f+1", 8, 0)
+  writer = moved_writer(violation)
   expect summary(writer) == (:store, "main+3", 3, 0, 0) and writer.before_restart
-  expect line.ends_with("(3), step 3, stack 0, before the latest restart, inside no calls")
+  expect "{violation}".lines()[4]
+    .ends_with("(3), step 3, stack 0, before the latest restart, inside no calls")
 }
 
 test "a writer from this input isn't said to have run before a restart" {
@@ -156,9 +157,11 @@ test "a writer from this input isn't said to have run before a restart" {
   code.store(:r1, :r13, 198)
   var machine = moving_sp(code)
   for (refused_at, written_at) in [(4, 1), (8, 5)] {
-    (writer, line) = writer_at(edit machine, refused_at)
+    violation = next_violation(edit machine)
+    expect headline(violation) == (:return_mismatch, "f+1", refused_at, 0)
+    writer = moved_writer(violation)
     expect summary(writer) == (:store, "main+1", written_at, 0, 0) and not writer.before_restart
-    expect not line.contains("restart")
+    expect not "{violation}".lines()[4].contains("restart")
     machine.restart()
   }
 }

@@ -1,19 +1,18 @@
 // One limit bounds a stack's frames, a stack's marks and the suspended stacks, each counted apart.
 
 import shadowcore { Builder, Kind, Machine, Protected, Tracing, Violation }
-import ./helpers { each_tracing, next_violation }
+import ./helpers { each_tracing, headline, next_violation }
 
-fn expect_full(violation: Violation, what: Protected, limit: Size, site: Str, step: Int) {
-  expect (violation.kind, violation.at.name, violation.step) == (:protected_full, site, step)
-  expect violation.expected == :at_most(limit) and violation.actual == :too_many(what)
-  expect violation.cause is none
+// Whether the violation blames this limit, and nothing else.
+fn blames_limit(violation: Violation, what: Protected, limit: Size) -> Bool {
+  violation.expected == :at_most(limit)
+    and violation.actual == :too_many(what)
+    and violation.cause is none
 }
 
-// Runs a program that leaks on a machine of 100 words, and returns the violation and sp.
-fn leak(code: Builder) -> (Violation, Int) {
-  var machine = Machine.new(code.finish(), memory_words: 100, tracing: each_tracing())
-  :violation(violation) = machine.run(100_000_000) else panic("the leak wasn't stopped")
-  (violation, machine.register(:sp))
+// Returns a machine of 100 words, so that it's only the limit that can stop a leak.
+fn leaking(code: Builder) -> Machine {
+  Machine.new(code.finish(), memory_words: 100, tracing: each_tracing())
 }
 
 test "a loop that forgets to drop its mark is stopped" {
@@ -21,8 +20,10 @@ test "a loop that forgets to drop its mark is stopped" {
   code.place("main")
   code.mark(:r1, "main")
   code.jump("main")
-  (violation, _) = leak(code)
-  expect_full(violation, :marks, 1_048_576, "main", 2_097_152)
+  var machine = leaking(code)
+  violation = next_violation(edit machine, max_steps: 100_000_000)
+  expect headline(violation) == (:protected_full, "main", 2_097_152, 0)
+  expect blames_limit(violation, :marks, 1_048_576)
   expect "{violation}".lines()[..3] == [
     "protected_full at main (0), step 2097152, stack 0: the instruction would pass the machine's protected_limit",
     "  expected: no more than the limit of 1,048,576",
@@ -37,10 +38,12 @@ test "a loop that pops its return address is stopped" {
   code.place("f")
   code.pop(:r0)
   code.jump("main")
-  (violation, sp) = leak(code)
-  expect_full(violation, :frames, 1_048_576, "main", 3_145_728)
+  var machine = leaking(code)
+  violation = next_violation(edit machine, max_steps: 100_000_000)
+  expect headline(violation) == (:protected_full, "main", 3_145_728, 0)
+  expect blames_limit(violation, :frames, 1_048_576)
   expect "{violation}".lines()[2] == "  actual:   too many frames on this stack"
-  expect violation.calls.size == 1_048_576 and sp == 100
+  expect violation.calls.size == 1_048_576 and machine.register(:sp) == 100
 }
 
 test "a loop that forgets its stacks is stopped" {
@@ -53,8 +56,10 @@ test "a loop that forgets its stacks is stopped" {
   code.place("task")
   code.landing("co")
   code.halt()
-  (violation, _) = leak(code)
-  expect_full(violation, :suspended_stacks, 1_048_576, "again", 2_097_153)
+  var machine = leaking(code)
+  violation = next_violation(edit machine, max_steps: 100_000_000)
+  expect headline(violation) == (:protected_full, "again", 2_097_153, 0)
+  expect blames_limit(violation, :suspended_stacks, 1_048_576)
   expect "{violation}".lines()[2] == "  actual:   too many suspended stacks"
 }
 
@@ -76,7 +81,9 @@ test "calls may reach the limit but not pass it, and a restart keeps it" {
   var roomy = limited(code, 2, tracing), tight = limited(code, 1, tracing)
   expect roomy.run(100) == :halted and roomy.steps == 4
   for step in [1, 2] {
-    expect_full(next_violation(edit tight), :frames, 1, "a", step)
+    violation = next_violation(edit tight)
+    expect headline(violation) == (:protected_full, "a", step, 0)
+    expect blames_limit(violation, :frames, 1)
     expect tight.memory[65534] == 0
     tight.restart()
   }
@@ -104,7 +111,9 @@ test "each stack's frames and marks are counted apart, and a swap is never refus
   tracing = each_tracing()
   var roomy = limited(code, 1, tracing), tight = limited(code, 0, tracing)
   expect roomy.run(100) == :halted and roomy.steps == 11
-  expect_full(next_violation(edit tight), :suspended_stacks, 0, "main+2", 2)
+  violation = next_violation(edit tight)
+  expect headline(violation) == (:protected_full, "main+2", 2, 0)
+  expect blames_limit(violation, :suspended_stacks, 0)
 }
 
 test "any other violation comes before the limit" {

@@ -1,7 +1,7 @@
 // A restart begins the program again, and keeps memory and the count of steps.
 
 import shadowcore { Builder, Machine, Register, Tracing }
-import ./helpers { each_tracing, next_violation, summary }
+import ./helpers { each_tracing, headline, next_violation, summary }
 
 // Adds 1 to word 100, and outputs it.
 fn counter() -> Builder {
@@ -67,7 +67,7 @@ test "a program that was refused starts again with no calls or history" {
   var machine = Machine.new(overwriting().finish())
   machine.memory[100] = 9
   violation = next_violation(edit machine)
-  expect (violation.kind, violation.at.name, violation.step) == (:return_mismatch, "done", 4)
+  expect headline(violation) == (:return_mismatch, "done", 4, 0)
   machine.memory[100] = 0
   machine.restart()
   expect machine.calls().is_empty() and machine.history().is_empty()
@@ -81,7 +81,7 @@ test "tracing stays on after a restart" {
   expect next_violation(edit machine).step == 4
   machine.restart()
   violation = next_violation(edit machine)
-  expect (violation.kind, violation.at.name, violation.step) == (:return_mismatch, "done", 8)
+  expect headline(violation) == (:return_mismatch, "done", 8, 0)
   expect violation.history.map(event => (event.action, event.step)) == [(:call, 4)]
   expect violation.cause is some(:overwritten(bad_return))
     and (bad_return.sp, bad_return.saved_at) == (65_535, 65_535)
@@ -113,7 +113,7 @@ test "a call that ran out of steps can't be returned from after a restart" {
   machine.memory[100] = 1
   machine.restart()
   violation = next_violation(edit machine)
-  expect (violation.kind, violation.at.name, violation.step) == (:return_without_call, "leave", 12)
+  expect headline(violation) == (:return_without_call, "leave", 12, 0)
 }
 
 test "a restart ends the suspended stacks, and numbers stacks from the start" {
@@ -130,8 +130,7 @@ test "a restart ends the suspended stacks, and numbers stacks from the start" {
   var machine = Machine.new(code.finish(), tracing: each_tracing())
   for step in [5, 10] {
     violation = next_violation(edit machine)
-    expect (violation.kind, violation.at.name) == (:not_a_token, "task+1")
-    expect (violation.step, violation.stack) == (step, 1)
+    expect headline(violation) == (:not_a_token, "task+1", step, 1)
     expect violation.history.map(event => event.stack) == [0, 0]
     expect violation.expected is :suspended_stacks([waiting]) and waiting.target.name == "main+4"
     machine.restart()

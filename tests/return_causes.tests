@@ -1,14 +1,7 @@
 // With tracing on, a return_mismatch says who wrote the word at sp.
 
 import shadowcore { BadReturn, Builder, Culprit, Machine, Violation }
-import ./helpers { next_violation, summary, traced }
-
-fn mismatch_at(edit machine: Machine, site: Str, step: Int) -> Violation {
-  violation = next_violation(edit machine)
-  expect violation.kind == :return_mismatch and violation.at.name == site
-  expect violation.step == step and violation.stack == 0
-  violation
-}
+import ./helpers { headline, next_violation, summary, traced }
 
 // Returns the instruction that overwrote the return address that was saved at this address.
 fn overwriter(violation: Violation, address: Int) -> Culprit {
@@ -41,7 +34,8 @@ test "a buffer overflow is traced to the last store that hit the return address"
   for offset in [4, 4, 3] { code.store(:r0, :r1, offset) }
   code.ret()
   var machine = traced(code), plain = Machine.new(code.finish(), history_size: 0)
-  violation = mismatch_at(edit machine, "parse+4", 12)
+  violation = next_violation(edit machine)
+  expect headline(violation) == (:return_mismatch, "parse+4", 12, 0)
   writer = overwriter(violation, 65535)
   expect summary(writer) == (:store, "copy+2", 7, 0, 3)
   expect routes(writer) == ["copy from fill", "fill from parse+2", "parse from main"]
@@ -65,7 +59,8 @@ test "a coroutine that shares main's ordinary stack is traced to its call" {
   code.place("yield")
   code.swap_stack(:r1)
   var machine = traced(code)
-  violation = mismatch_at(edit machine, "next+1", 8)
+  violation = next_violation(edit machine)
+  expect headline(violation) == (:return_mismatch, "next+1", 8, 0)
   writer = overwriter(violation, 65535)
   expect summary(writer) == (:call, "task+1", 6, 1, 0) and writer.calls.is_empty()
   expect "{violation}".lines()[4]
@@ -85,7 +80,8 @@ fn calling(body: fn(edit Builder)) -> Machine {
 
 test "a push with no pop moves sp, and is the writer" {
   var machine = calling((edit code) => code.push(:r0))
-  violation = mismatch_at(edit machine, "f+1", 2)
+  violation = next_violation(edit machine)
+  expect headline(violation) == (:return_mismatch, "f+1", 2, 0)
   expect violation.cause is some(:sp_moved(cause))
     and (cause.sp, cause.saved_at) == (65534, 65535)
     and cause.writer is some(:instruction(writer))
@@ -105,7 +101,8 @@ test "a push with no pop moves sp, and is the writer" {
 
 test "sp can move to a word that was never written, until the host writes it" {
   var machine = calling((edit code) => code.add_constant(:sp, :sp, -1))
-  violation = mismatch_at(edit machine, "f+1", 2)
+  violation = next_violation(edit machine)
+  expect headline(violation) == (:return_mismatch, "f+1", 2, 0)
   moved = BadReturn { sp: 65534, saved_at: 65535, writer: :never_written }
   expect violation.cause == :sp_moved(moved)
   expect "{violation}".lines()[4] == "    the word at sp was never written"
@@ -115,7 +112,8 @@ test "sp can move to a word that was never written, until the host writes it" {
 
 test "a word outside memory has no writer" {
   var machine = calling((edit code) => code.pop(:r0))
-  violation = mismatch_at(edit machine, "f+1", 2)
+  violation = next_violation(edit machine)
+  expect headline(violation) == (:return_mismatch, "f+1", 2, 0)
   expect violation.cause == :sp_moved(BadReturn { sp: 65536, saved_at: 65535, writer: none })
   expect "{violation}".lines()[4] == "    sp is outside memory, so there's no writer"
 }
@@ -124,7 +122,8 @@ test "the host is the writer of a word that it changed, and can mend it" {
   var machine = calling((edit code) => code.move(:r0, :r0))
   expect machine.run(1) == :out_of_steps
   machine.memory[65535] = each(9, 0)
-  violation = mismatch_at(edit machine, "f+1", 2)
+  violation = next_violation(edit machine)
+  expect headline(violation) == (:return_mismatch, "f+1", 2, 0)
   expect violation.cause == :overwritten(BadReturn { sp: 65535, saved_at: 65535, writer: :host })
   expect "{violation}".lines()[3..5] == [
     "  cause:    overwritten: sp is 65535, and the return address was saved at 65535",
@@ -139,8 +138,9 @@ test "the host can shrink memory, and grow it" {
   expect machine.run(1) == :out_of_steps
   machine.memory.grow_to(100_000, 0)
   machine.set_register(:sp, 100_000)
-  pushed = mismatch_at(edit machine, "f+1", 2).cause
-  expect pushed is some(:sp_moved(cause))
+  violation = next_violation(edit machine)
+  expect headline(violation) == (:return_mismatch, "f+1", 2, 0)
+  expect violation.cause is some(:sp_moved(cause))
     and cause.writer is some(:instruction(writer))
     and summary(writer) == (:push, "f", 1, 0, 1)
 
@@ -177,9 +177,8 @@ test "a writer deep in a recursion has its innermost 8 calls" {
   code.store(:r0, :sp, 1)
   code.ret()
   var machine = traced(code)
-  :violation(violation) = machine.run(200_000) else panic("the program wasn't refused")
-  expect (violation.kind, violation.at.name, violation.step)
-    == (:return_mismatch, "down+3", 180_003)
+  violation = next_violation(edit machine, max_steps: 200_000)
+  expect headline(violation) == (:return_mismatch, "down+3", 180_003, 0)
   writer = overwriter(violation, 5537)
   expect summary(writer) == (:store, "bottom", 180_001, 0, 60_000)
   expect routes(writer) == List.filled(8, "down from down+2")

@@ -62,7 +62,7 @@ test "a mark works only once, however deep its frame is" {
   code.output(:r0)
   code.unwind(:r1)
   var machine = Machine.new(code.finish(), memory_words: many)
-  :violation(violation) = machine.run(4 * many) else panic("the mark worked again")
+  violation = next_violation(edit machine, max_steps: 4 * many)
   expect violation.kind == :expired_mark and violation.calls.size == depth
   expect machine.output.size == 1
 }
@@ -85,7 +85,7 @@ test "the token of a frame that has ended isn't given to any of the next two mil
   code.place("handler")
   code.halt()
   var machine = Machine.new(code.finish())
-  expect machine.run(101 * many) is :violation(violation) and violation.kind == :expired_mark
+  expect next_violation(edit machine, max_steps: 101 * many).kind == :expired_mark
   expect machine.register(:r0) == 0
 }
 
@@ -111,7 +111,7 @@ test "each way of using a place or a label stays quick in a large program" {
   }
 
   var machine = Machine.new(code.finish(), memory_words: count)
-  :violation(violation) = machine.run(3 * count) else panic("the stack didn't overflow")
+  violation = next_violation(edit machine, max_steps: 3 * count)
   expect violation.calls.size == count
   for call in violation.calls {
     expect machine.program.address_of(call.to.name) == call.to.address
@@ -162,8 +162,7 @@ test "one input that leaves a hundred thousand stacks doesn't slow down those af
   code.swap_stack(:r3)
   var machine = Machine.new(code.finish(), tracing: each_tracing())
   machine.set_register(:r0, many)
-  expect machine.run(5 * many) is :violation(first)
-    and first.expected is :suspended_stacks(stacks)
+  expect next_violation(edit machine, max_steps: 5 * many).expected is :suspended_stacks(stacks)
     and stacks.size == many
   for _ in 0..many {
     machine.restart()

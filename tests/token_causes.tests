@@ -1,15 +1,11 @@
 // With tracing on, a refused token is given with the instructions that made it and ended it.
 
-import shadowcore { BadToken, Builder, Ending, Kind, Machine, Reason, Register, Tracing, Violation }
-import ./helpers { next_violation, summary, traced }
+import shadowcore { BadToken, Builder, Ending, Machine, Reason, Register, Tracing, Violation }
+import ./helpers { headline, next_violation, summary, traced }
 
 fn refusal(code: Builder, tracing: Tracing = Tracing {}) -> Violation {
   var machine = traced(code, tracing)
   next_violation(edit machine)
-}
-
-fn place_of(violation: Violation) -> (Kind, Text, Int, Int) {
-  (violation.kind, violation.at.name, violation.step, violation.stack)
 }
 
 fn target_of(violation: Violation) -> Text? {
@@ -50,7 +46,8 @@ test "an expired mark says what ended it, and why" {
   )
 
   violation = refusal(code)
-  expect violation.kind == :expired_mark and violation.at.name == "throw"
+  step = if kind == "drop_mark" { 5 } else { 4 }  // It takes a jump to get from there to the throw.
+  expect headline(violation) == (:expired_mark, "throw", step, 0)
   expect target_of(violation) == "throw"
   expect summary(token_of(violation).made) == (:mark, "f", 2, 0, 1)
   ending = ending_of(violation)
@@ -98,7 +95,7 @@ fn after_a_task(is_discarded: Bool, last: fn(edit Builder)) -> Builder {
 test "a mark of another stack hasn't ended, however few dead tokens are remembered" {
   code = after_a_task(is_discarded: false, (edit code) => code.unwind(:r2))
   violation = refusal(code, each(Tracing {}, Tracing { max_dead_tokens: 0 }))
-  expect place_of(violation) == (:foreign_mark, "main+6", 9, 0)
+  expect headline(violation) == (:foreign_mark, "main+6", 9, 0)
   expect summary(token_of(violation).made) == (:mark, "task+1", 6, 1, 0)
   expect token_of(violation).ended is none
   expect "{violation}".lines()[3..5] == [
@@ -109,20 +106,20 @@ test "a mark of another stack hasn't ended, however few dead tokens are remember
 
 test "a spent token has the same cause and target when it's taken for a mark's" {
   spent = refusal(after_a_task(is_discarded: false, (edit code) => code.swap_stack(:r4)))
-  expect place_of(spent) == (:spent_token, "main+6", 9, 0) and target_of(spent) == "task"
+  expect headline(spent) == (:spent_token, "main+6", 9, 0) and target_of(spent) == "task"
   expect summary(token_of(spent).made) == (:new_stack, "main+2", 2, 0, 0)
   expect summary(ending_of(spent).by) == (:swap_stack, "main+4", 4, 0, 0)
   expect ending_of(spent).reason == :resumed and "{spent}".contains("cause:    resumed: ")
 
   mistaken = refusal(after_a_task(is_discarded: false, (edit code) => code.unwind(:r4)))
-  expect place_of(mistaken) == (:not_a_token, "main+6", 9, 0)
+  expect headline(mistaken) == (:not_a_token, "main+6", 9, 0)
   expect mistaken.actual == spent.actual and mistaken.cause == spent.cause
 }
 
 test "a word that was never a token has no cause, with tracing on or off" {
   code = after_a_task(is_discarded: false, (edit code) => code.unwind(:r3))
   violation = refusal(code)
-  expect place_of(violation) == (:not_a_token, "main+6", 9, 0)
+  expect headline(violation) == (:not_a_token, "main+6", 9, 0)
   expect violation.actual == :never_a_token(1000) and violation.cause is none
   expect "{violation}".contains("never a token")
   var plain = Machine.new(code.finish(), history_size: 0)
@@ -132,7 +129,7 @@ test "a word that was never a token has no cause, with tracing on or off" {
 test "a discarded stack's marks die before its token does" {
   code = after_a_task(is_discarded: true, (edit code) => code.unwind(:r2))
   mark = refusal(code)
-  expect place_of(mark) == (:expired_mark, "main+6", 9, 0) and target_of(mark) == "catch"
+  expect headline(mark) == (:expired_mark, "main+6", 9, 0) and target_of(mark) == "catch"
   expect summary(token_of(mark).made) == (:mark, "task+1", 6, 1, 0)
   expect summary(ending_of(mark).by) == (:discard_stack, "main+5", 8, 0, 0)
   expect ending_of(mark).reason == :stack_ended and "{mark}".contains("cause:    stack ended: ")
@@ -146,7 +143,7 @@ test "a discarded stack's marks die before its token does" {
 test "a discarded stack's token was made by the swap that suspended it" {
   code = after_a_task(is_discarded: true, (edit code) => code.swap_stack(:r1))
   spent = refusal(code, each(Tracing {}, Tracing { max_dead_tokens: 1 }))
-  expect place_of(spent) == (:spent_token, "main+6", 9, 0) and target_of(spent) == "catch"
+  expect headline(spent) == (:spent_token, "main+6", 9, 0) and target_of(spent) == "catch"
   expect summary(token_of(spent).made) == (:swap_stack, "task+2", 7, 1, 0)
   expect summary(ending_of(spent).by) == (:discard_stack, "main+5", 8, 0, 0)
   expect ending_of(spent).reason == :discarded and "{spent}".contains("cause:    discarded: ")
@@ -162,7 +159,7 @@ test "of the marks that die in one step, the oldest is forgotten first" {
   code.place("h")
   code.halt()
   violation = refusal(code, Tracing { max_dead_tokens: 2 })
-  expect place_of(violation) == (:expired_mark, "main+4", 4, 0)
+  expect headline(violation) == (:expired_mark, "main+4", 4, 0)
   if token == :r1 {
     expect violation.cause == :forgotten and target_of(violation) is none
   } else {

@@ -1,7 +1,7 @@
 // A token that's slightly off is refused, and is never taken for another token.
 
 import shadowcore { Builder, Machine }
-import ./helpers { next_violation }
+import ./helpers { headline, next_violation }
 
 fn nested_marks(throw: fn(edit Builder)) -> Machine {
   var code = Builder.new()
@@ -29,8 +29,7 @@ fn throwing_to_inner(slip: Int) -> Machine {
 test "an inner mark's token minus 1 doesn't throw to the outer handler" {
   var machine = throwing_to_inner(-1)
   violation = next_violation(edit machine)
-  expect violation.kind == :not_a_token and violation.at.name == "main+3"
-  expect violation.step == 3 and violation.stack == 0 and machine.output == []
+  expect headline(violation) == (:not_a_token, "main+3", 3, 0) and machine.output == []
   expect violation.expected is :marks(marks)
     and marks.map(mark => mark.target.name) == ["inner", "outer"]
   expect violation.actual == :never_a_token(machine.register(:r2))
@@ -47,7 +46,7 @@ test "a token with a flag in its low bit is refused, and works once the flag is 
   })
 
   violation = next_violation(edit machine)
-  expect violation.kind == :not_a_token and violation.at.name == "main+4" and violation.step == 4
+  expect headline(violation) == (:not_a_token, "main+4", 4, 0)
   machine.set_register(:r1, machine.register(:r1) ^ 1)
   expect machine.run(100) == :halted and machine.output == [1]
 }
@@ -69,13 +68,12 @@ test "a spent token that's slightly off doesn't resume the stack that spent it" 
   code.halt()
   var machine = Machine.new(code.finish())
   violation = next_violation(edit machine)
-  expect violation.at.name == "task+2" and violation.step == 7 and violation.stack == 1
   expect violation.expected is :suspended_stacks([waiting]) and waiting.target.name == "main+5"
   if slip == 0 {
-    expect violation.kind == :spent_token
+    expect headline(violation) == (:spent_token, "task+2", 7, 1)
     expect violation.actual is :token(_, some(target)) and target.name == "task"
   } else {
-    expect violation.kind == :not_a_token
+    expect headline(violation) == (:not_a_token, "task+2", 7, 1)
     expect violation.actual == :never_a_token(machine.register(:r2))
   }
 }
