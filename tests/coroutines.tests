@@ -1,5 +1,5 @@
 import shadowcore { Builder, Register, Site, Waiting }
-import ./helpers { machine_for, next_violation, output_of, violation_of }
+import ./helpers { machine_for, next_violation, output_of, stack_users, use_token, violation_of }
 
 // Begins a program whose r1 holds the token of a new stack. That stack starts at "coroutine", and
 // has the lower half of memory for its ordinary stack.
@@ -37,12 +37,7 @@ test "a copy of a token is spent with the original, even when its stack is suspe
   var code = with_coroutine()
   code.move(:r3, :r1)
   code.swap_stack(:r1)
-  match each(0..3) {
-    0 => code.swap_stack(:r3)
-    1 => code.end_stack(:r3)
-    else => code.discard_stack(:r3)
-  }
-
+  use_token(edit code, each(stack_users), :r3)
   begin_coroutine(edit code)
   code.swap_stack(:r1)
   code.halt()
@@ -179,12 +174,7 @@ test "a stack that swaps, ends or discards from deep in its calls leaves the oth
     code.place("level {level}")
   }
 
-  match each(0..3) {
-    0 => code.swap_stack(:r1)
-    1 => code.end_stack(:r1)
-    else => code.discard_stack(:r1)
-  }
-
+  use_token(edit code, each(stack_users), :r1)
   begin_coroutine(edit code)
   for token in [Register.r6, :r7, :r8] {
     code.move(:r0, token)

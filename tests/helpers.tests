@@ -1,4 +1,4 @@
-import shadowcore { Builder, Culprit, CulpritKind, Kind, Machine, Tracing, Violation }
+import shadowcore { Builder, Culprit, CulpritKind, Kind, Machine, Register, Tracing, Violation }
 
 // Returns a machine with 64 words of memory, ready to run the program.
 pub fn machine_for(code: Builder) -> Machine { Machine.new(code.finish(), memory_words: 64) }
@@ -39,4 +39,20 @@ pub fn headline(violation: Violation) -> (Kind, Text, Int, Int) {
 // A culprit's kind, site, step, stack and depth.
 pub fn summary(culprit: Culprit) -> (CulpritKind, Text, Int, Int, Int) {
   (culprit.kind, culprit.at.name, culprit.step, culprit.stack, culprit.depth)
+}
+
+// The instructions that take a token.
+pub type TokenUser = unwind | drop_mark | swap_stack | end_stack | discard_stack
+
+pub const mark_users: List<TokenUser> = [:unwind, :drop_mark]
+pub const stack_users: List<TokenUser> = [:swap_stack, :end_stack, :discard_stack]
+
+pub fn use_token(edit code: Builder, user: TokenUser, token: Register) {
+  match user {
+    :unwind => code.unwind(token)
+    :drop_mark => code.drop_mark(token)
+    :swap_stack => code.swap_stack(token)
+    :end_stack => code.end_stack(token)
+    :discard_stack => code.discard_stack(token)
+  }
 }

@@ -2,7 +2,7 @@
 
 import runtime
 import shadowcore { Builder, Kind, Machine, Tracing }
-import ./helpers { next_violation }
+import ./helpers { TokenUser, mark_users, next_violation, use_token }
 
 // Makes and ends this many tokens of one kind. It then uses the last, unless word 100 is 0.
 fn ending_tokens(count: Int, is_mark: Bool) -> Builder {
@@ -44,11 +44,9 @@ test "a machine that's restarted for each input refuses dead tokens quickly" {
   }
 }
 
-type User = unwind | drop_mark | swap_stack | end_stack | discard_stack
-
 // Makes and ends a mark and a stack in each round, and then leaves one of each live. It outputs
 // each token, and gives r0 to the user.
-fn offering(rounds: Int, user: User) -> Builder {
+fn offering(rounds: Int, user: TokenUser) -> Builder {
   var code = Builder.new()
   code.set_address(:r3, "again")
   code.set(:r14, rounds)
@@ -64,20 +62,13 @@ fn offering(rounds: Int, user: User) -> Builder {
   code.add_constant(:r14, :r14, -1)
   code.jump("again")
   code.place("offer")
-  match user {
-    :unwind => code.unwind(:r0)
-    :drop_mark => code.drop_mark(:r0)
-    :swap_stack => code.swap_stack(:r0)
-    :end_stack => code.end_stack(:r0)
-    :discard_stack => code.discard_stack(:r0)
-  }
-
+  use_token(edit code, user, :r0)
   code
 }
 
 // Returns the most work that it takes to refuse a word, over every token of this run and of one
 // before a restart. Tracing remembers three quarters of them.
-fn most_work(rounds: Size, user: User) -> Int {
+fn most_work(rounds: Size, user: TokenUser) -> Int {
   tracing = Tracing { max_dead_tokens: 3 * rounds }
   var machine = Machine.new(offering(rounds, user).finish(), memory_words: 0, tracing: tracing)
   _ = next_violation(edit machine)
@@ -87,7 +78,7 @@ fn most_work(rounds: Size, user: User) -> Int {
 
   // The last two are live, and one of them would work.
   var words = earlier + machine.output + [0]
-  words.remove(words.size - if user is :unwind | :drop_mark { 3 } else { 2 })
+  words.remove(words.size - if mark_users.has(user) { 3 } else { 2 })
   var most = 0
   for word in words {
     machine.set_register(:r0, word)
@@ -104,6 +95,6 @@ fn work_done() -> Int {
 }
 
 test "no refusal takes more work for a hundred times as many dead tokens" {
-  user = each(User.all)
+  user = each(TokenUser.all)
   expect most_work(2000, user) <= 2 * most_work(20, user)
 }

@@ -1,7 +1,7 @@
 // The core handles large programs, and as many frames, marks and stacks as its limit allows.
 
 import shadowcore { Builder, Machine, Tracing }
-import ./helpers { each_tracing, next_violation, summary }
+import ./helpers { each_tracing, mark_users, next_violation, summary, use_token }
 
 const many = 100_000
 
@@ -57,7 +57,7 @@ test "a mark works only once, however deep its frame is" {
   code.call("descend")
   code.place("try")
   code.mark(:r1, "after")
-  if each(true, false) { code.unwind(:r1) } else { code.drop_mark(:r1) }
+  use_token(edit code, each(mark_users), :r1)
   code.place("after")
   code.output(:r0)
   code.unwind(:r1)

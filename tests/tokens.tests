@@ -1,7 +1,7 @@
 // A token that's slightly off is refused, and is never taken for another token.
 
 import shadowcore { Builder, Machine }
-import ./helpers { headline, next_violation }
+import ./helpers { TokenUser, headline, next_violation, use_token }
 
 fn nested_marks(throw: fn(edit Builder)) -> Machine {
   var code = Builder.new()
@@ -87,10 +87,8 @@ test "a word that's only going to be a token was never one" {
   expect next_violation(edit machine).actual == :never_a_token(machine.register(:r2))
 }
 
-const token_users = ["unwind", "drop_mark", "swap_stack", "end_stack", "discard_stack"]
-
 // Makes nested marks, swaps to a generator and back, and outputs each token that it's given. It
-// then jumps through r14 to one of the token_users, which takes its token from r0.
+// then jumps through r14 to a TokenUser, which takes its token from r0.
 fn collecting_tokens(marks: Int, turns: Int) -> Builder {
   var code = Builder.new()
   for _ in 0..marks {
@@ -107,16 +105,10 @@ fn collecting_tokens(marks: Int, turns: Int) -> Builder {
   }
 
   code.jump_computed(:r14, "user")
-  for name in token_users {
-    code.place(name)
+  for user in TokenUser.all {
+    code.place(user.name)
     code.landing("user")
-    match name {
-      "unwind" => code.unwind(:r0)
-      "drop_mark" => code.drop_mark(:r0)
-      "swap_stack" => code.swap_stack(:r0)
-      "end_stack" => code.end_stack(:r0)
-      else => code.discard_stack(:r0)
-    }
+    use_token(edit code, user, :r0)
   }
 
   code.place("generator")
@@ -130,7 +122,7 @@ fn collecting_tokens(marks: Int, turns: Int) -> Builder {
 
 test "every word within 255 of a token is refused" {
   set_time_limit(120s)
-  user = each(token_users)
+  user = each(TokenUser.all).name
   var machine = Machine.new(collecting_tokens(300, 200).finish(), history_size: 0)
   machine.set_register(:r14, machine.program.address_of(user) else panic("no {user}"))
   expect next_violation(edit machine).at.name == "{user}+1" and machine.output.size == 701

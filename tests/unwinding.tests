@@ -1,5 +1,5 @@
 import shadowcore { Builder, Site, Waiting }
-import ./helpers { machine_for, next_violation, output_of, violation_of }
+import ./helpers { machine_for, mark_users, next_violation, output_of, use_token, violation_of }
 
 test "unwinding ends several frames and restores sp, and the marked frame still returns" {
   var code = Builder.new()
@@ -91,7 +91,7 @@ test "using or dropping a mark ends the marks that were made after it" {
   var code = Builder.new()
   code.mark(:r1, "after")
   code.mark(:r2, "after")
-  if each(true, false) { code.unwind(:r1) } else { code.drop_mark(:r1) }
+  use_token(edit code, each(mark_users), :r1)
   code.place("after")
   code.unwind(each(:r1, :r2))
   violation = violation_of(code)
@@ -115,6 +115,6 @@ test "a word that no mark gave out is refused" {
   code.place("handler")
   code.mark(:r1, "handler")
   code.add_constant(:r1, :r1, each(-1, 1, Int.min_value(), 1 << 32))
-  if each(true, false) { code.unwind(:r1) } else { code.drop_mark(:r1) }
+  use_token(edit code, each(mark_users), :r1)
   expect violation_of(code).kind == :not_a_token
 }
