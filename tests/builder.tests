@@ -1,5 +1,17 @@
+// Places, labels and the names of sites. The program that runs is the one that was built.
+
 import shadowcore { Builder, Machine, Site }
-import ./helpers { next_violation }
+import ./helpers { next_violation, violation_of }
+
+test "a place has to be defined exactly once" {
+  var code = Builder.new()
+  code.jump("end")
+  expect code.finish() fails :undefined_place("end")
+  code.place("end")
+  expect code.finish().address_of("end") == 1 and code.finish().address_of("other") is none
+  code.place("end")
+  expect code.finish() fails :duplicate_place("end")
+}
 
 type Line = place | instruction
 
@@ -58,6 +70,19 @@ test "a site's name leads back to it, whatever the places are called" (lines: Li
       (_, none) => expect name.ends_with(" {address}")
     }
   }
+}
+
+test "code before a place called start isn't named as if it came after it" {
+  var code = Builder.new()
+  code.call("start")
+  code.halt()
+  code.place("start")
+  code.set(:r0, 3)
+  code.store(:r0, :sp)
+  code.ret()
+  violation = violation_of(code)
+  expect violation.actual == :code(Site { address: 3, name: "start+1" })
+  expect violation.expected == :code(Site { address: 1, name: "address 1" })
 }
 
 test "each of a thousand labels matches only its own landing" {

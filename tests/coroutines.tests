@@ -1,21 +1,8 @@
-import shadowcore { Builder, Register, Site, Waiting }
-import ./helpers { machine_for, next_violation, output_of, stack_users, use_token, violation_of }
+// Making, swapping, ending and discarding stacks, and what becomes of their frames and marks.
 
-// Begins a program whose r1 holds the token of a new stack. That stack starts at "coroutine", and
-// has the lower half of memory for its ordinary stack.
-fn with_coroutine() -> Builder {
-  var code = Builder.new()
-  code.place("main")
-  code.set_address(:r1, "coroutine")
-  code.set(:r2, 32)
-  code.new_stack(:r1, entry: :r1, label: "entry", sp: :r2)
-  code
-}
-
-fn begin_coroutine(edit code: Builder) {
-  code.place("coroutine")
-  code.landing("entry")
-}
+import shadowcore { Builder, Machine, Register, Site, Waiting }
+import ./helpers { begin_coroutine, each_tracing, headline, machine_for, next_violation, output_of }
+import ./helpers { stack_users, use_token, violation_of, with_coroutine }
 
 test "two stacks take turns from inside calls, and each keeps its own frames and sp" {
   var code = with_coroutine()
@@ -131,34 +118,23 @@ test "a mark survives while its stack is suspended, and ends when that stack doe
   }
 }
 
-test "one kind of token can't be used as the other" {
-  var code = with_coroutine()
-  code.mark(:r3, "main")
-  if each(true, false) { code.swap_stack(:r3) } else { code.unwind(:r1) }
-  begin_coroutine(edit code)
-  expect violation_of(code).kind == :not_a_token
-}
-
-test "a throw with a swap's token says where that token leads" {
-  var code = with_coroutine()
-  code.swap_stack(:r1)
-  code.place("back")
-  code.halt()
-  begin_coroutine(edit code)
-  code.unwind(:r1)
-  expect violation_of(code).actual is :token(_, some(target)) and target.name == "back"
-}
-
-test "a swap with a live mark's token says where it leads, however long ago it was made" {
+test "the text allows for a mark that ended with its stack" {
   var code = Builder.new()
-  code.mark(:r1, "handler")
-  for _ in 0..100 { code.call("function") }
+  code.place("main")
+  code.set_address(:r0, "task")
+  code.new_stack(:r1, entry: :r0, label: "co", sp: :sp)
   code.swap_stack(:r1)
-  code.place("function")
-  code.ret()
-  code.place("handler")
+  code.unwind(:r2)
+  code.place("task")
+  code.landing("co")
+  code.mark(:r2, "out")
+  code.end_stack(:r1)
+  code.place("out")
   code.halt()
-  expect violation_of(code).actual is :token(_, some(target)) and target.name == "handler"
+  var machine = Machine.new(code.finish(), tracing: each_tracing())
+  violation = next_violation(edit machine)
+  expect headline(violation) == (:expired_mark, "main+3", 6, 0)
+  expect "{violation}".lines()[0].contains("its stack")
 }
 
 test "a stack that swaps, ends or discards from deep in its calls leaves the others waiting" {

@@ -1,3 +1,6 @@
+// What the tests in this folder share. Each of the other files tests one behavior, which its first
+// line names.
+
 import shadowcore { Builder, Culprit, CulpritKind, Kind, Machine, Register, Tracing, Violation }
 
 // Returns a machine with 64 words of memory, ready to run the program.
@@ -55,4 +58,20 @@ pub fn use_token(edit code: Builder, user: TokenUser, token: Register) {
     :end_stack => code.end_stack(token)
     :discard_stack => code.discard_stack(token)
   }
+}
+
+// Begins a program whose r1 holds the token of a new stack. That stack starts at "coroutine", and
+// has the lower half of memory for its ordinary stack.
+pub fn with_coroutine() -> Builder {
+  var code = Builder.new()
+  code.place("main")
+  code.set_address(:r1, "coroutine")
+  code.set(:r2, 32)
+  code.new_stack(:r1, entry: :r1, label: "entry", sp: :r2)
+  code
+}
+
+pub fn begin_coroutine(edit code: Builder) {
+  code.place("coroutine")
+  code.landing("entry")
 }

@@ -1,3 +1,5 @@
+// The latest events, which a machine keeps to explain a violation with.
+
 import shadowcore { Builder, Machine, Register, Site }
 import ./helpers { next_violation, violation_of }
 

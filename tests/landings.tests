@@ -1,3 +1,5 @@
+// A computed call or jump only arrives at a landing with its label.
+
 import shadowcore { Builder, Site }
 import ./helpers { machine_for, next_violation, output_of, violation_of }
 

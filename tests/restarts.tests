@@ -1,4 +1,5 @@
-// A restart begins the program again, and keeps memory and the count of steps.
+// A restart begins the program again, and keeps memory and the count of steps. What becomes of its
+// tokens is in old_tokens.tests, and of its writers in return_causes.tests.
 
 import shadowcore { Builder, Machine, Register, Tracing }
 import ./helpers { each_tracing, headline, next_violation, summary }

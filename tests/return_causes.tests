@@ -1,6 +1,6 @@
-// With tracing on, a return_mismatch says who wrote the word at sp.
+// With tracing on, a return_mismatch says who wrote the word at sp, even before a restart.
 
-import shadowcore { BadReturn, Builder, Culprit, Machine, Violation }
+import shadowcore { BadReturn, Builder, Culprit, Machine, Tracing, Violation }
 import ./helpers { headline, next_violation, summary, traced }
 
 // Returns the instruction that overwrote the return address that was saved at this address.
@@ -9,6 +9,13 @@ fn overwriter(violation: Violation, address: Int) -> Culprit {
   expect cause.sp == address and cause.saved_at == address
   some(:instruction(culprit)) = cause.writer else panic("no instruction wrote it")
   culprit
+}
+
+// Returns the instruction that wrote the word that sp has moved to.
+fn moved_writer(violation: Violation) -> Culprit {
+  some(:sp_moved(bad_return)) = violation.cause else panic("sp didn't move")
+  some(:instruction(writer)) = bad_return.writer else panic("no instruction wrote the word")
+  writer
 }
 
 fn routes(culprit: Culprit) -> List<Text> {
@@ -140,9 +147,7 @@ test "the host can shrink memory, and grow it" {
   machine.set_register(:sp, 100_000)
   violation = next_violation(edit machine)
   expect headline(violation) == (:return_mismatch, "f+1", 2, 0)
-  expect violation.cause is some(:sp_moved(cause))
-    and cause.writer is some(:instruction(writer))
-    and summary(writer) == (:push, "f", 1, 0, 1)
+  expect summary(moved_writer(violation)) == (:push, "f", 1, 0, 1)
 
   machine.set_register(:sp, 65535)
   machine.memory.truncate(10)
@@ -185,4 +190,68 @@ test "a writer deep in a recursion has its innermost 8 calls" {
   text = "{violation}"
   expect text.lines()[4].ends_with("inside 60,000 calls:")
   expect text.lines()[13] == "      and 59,992 more"
+}
+
+test "a word that was written before a restart isn't blamed on the host" {
+  var code = Builder.new()
+  code.call("f")
+  code.place("f")
+  code.load(:r0, :sp, -1)
+  code.jump_if_different(:r0, :r1, "second run")
+  code.store(:sp, :sp, -1)
+  code.halt()
+  code.place("second run")
+  code.add_constant(:sp, :sp, -1)
+  code.ret()
+  var machine = traced(code)
+  expect machine.run(100) == :halted
+  machine.restart()
+  expect summary(moved_writer(next_violation(edit machine))) == (:store, "f+2", 3, 0, 1)
+}
+
+// Ends the program with a call that returns through word 198.
+fn moving_sp(take code: Builder) -> Machine {
+  code.call("f")
+  code.halt()
+  code.place("f")
+  code.add_constant(:sp, :sp, -1)
+  code.ret()
+  Machine.new(code.finish(), memory_words: 200, tracing: Tracing {})
+}
+
+test "a writer from an earlier input is said to have run before the latest restart" {
+  var code = Builder.new()
+  code.place("main")
+  code.load(:r0, :r13, 0)
+  code.jump_if_different(:r0, :r13, "second")
+  code.set(:r1, 7)
+  code.store(:r1, :r13, 198)
+  code.halt()
+  code.place("second")
+  var machine = moving_sp(code)
+  expect machine.run(100) == :halted
+  for _ in 0..each(1, 2) { machine.restart() }
+  machine.memory[0] = 1
+  violation = next_violation(edit machine)
+  expect headline(violation) == (:return_mismatch, "f+1", 8, 0)
+  writer = moved_writer(violation)
+  expect summary(writer) == (:store, "main+3", 3, 0, 0) and writer.before_restart
+  expect "{violation}".lines()[4]
+    .ends_with("(3), step 3, stack 0, before the latest restart, inside no calls")
+}
+
+test "a writer from this input isn't said to have run before a restart" {
+  var code = Builder.new()
+  code.place("main")
+  code.set(:r1, 7)
+  code.store(:r1, :r13, 198)
+  var machine = moving_sp(code)
+  for (refused_at, written_at) in [(4, 1), (8, 5)] {
+    violation = next_violation(edit machine)
+    expect headline(violation) == (:return_mismatch, "f+1", refused_at, 0)
+    writer = moved_writer(violation)
+    expect summary(writer) == (:store, "main+1", written_at, 0, 0) and not writer.before_restart
+    expect not "{violation}".lines()[4].contains("restart")
+    machine.restart()
+  }
 }

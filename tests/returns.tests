@@ -1,3 +1,5 @@
+// A return only goes ahead if both copies of its address agree.
+
 import shadowcore { Builder, Call, Site }
 import ./helpers { machine_for, next_violation, output_of, violation_of }
 

@@ -1,7 +1,28 @@
 // How a host divides the work into runs makes no difference to the program.
 
 import shadowcore { Builder, Machine, Tracing }
-import ./helpers { machine_for }
+import ./helpers { machine_for, output_of }
+
+fn countdown() -> Builder {
+  var code = Builder.new()
+  code.set(:r0, 3)
+  code.place("again")
+  code.output(:r0)
+  code.add_constant(:r0, :r0, -1)
+  code.jump_if_less(:r1, :r0, "again")
+  code.halt()
+  code
+}
+
+expect output_of(countdown()) == [3, 2, 1]
+
+test "a run that's out of steps carries on in the next" {
+  var machine = machine_for(countdown())
+  expect machine.run(0) == :out_of_steps and machine.steps == 0
+  expect machine.run(5) == :out_of_steps and machine.output == [3, 2]
+  expect machine.run(100) == :halted and machine.output == [3, 2, 1] and machine.steps == 10
+  expect machine.run(100) == :halted and machine.steps == 10
+}
 
 // Swaps back and forth with a coroutine, while both stacks have a frame and the first has a mark.
 // It then throws, returns and halts.

@@ -1,7 +1,8 @@
-// A token that's slightly off is refused, and is never taken for another token.
+// A word that isn't exactly a token of the right kind is refused, and is never taken for another.
 
 import shadowcore { Builder, Machine }
-import ./helpers { TokenUser, headline, next_violation, use_token }
+import ./helpers { TokenUser, begin_coroutine, headline, mark_users, next_violation, use_token }
+import ./helpers { violation_of, with_coroutine }
 
 fn nested_marks(throw: fn(edit Builder)) -> Machine {
   var code = Builder.new()
@@ -87,6 +88,15 @@ test "a word that's only going to be a token was never one" {
   expect next_violation(edit machine).actual == :never_a_token(machine.register(:r2))
 }
 
+test "a word that no mark gave out is refused" {
+  var code = Builder.new()
+  code.place("handler")
+  code.mark(:r1, "handler")
+  code.add_constant(:r1, :r1, each(-1, 1, Int.min_value(), 1 << 32))
+  use_token(edit code, each(mark_users), :r1)
+  expect violation_of(code).kind == :not_a_token
+}
+
 // Makes nested marks, swaps to a generator and back, and outputs each token that it's given. It
 // then jumps through r14 to a TokenUser, which takes its token from r0.
 fn collecting_tokens(marks: Int, turns: Int) -> Builder {
@@ -135,4 +145,34 @@ test "every word within 255 of a token is refused" {
         and violation.actual == :never_a_token(token + slip)
     }
   }
+}
+
+test "one kind of token can't be used as the other" {
+  var code = with_coroutine()
+  code.mark(:r3, "main")
+  if each(true, false) { code.swap_stack(:r3) } else { code.unwind(:r1) }
+  begin_coroutine(edit code)
+  expect violation_of(code).kind == :not_a_token
+}
+
+test "a throw with a swap's token says where that token leads" {
+  var code = with_coroutine()
+  code.swap_stack(:r1)
+  code.place("back")
+  code.halt()
+  begin_coroutine(edit code)
+  code.unwind(:r1)
+  expect violation_of(code).actual is :token(_, some(target)) and target.name == "back"
+}
+
+test "a swap with a live mark's token says where it leads, however long ago it was made" {
+  var code = Builder.new()
+  code.mark(:r1, "handler")
+  for _ in 0..100 { code.call("function") }
+  code.swap_stack(:r1)
+  code.place("function")
+  code.ret()
+  code.place("handler")
+  code.halt()
+  expect violation_of(code).actual is :token(_, some(target)) and target.name == "handler"
 }

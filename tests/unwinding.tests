@@ -1,3 +1,5 @@
+// Making, using and dropping marks on one stack.
+
 import shadowcore { Builder, Site, Waiting }
 import ./helpers { machine_for, mark_users, next_violation, output_of, use_token, violation_of }
 
@@ -108,13 +110,4 @@ test "a frame that was unwound can't be returned from" {
   code.add_constant(:sp, :sp, -1)  // The ordinary copy is still in memory.
   code.ret()
   expect violation_of(code).kind == :return_without_call
-}
-
-test "a word that no mark gave out is refused" {
-  var code = Builder.new()
-  code.place("handler")
-  code.mark(:r1, "handler")
-  code.add_constant(:r1, :r1, each(-1, 1, Int.min_value(), 1 << 32))
-  use_token(edit code, each(mark_users), :r1)
-  expect violation_of(code).kind == :not_a_token
 }

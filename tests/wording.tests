@@ -1,4 +1,6 @@
-import shadowcore { BuildError, Builder, Machine, Site }
+// The text of each kind of violation and build error. The text of a cause is tested with the cause.
+
+import shadowcore { BuildError, Builder, Machine }
 import ./helpers { next_violation, violation_of }
 
 test "a smashed return address" {
@@ -20,19 +22,6 @@ test "a smashed return address" {
       history, oldest first:
         step 0, stack 0: call main -> parse
     """
-}
-
-test "code before a place called start isn't named as if it came after it" {
-  var code = Builder.new()
-  code.call("start")
-  code.halt()
-  code.place("start")
-  code.set(:r0, 3)
-  code.store(:r0, :sp)
-  code.ret()
-  violation = violation_of(code)
-  expect violation.actual == :code(Site { address: 3, name: "start+1" })
-  expect violation.expected == :code(Site { address: 1, name: "address 1" })
 }
 
 test "a landing with another label" {

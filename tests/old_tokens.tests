@@ -1,7 +1,7 @@
-// What becomes of the tokens and words that a program leaves in memory before a restart.
+// A token from before a restart never works, and its violation says why.
 
-import shadowcore { Builder, Culprit, Kind, Machine, Tracing, Violation }
-import ./helpers { each_tracing, headline, next_violation, summary, traced }
+import shadowcore { Builder, Kind, Machine, Tracing, Violation }
+import ./helpers { each_tracing, headline, next_violation, summary }
 
 // Stores four live tokens at 0 to 3, in the order that it makes them: a stack's, a mark on the
 // first stack, the first stack's own, and a mark on the running stack. The one at 4 is spent.
@@ -93,75 +93,53 @@ test "at a restart the marks die first and then the stacks' tokens, each with th
   }
 }
 
-test "a word that was written before a restart isn't blamed on the host" {
-  var code = Builder.new()
-  code.call("f")
-  code.place("f")
-  code.load(:r0, :sp, -1)
-  code.jump_if_different(:r0, :r1, "second run")
-  code.store(:sp, :sp, -1)
-  code.halt()
-  code.place("second run")
-  code.add_constant(:sp, :sp, -1)
-  code.ret()
-  var machine = traced(code)
+// Runs a program to its halt, and again after a restart.
+fn second_run(code: Builder, tracing: Tracing?) -> Violation {
+  var machine = Machine.new(code.finish(), tracing: tracing)
   expect machine.run(100) == :halted
   machine.restart()
-  expect next_violation(edit machine).cause is some(:sp_moved(bad_return))
-    and bad_return.writer is some(:instruction(writer))
-    and summary(writer) == (:store, "f+2", 3, 0, 1)
+  next_violation(edit machine)
 }
 
-// Returns the instruction that wrote the word that sp has moved to.
-fn moved_writer(violation: Violation) -> Culprit {
-  some(:sp_moved(bad_return)) = violation.cause else panic("sp didn't move")
-  some(:instruction(writer)) = bad_return.writer else panic("no instruction wrote the word")
-  writer
-}
-
-// Ends the program with a call that returns through word 198.
-fn moving_sp(take code: Builder) -> Machine {
-  code.call("f")
-  code.halt()
-  code.place("f")
-  code.add_constant(:sp, :sp, -1)
-  code.ret()
-  Machine.new(code.finish(), memory_words: 200, tracing: Tracing {})
-}
-
-test "a writer from an earlier input is said to have run before the latest restart" {
+test "the text allows for a stack's token that only a restart ended" {
   var code = Builder.new()
   code.place("main")
-  code.load(:r0, :r13, 0)
-  code.jump_if_different(:r0, :r13, "second")
-  code.set(:r1, 7)
-  code.store(:r1, :r13, 198)
+  code.load(:r1, :r13, 0)
+  code.jump_if_different(:r1, :r13, "use")
+  code.set_address(:r0, "task")
+  code.new_stack(:r1, entry: :r0, label: "co", sp: :sp)
+  code.store(:r1, :r13, 0)
   code.halt()
-  code.place("second")
-  var machine = moving_sp(code)
-  expect machine.run(100) == :halted
-  for _ in 0..each(1, 2) { machine.restart() }
-  machine.memory[0] = 1
-  violation = next_violation(edit machine)
-  expect headline(violation) == (:return_mismatch, "f+1", 8, 0)
-  writer = moved_writer(violation)
-  expect summary(writer) == (:store, "main+3", 3, 0, 0) and writer.before_restart
-  expect "{violation}".lines()[4]
-    .ends_with("(3), step 3, stack 0, before the latest restart, inside no calls")
-}
-
-test "a writer from this input isn't said to have run before a restart" {
-  var code = Builder.new()
-  code.place("main")
-  code.set(:r1, 7)
-  code.store(:r1, :r13, 198)
-  var machine = moving_sp(code)
-  for (refused_at, written_at) in [(4, 1), (8, 5)] {
-    violation = next_violation(edit machine)
-    expect headline(violation) == (:return_mismatch, "f+1", refused_at, 0)
-    writer = moved_writer(violation)
-    expect summary(writer) == (:store, "main+1", written_at, 0, 0) and not writer.before_restart
-    expect not "{violation}".lines()[4].contains("restart")
-    machine.restart()
+  code.place("use")
+  code.swap_stack(:r1)
+  code.place("task")
+  code.landing("co")
+  code.halt()
+  tracing = each_tracing()
+  violation = second_run(code, tracing)
+  expect headline(violation) == (:spent_token, "use", 7, 0)
+  expect "{violation}".lines()[0].contains("restart")
+  if tracing is none {
+    expect "{violation}".contains("a restart empties the history")
+  } else {
+    expect violation.cause is some(:restarted(made))
+      and summary(made) == (:new_stack, "main+3", 3, 0, 0)
+      and made.before_restart
   }
+}
+
+test "the text allows for a mark that only a restart ended" {
+  var code = Builder.new()
+  code.place("main")
+  code.load(:r1, :r13, 0)
+  code.jump_if_different(:r1, :r13, "throw")
+  code.mark(:r1, "done")
+  code.store(:r1, :r13, 0)
+  code.place("done")
+  code.halt()
+  code.place("throw")
+  code.unwind(:r1)
+  violation = second_run(code, each_tracing())
+  expect headline(violation) == (:expired_mark, "throw", 6, 0)
+  expect "{violation}".lines()[0].contains("restart")
 }

@@ -1,26 +1,7 @@
+// Arithmetic, loads, stores and direct jumps, and the edges of memory and of the code.
+
 import shadowcore { Builder, Register, Site }
 import ./helpers { machine_for, output_of, violation_of }
-
-fn countdown() -> Builder {
-  var code = Builder.new()
-  code.set(:r0, 3)
-  code.place("again")
-  code.output(:r0)
-  code.add_constant(:r0, :r0, -1)
-  code.jump_if_less(:r1, :r0, "again")
-  code.halt()
-  code
-}
-
-expect output_of(countdown()) == [3, 2, 1]
-
-test "a run that's out of steps carries on in the next" {
-  var machine = machine_for(countdown())
-  expect machine.run(0) == :out_of_steps and machine.steps == 0
-  expect machine.run(5) == :out_of_steps and machine.output == [3, 2]
-  expect machine.run(100) == :halted and machine.output == [3, 2, 1] and machine.steps == 10
-  expect machine.run(100) == :halted and machine.steps == 10
-}
 
 test "arithmetic wraps at 64 bits" {
   var code = Builder.new()
@@ -51,16 +32,6 @@ test "running off the end of the code is refused" {
   violation = violation_of(Builder.new())
   expect violation.kind == :end_of_code
   expect violation.actual == :code(Site { address: 0, name: "outside the program" })
-}
-
-test "a place has to be defined exactly once" {
-  var code = Builder.new()
-  code.jump("end")
-  expect code.finish() fails :undefined_place("end")
-  code.place("end")
-  expect code.finish().address_of("end") == 1 and code.finish().address_of("other") is none
-  code.place("end")
-  expect code.finish() fails :duplicate_place("end")
 }
 
 test "bitwise operations and moves" (a: Int, b: Int) {
