@@ -1,7 +1,7 @@
 // Arithmetic, loads, stores and direct jumps, and the edges of memory and of the code.
 
-import shadowcore { Builder, Register, Site }
-import ./helpers { machine_for, output_of, violation_of }
+import shadowcore { Builder, Machine, Register, Site }
+import ./helpers { headline, machine_for, next_violation, output_of, violation_of }
 
 test "arithmetic wraps at 64 bits" {
   var code = Builder.new()
@@ -15,6 +15,19 @@ test "arithmetic wraps at 64 bits" {
   code.output(:r4)
   code.halt()
   expect output_of(code) == [Int.min_value() + 1, Int.max_value(), -2]
+}
+
+test "an address wraps as arithmetic does" {
+  var code = Builder.new()
+  code.place("main")
+  code.set(:r0, Int.min_value())
+  code.set(:r1, 7)
+  code.store(:r1, :r0, Int.min_value() + 5)
+  code.load(:r2, :r13, 5)
+  code.output(:r2)
+  code.halt()
+  var machine = Machine.new(code.finish())
+  expect machine.run(100) == :halted and machine.steps == 5 and machine.output == [7]
 }
 
 test "a load or a store outside memory is refused" {
@@ -32,6 +45,17 @@ test "running off the end of the code is refused" {
   violation = violation_of(Builder.new())
   expect violation.kind == :end_of_code
   expect violation.actual == :code(Site { address: 0, name: "outside the program" })
+}
+
+test "a place may come after the last instruction, and a jump to it runs off the end" {
+  var code = Builder.new()
+  code.place("main")
+  code.jump("end")
+  code.place("end")
+  var machine = Machine.new(code.finish())
+  violation = next_violation(edit machine)
+  expect headline(violation) == (:end_of_code, "outside the program", 1, 0)
+  expect violation.at.address == 1
 }
 
 test "bitwise operations and moves" (a: Int, b: Int) {

@@ -116,6 +116,59 @@ test "each stack's frames and marks are counted apart, and a swap is never refus
   expect blames_limit(violation, :suspended_stacks, 0)
 }
 
+test "what has ended no longer counts toward the limit" {
+  var code = Builder.new()
+  code.place("main")
+  code.set_address(:r0, "task")
+  code.mark(:r1, "caught")
+  code.call("f")
+  code.place("caught")
+  code.mark(:r1, "done")
+  code.drop_mark(:r1)
+  code.mark(:r1, "done")
+  code.call("g")
+  code.new_stack(:r2, entry: :r0, label: "co", sp: :sp)
+  code.discard_stack(:r2)
+  code.new_stack(:r2, entry: :r0, label: "co", sp: :sp)
+  code.new_stack(:r3, entry: :r0, label: "co", sp: :sp)
+  code.place("done")
+  code.halt()
+  code.place("f")
+  code.unwind(:r1)
+  code.place("g")
+  code.ret()
+  code.place("task")
+  code.landing("co")
+  code.halt()
+  tracing = each_tracing()
+  var roomy = limited(code, 2, tracing), tight = limited(code, 1, tracing)
+  expect roomy.run(100) == :halted and roomy.steps == 13
+  violation = next_violation(edit tight)
+  expect headline(violation) == (:protected_full, "caught+7", 12, 0)
+  expect blames_limit(violation, :suspended_stacks, 1)
+}
+
+test "a limit of 0 refuses a computed call and changes nothing, but allows a computed jump" {
+  is_call = each(true, false)
+  var code = Builder.new()
+  code.place("main")
+  code.set_address(:r0, "f")
+  if is_call { code.call_computed(:r0, "fn") } else { code.jump_computed(:r0, "fn") }
+  code.place("f")
+  code.landing("fn")
+  code.halt()
+  var machine = limited(code, 0, each_tracing())
+  if is_call {
+    violation = next_violation(edit machine)
+    expect headline(violation) == (:protected_full, "main+1", 1, 0)
+    expect blames_limit(violation, :frames, 0)
+    expect machine.register(:sp) == 65_536 and machine.history().is_empty()
+    expect next_violation(edit machine) == violation
+  } else {
+    expect machine.run(100) == :halted and machine.steps == 3
+  }
+}
+
 test "any other violation comes before the limit" {
   instruction = each("call", "call_computed", "new_stack")
   var code = Builder.new()

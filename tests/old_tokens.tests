@@ -143,3 +143,24 @@ test "the text allows for a mark that only a restart ended" {
   expect headline(violation) == (:expired_mark, "throw", 6, 0)
   expect "{violation}".lines()[0].contains("restart")
 }
+
+test "a mark that was made and dropped before a restart says so of both instructions" {
+  var code = Builder.new()
+  code.place("main")
+  code.load(:r1, :r13, 0)
+  code.jump_if_different(:r1, :r13, "throw")
+  code.mark(:r1, "done")
+  code.store(:r1, :r13, 0)
+  code.drop_mark(:r1)
+  code.place("done")
+  code.halt()
+  code.place("throw")
+  code.unwind(:r1)
+  violation = second_run(code, Tracing {})
+  expect headline(violation) == (:expired_mark, "throw", 7, 0)
+  expect violation.cause is some(:token(token)) and token.ended?.reason == :dropped
+  expect "{violation}".lines()[4..6] == [
+    "    it was made by the mark at main+2 (2), step 2, stack 0, before the latest restart, inside no calls",
+    "    it was ended by the drop_mark at main+4 (4), step 4, stack 0, before the latest restart, inside no calls",
+  ]
+}

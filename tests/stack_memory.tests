@@ -4,7 +4,7 @@ import runtime
 import shadowcore { Builder, Machine, Tracing }
 import sim
 import tasks
-import ./helpers { each_tracing }
+import ./helpers { each_tracing, headline, next_violation, summary }
 
 // Starts this many coroutines at "task", one after another. It swaps to each one `turns` times, and
 // leaves it suspended.
@@ -62,6 +62,59 @@ test "coroutines keep no memory for marks that were dropped" {
   code.place("out")
   code.swap_stack(:r0)
   expect steps_within(100, code, each_tracing()) == 60_018_002
+}
+
+// A coroutine with a frame and a mark goes 100 calls deep, returns from them and yields, which
+// trims its stack. It's then resumed for its last instructions.
+fn resumed_after_trimming(last: fn(edit Builder)) -> Machine {
+  var code = Builder.new()
+  code.place("main")
+  code.set_address(:r1, "task")
+  code.set(:r4, 1000)
+  code.new_stack(:r0, entry: :r1, label: "co", sp: :r4)
+  code.swap_stack(:r0)
+  code.swap_stack(:r0)
+  code.place("task")
+  code.landing("co")
+  code.mark(:r3, "caught")
+  code.call("work")
+  code.place("caught")
+  code.output(:sp)
+  code.halt()
+  code.place("work")
+  code.set(:r2, 100)
+  code.call("down")
+  code.swap_stack(:r0)
+  last(edit code)
+  code.place("down")
+  code.add_constant(:r2, :r2, -1)
+  code.jump_if_equal(:r2, :r13, "up")
+  code.call("down")
+  code.place("up")
+  code.ret()
+  Machine.new(code.finish(), tracing: Tracing {})
+}
+
+test "a trimmed stack keeps the frames and marks that it still has" {
+  var machine = resumed_after_trimming((edit code) => {
+    if each(true, false) { code.unwind(:r3) } else { code.ret() }
+  })
+
+  expect machine.run(1000) == :halted and machine.steps == 412 and machine.output == [1000]
+}
+
+test "tracing still knows where a trimmed stack's frames saved their return addresses" {
+  var machine = resumed_after_trimming((edit code) => {
+    code.push(:r2)
+    code.ret()
+  })
+
+  violation = next_violation(edit machine)
+  expect headline(violation) == (:return_mismatch, "work+4", 411, 1)
+  expect violation.cause is some(:sp_moved(cause))
+    and (cause.sp, cause.saved_at) == (998, 999)
+    and cause.writer is some(:instruction(writer))
+    and summary(writer) == (:push, "work+3", 410, 1, 1)
 }
 
 type Depth = Int where 0 <= it <= 300

@@ -149,6 +149,47 @@ test "a discarded stack's token was made by the swap that suspended it" {
   expect ending_of(spent).reason == :discarded and "{spent}".contains("cause:    discarded: ")
 }
 
+// Makes two stacks, and discards the first. A third, whose token is in r3, takes its place.
+fn replacing_a_stack(last: fn(edit Builder)) -> Violation {
+  var code = Builder.new()
+  code.place("main")
+  code.set_address(:r0, "a")
+  code.new_stack(:r1, entry: :r0, label: "co", sp: :sp)
+  code.new_stack(:r2, entry: :r0, label: "co", sp: :sp)
+  code.discard_stack(:r1)
+  code.set_address(:r0, "b")
+  code.new_stack(:r3, entry: :r0, label: "co", sp: :sp)
+  last(edit code)
+  code.place("a")
+  code.landing("co")
+  code.place("b")
+  code.landing("co")
+  code.halt()
+  var machine = Machine.new(code.finish(), tracing: Tracing {})
+  next_violation(edit machine)
+}
+
+test "a stack's token isn't confused with the one before it in its place, or the one to come" {
+  live = replacing_a_stack((edit code) => code.unwind(:r3))
+  expect headline(live) == (:not_a_token, "main+6", 6, 0) and target_of(live) == "b"
+  expect summary(token_of(live).made) == (:new_stack, "main+5", 5, 0, 0)
+  expect token_of(live).ended is none
+
+  spent = replacing_a_stack((edit code) => code.unwind(:r1))
+  expect headline(spent) == (:not_a_token, "main+6", 6, 0) and target_of(spent) == "a"
+  expect summary(token_of(spent).made) == (:new_stack, "main+1", 1, 0, 0)
+  expect summary(ending_of(spent).by) == (:discard_stack, "main+3", 3, 0, 0)
+  expect ending_of(spent).reason == :discarded
+
+  to_come = replacing_a_stack((edit code) => {
+    code.add_constant(:r3, :r3, 256)
+    code.unwind(:r3)
+  })
+
+  expect headline(to_come) == (:not_a_token, "main+7", 7, 0)
+  expect to_come.actual is :never_a_token(_) and to_come.cause is none
+}
+
 test "of the marks that die in one step, the oldest is forgotten first" {
   (token, made_at) = each((Register.r1, 0), (Register.r2, 1), (Register.r3, 2))
   var code = Builder.new()

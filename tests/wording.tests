@@ -1,7 +1,7 @@
 // The text of each kind of violation and build error. The text of a cause is tested with the cause.
 
 import shadowcore { BuildError, Builder, Machine }
-import ./helpers { next_violation, violation_of }
+import ./helpers { headline, next_violation, violation_of }
 
 test "a smashed return address" {
   var code = Builder.new()
@@ -107,6 +107,29 @@ test "a long list of calls is cut short, and says so" {
   expect text.count("called from") == 20 and text.contains("\n    and 44 more\n")
   expect text.lines()[1] == "  expected: an address in a memory of 64 words"
   expect text.lines()[2] == "  actual:   memory address -1, which doesn't exist"
+}
+
+test "a long list of marks is cut to the newest, though the violation has them all" {
+  var code = Builder.new()
+  code.place("main")
+  code.set(:r0, 25)
+  code.place("again")
+  code.mark(:r1, "main")
+  code.add_constant(:r0, :r0, -1)
+  code.jump_if_less(:r13, :r0, "again")
+  code.unwind(:r0)
+  var machine = Machine.new(code.finish())
+  violation = next_violation(edit machine)
+  expect headline(violation) == (:not_a_token, "again+3", 76, 0)
+  newest_first = violation.history.filter_map(event => event.token).reversed()
+  expect newest_first.size == 25
+  expect violation.expected is :marks(marks) and marks.map(mark => mark.token) == newest_first
+  lines = "{violation}".lines()
+  for i, token in newest_first[..20] {
+    expect lines[2 + i] == "    token 0x{u64(token).hex(1)}, which leads to main (0)"
+  }
+
+  expect lines[22] == "    and 5 more"
 }
 
 test "a return with no call, and code with no halt" {
