@@ -67,19 +67,15 @@ fn puppet() -> Program {
 
 fn address(program: Program, name: Str) -> Int { program.address_of(name) else panic("no {name}") }
 
+// An operation, with what's in its two registers.
+data Move { operation: Operation, r0: Int, r1: Int }
+
 data ModelFrame { id: Int, return_to: Int, callee: Int = -1, saved_at: Int = -1 }
 
 // The first frame stands for the code that nothing called.
 data ModelStack { frames: List<ModelFrame>, pc: Int, sp: Int }
 data ModelMark { stack: Int, frame: Int, handler: Int, sp: Int, made: Int, is_used: Bool = false }
 data ModelResume { stack: Int, is_used: Bool = false }
-
-// An operation that ran, with the address and value that it wrote, the token that it made and where
-// that leads.
-data Logged { culprit: Culprit, wrote: (Int, Int)?, made: (Int, Int)? }
-
-// A token that a restart ended has no ending.
-data ModelDeath { token: Int, ending: Ending? }
 
 data Model {
   limit: Int,
@@ -90,8 +86,6 @@ data Model {
   marks: Map<Int, ModelMark> = Map(),
   resumes: Map<Int, ModelResume> = Map(),
   clock: Int = 0,
-  log: List<Frozen<Logged>> = [],
-  deaths: List<Frozen<ModelDeath>> = [],
 }
 
 fn bottom(id: Int) -> ModelFrame { ModelFrame { id, return_to: -1 } }
@@ -144,8 +138,8 @@ fn Model.use_resume(edit self, token: Int) -> Int fails Kind {
 }
 
 // `given` is what the real core left in r0, which is the new token if the operation makes one.
-fn Model.apply(edit self, program: Program, operation: Operation, r0: Int, r1: Int, given: Int)
-    fails Kind {
+fn Model.apply(edit self, program: Program, move: Move, given: Int) fails Kind {
+  Move { operation, r0, r1 } = move
   @clock += 1
   here = @running
   next = address(program, "after {operation.name}")
@@ -199,6 +193,16 @@ fn Model.apply(edit self, program: Program, operation: Operation, r0: Int, r1: I
   }
 }
 
+// Every stack ends, and the program starts on another.
+fn Model.restart(edit self) {
+  for edit stack in @stacks { stack.frames.clear() }
+  for _, edit resume in @resumes { resume.is_used = true }
+  @clock += 1
+  @first_stack = @stacks.size
+  @running = @first_stack
+  @stacks.push(ModelStack { frames: [bottom(@clock)], pc: 0, sp: @memory.size })
+}
+
 fn Model.need_room(self, what: Protected) fails Kind {
   if @count(what) + 1 > @limit { fail :protected_full }
 }
@@ -231,129 +235,137 @@ fn Model.live_target(self, token: Int) -> Int? {
   @live_resumes().first_where(live => live.0 == token)?.1
 }
 
-// Logs an operation, by what has changed since `before`.
-fn Model.note(
-  edit self,
-  before: Model,
-  program: Program,
-  operation: Operation,
-  r0: Int,
-  step: Int,
-) {
+// An operation that ran, with the address and value that it wrote, the token that it made and where
+// that leads.
+data Logged { culprit: Culprit, wrote: (Int, Int)?, made: (Int, Int)? }
+
+// A token that a restart ended has no ending.
+data ModelDeath { token: Int, ending: Ending? }
+
+data Diary { operations: List<Logged> = [], deaths: List<ModelDeath> = [] }
+
+// Logs an operation, by what it changed in the model.
+fn Diary.note(edit self, before: Model, after: Model, culprit: Culprit, r0: Int) {
+  wrote = address_written(before, culprit.kind, r0).map(at => (at, after.memory[at]))
+  @operations.push(Logged { culprit, wrote, made: birth_between(before, after) })
+  for (token, reason) in deaths_between(before, after, culprit.kind, r0) {
+    @deaths.push(ModelDeath { token, ending: Ending { by: culprit, reason } })
+  }
+}
+
+// Describes an operation that's about to run, unless it's one that no cause could name.
+fn culprit_of(model: Model, program: Program, operation: Operation, step: Int) -> Culprit? {
   kind: CulpritKind = match operation {
-    :jump_computed => return
+    :jump_computed => return none
     :call_computed => :call
     :other_mark => :mark
     else => CulpritKind.from_name(operation.name) else panic("no {operation.name}")
   }
 
-  stack = before.stacks[before.running]
-  calls = stack.frames[1..].reversed().map(frame => {
+  calls = model.stacks[model.running].frames[1..].reversed().map(frame => {
     Call { from: program.site(frame.return_to - 1), to: program.site(frame.callee) }
   })
 
-  culprit = Culprit {
+  Culprit {
     kind,
     at: program.site(address(program, operation.name) + 1),
     step,
-    stack: before.running - @first_stack,
+    stack: model.running - model.first_stack,
     calls: copy calls.first_items(8),
     depth: calls.size,
   }
+}
 
-  written: Int? = match kind {
+fn address_written(before: Model, kind: CulpritKind, r0: Int) -> Int? {
+  match kind {
     :store => r0
-    :push | :call => stack.sp - 1
+    :push | :call => before.stacks[before.running].sp - 1
     else => none
   }
+}
 
+// Returns the token that an operation made, and where it leads.
+fn birth_between(before: Model, after: Model) -> (Int, Int)? {
+  token = if after.marks.size > before.marks.size {
+    try after.marks.keys().last()
+  } else {
+    try after.resumes.keys().get(before.resumes.size)
+  }
+
+  (token, after.live_target(token) else panic("a new token is live"))
+}
+
+// Returns the tokens that an operation ended and why, in the order that they died.
+fn deaths_between(before: Model, after: Model, kind: CulpritKind, r0: Int) -> List<(Int, Reason)> {
   var ended = List<(Int, Reason)>()
   for token, mark in before.marks {
-    if not before.is_live(mark) or @is_live(@marks[token]) { continue }
-    ended.push(
-      (
-        token,
-        match kind {
-          :ret => :frame_returned
-          :end_stack | :discard_stack => :stack_ended
-          :unwind if token == r0 => :used
-          :drop_mark if token == r0 => :dropped
-          else => :earlier_mark
-        },
-      )
-    )
+    if not before.is_live(mark) or after.is_live(after.marks[token]) { continue }
+    reason: Reason = match kind {
+      :ret => :frame_returned
+      :end_stack | :discard_stack => :stack_ended
+      :unwind if token == r0 => :used
+      :drop_mark if token == r0 => :dropped
+      else => :earlier_mark
+    }
+
+    ended.push((token, reason))
   }
 
   for token, resume in before.resumes {
-    if resume.is_used or not @resumes[token].is_used { continue }
+    if resume.is_used or not after.resumes[token].is_used { continue }
     ended.push((token, if kind == :discard_stack { :discarded } else { :resumed }))
   }
 
-  token = if @marks.size > before.marks.size {
-    @marks.keys().last()
-  } else {
-    @resumes.keys().get(before.resumes.size)
-  }
-
-  made = token.map(word => (word, @live_target(word) else panic("a new token is live")))
-  @log.push(Frozen.of(Logged { culprit, wrote: written.map(at => (at, @memory[at])), made }))
-  for (dead, reason) in ended {
-    @deaths.push(Frozen.of(ModelDeath { token: dead, ending: Ending { by: culprit, reason } }))
-  }
+  ended
 }
 
-// Every stack ends, and the program starts on another.
-fn Model.restart(edit self) {
-  for token in @tokens() {
-    if @live_target(token) is not none {
-      @deaths.push(Frozen.of(ModelDeath { token, ending: none }))
-    }
+// Every live token dies, and all that's logged is now from before the latest restart.
+fn Diary.note_restart(edit self, before: Model) {
+  for token in before.tokens() {
+    if before.live_target(token) is not none { @deaths.push(ModelDeath { token, ending: none }) }
   }
 
-  for edit logged in @log {
-    logged.edit_value(each => each.culprit.before_restart = true)
-  }
-
+  for edit logged in @operations { logged.culprit.before_restart = true }
   for edit death in @deaths {
-    death.edit_value(each => if edit each.ending is some(ending) {
-      ending.by.before_restart = true
-    })
+    if edit death.ending is some(ending) { ending.by.before_restart = true }
   }
-
-  for edit stack in @stacks { stack.frames.clear() }
-  for _, edit resume in @resumes { resume.is_used = true }
-  @clock += 1
-  @first_stack = @stacks.size
-  @running = @first_stack
-  @stacks.push(ModelStack { frames: [bottom(@clock)], pc: 0, sp: @memory.size })
 }
 
-fn Model.writer(self, at: Int) -> Writer? {
-  word = try @memory.get(at)
-  last = @log.last_where(logged => logged.wrote?.0 == at) else {
+fn Diary.writer(self, model: Model, at: Int) -> Writer? {
+  word = try model.memory.get(at)
+  last = @operations.last_where(logged => logged.wrote?.0 == at) else {
     return if word == 0 { :never_written } else { :host }
   }
 
   if last.wrote?.1 == word { :instruction(last.culprit) } else { :host }
 }
 
-fn Model.return_cause(self) -> Cause {
-  stack = @stacks[@running]
+fn Diary.return_cause(self, model: Model) -> Cause {
+  stack = model.stacks[model.running]
   saved_at = stack.frames[stack.frames.size - 1].saved_at
-  bad_return = BadReturn { sp: stack.sp, saved_at, writer: @writer(stack.sp) }
+  bad_return = BadReturn { sp: stack.sp, saved_at, writer: @writer(model, stack.sp) }
   if stack.sp == saved_at { :overwritten(bad_return) } else { :sp_moved(bad_return) }
 }
 
 // Returns the violation that a machine that's tracing should give, from that of one that isn't.
-fn Model.with_cause(self, violation: Violation, program: Program, tracing: Tracing) -> Violation {
-  if violation.kind == :return_mismatch { return Violation { ..violation, cause: @return_cause() } }
+fn Diary.with_cause(
+  self,
+  model: Model,
+  violation: Violation,
+  program: Program,
+  tracing: Tracing,
+) -> Violation {
+  if violation.kind == :return_mismatch {
+    return Violation { ..violation, cause: @return_cause(model) }
+  }
+
   :token(token, _) = violation.actual else return violation
   death = @deaths.last_items(tracing.max_dead_tokens).first_where(each => each.token == token)
-  if death is none and @live_target(token) is none {
+  if death is none and model.live_target(token) is none {
     return Violation { ..violation, cause: :forgotten }
   }
 
-  maker = @log.first_where(logged => logged.made?.0 == token) else panic("nothing made it")
+  maker = @operations.first_where(logged => logged.made?.0 == token) else panic("nothing made it")
   Violation {
     ..violation,
     actual: :token(token, maker.made.map(((_, target)) => program.site(target))),
@@ -476,7 +488,7 @@ fn compare(
   program = puppet()
   var rng = random.new(seed)
   var machine = Machine.new(program, memory_words, history_size: 3, protected_limit: limit)
-  var model = Model { limit }
+  var model = Model { limit }, diary = Diary {}
   tracing = Tracing { max_dead_tokens: if rng.chance(0.5) { rng.below(12) } else { 65_536 } }
   var twin =
     Machine.new(program, memory_words, history_size: 3, tracing: tracing, protected_limit: limit)
@@ -491,6 +503,7 @@ fn compare(
     }
 
     if restarts and rng.chance(0.03) {
+      diary.note_restart(model)
       model.restart()
       machine.restart()
       twin.restart()
@@ -507,16 +520,16 @@ fn compare(
     traced_outcome = traced.run(1)
     expect visible(traced) == visible(trial)
     given = trial.register(:r0)
-    predicted.apply(program, operation, r0, r1, given) catch kind {
+    predicted.apply(program, Move { operation, r0, r1 }, given) catch kind {
       seen.endings.add((operation, kind))
       expect_violation(outcome, kind, model)
       expect visible(trial) == before and trial.run(1) == outcome
       :violation(violation) = outcome else panic("it was refused")
       if violation.actual is :too_many(what) { expect what == added_by(operation) }
-      explained = model.with_cause(violation, program, tracing)
+      explained = diary.with_cause(model, violation, program, tracing)
       expect traced_outcome == :violation(explained) and traced.run(1) == traced_outcome
-      expect_true_text(violation, model)
-      expect_true_text(explained, model)
+      expect_true_text(violation, diary)
+      expect_true_text(explained, diary)
       if explained.cause is some(cause) {
         seen.causes.add(sort_of(cause))
         seen.runs.add(culprits(cause).map(culprit => culprit.before_restart))
@@ -527,7 +540,10 @@ fn compare(
 
     seen.endings.add((operation, none))
     expect outcome == :out_of_steps and traced_outcome == :out_of_steps
-    predicted.note(model, program, operation, r0, trial.steps - 1)
+    if culprit_of(model, program, operation, trial.steps - 1) is some(culprit) {
+      diary.note(model, predicted, culprit, r0)
+    }
+
     if operation is :mark | :other_mark | :new_stack | :swap_stack {
       expect model.tokens().all(token => (given - token).abs() >= 256)
     }
@@ -595,7 +611,7 @@ table words_for(reason: Reason?) -> Str {
 }
 
 // The text has to fit when each instruction ran, and what really became of a token.
-fn expect_true_text(violation: Violation, model: Model) {
+fn expect_true_text(violation: Violation, diary: Diary) {
   text = "{violation}"
   named = text.lines().filter(line => line.contains(", inside "))
   expect named.map(line => line.contains("before the latest restart"))
@@ -603,7 +619,7 @@ fn expect_true_text(violation: Violation, model: Model) {
 
   :token(token, _) = violation.actual else return
   if violation.kind is :expired_mark | :spent_token {
-    death = model.deaths.first_where(each => each.token == token) else panic("it's live")
+    death = diary.deaths.first_where(each => each.token == token) else panic("it's live")
     expect text.lines()[0].contains(words_for(death.ending?.reason))
   }
 
