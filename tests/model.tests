@@ -377,23 +377,22 @@ fn Diary.with_cause(
   }
 }
 
-// Changes sp, a word near it, or the size of memory, as a host may between runs.
-fn meddle(edit rng: random.Rng, edit model: Model) {
-  at = model.stacks[model.running].sp + rng.between(-1, 1)
-  if rng.chance(0.3) {
-    model.stacks[model.running].sp = at
-  } else if rng.chance(0.6) and 0 <= at < model.memory.size {
-    model.memory[at] = rng.below(3)
-  } else {
-    size = memory_words + rng.between(-2, 2)
-    model.memory.truncate(size)
-    model.memory.grow_to(size, rng.below(2))
-  }
+fn draw_tracing(edit rng: random.Rng) -> Tracing {
+  Tracing { max_dead_tokens: if rng.chance(0.5) { rng.below(12) } else { 65_536 } }
+}
+
+// Each comparison favors some operations, so that different ones pile up.
+fn draw_weights(edit rng: random.Rng) -> List<F64> { Operation.all.map(_ => rng.float() + 0.1) }
+
+fn draw_move(edit rng: random.Rng, weights: [F64], model: Model, program: Program) -> Move {
+  operation = Operation.all[rng.weighted(weights) else panic("no weights")]
+  r0 = draw_operand(edit rng, model, program, operation)
+  Move { operation, r0, r1: rng.below(memory_words + 2) }
 }
 
 // Chooses r0. It's usually sensible, so that runs get deep, and otherwise it's an old token, a near
 // miss or an address.
-fn operand(edit rng: random.Rng, model: Model, program: Program, operation: Operation) -> Int {
+fn draw_operand(edit rng: random.Rng, model: Model, program: Program, operation: Operation) -> Int {
   sensible: List<Int> = match operation {
     :drop_mark | :unwind => model.live_marks().map(live => live.0)
     :swap_stack | :end_stack | :discard_stack => model.live_resumes().map(live => live.0)
@@ -414,6 +413,102 @@ fn operand(edit rng: random.Rng, model: Model, program: Program, operation: Oper
   rng.between(-2, 45)
 }
 
+// Changes sp, a word near it, or the size of memory, as a host may between runs.
+fn meddle(edit rng: random.Rng, edit model: Model) {
+  at = model.stacks[model.running].sp + rng.between(-1, 1)
+  if rng.chance(0.3) {
+    model.stacks[model.running].sp = at
+  } else if rng.chance(0.6) and 0 <= at < model.memory.size {
+    model.memory[at] = rng.below(3)
+  } else {
+    size = memory_words + rng.between(-2, 2)
+    model.memory.truncate(size)
+    model.memory.grow_to(size, rng.below(2))
+  }
+}
+
+// The model, a machine and its twin that's tracing, which all go through the same things.
+data Trio {
+  model: Model,
+  diary: Diary = Diary {},
+  machine: Machine,
+  twin: Machine,
+  tracing: Tracing,
+}
+
+fn Trio.new(program: Program, limit: Size, tracing: Tracing) -> Trio {
+  Trio {
+    model: Model { limit },
+    machine: Machine.new(program, memory_words, history_size: 3, protected_limit: limit),
+    twin: Machine.new(
+      program,
+      memory_words,
+      history_size: 3,
+      tracing: tracing,
+      protected_limit: limit,
+    ),
+    tracing,
+  }
+}
+
+// Makes the same changes to the machines as the host has made to the model.
+fn Trio.copy_memory_and_sp(edit self) {
+  sp = @model.stacks[@model.running].sp
+  @machine.memory = @model.memory
+  @twin.memory = @model.memory
+  @machine.set_register(:sp, sp)
+  @twin.set_register(:sp, sp)
+}
+
+fn Trio.restart(edit self) {
+  @diary.note_restart(@model)
+  @model.restart()
+  @machine.restart()
+  @twin.restart()
+  expect visible(@machine) == (0, @twin.steps, 0, @model.memory.size, @model.memory, [], [])
+}
+
+// Tries a move on all three, and returns the twin's violation if it's refused. A refused
+// instruction can't be skipped, so the move is made on copies, which are only kept if it succeeds.
+fn Trio.attempt(edit self, move: Move) -> Violation? {
+  program = @machine.program
+  var plain = poised(@machine, move), traced = poised(@twin, move), predicted = copy @model
+  before = visible(plain)
+  outcome = plain.run(1)
+  traced_outcome = traced.run(1)
+  expect visible(traced) == visible(plain)
+  predicted.apply(program, move, given: plain.register(:r0)) catch kind {
+    expect visible(plain) == before and plain.run(1) == outcome and traced.run(1) == traced_outcome
+    return @expect_refusal(move.operation, kind, outcome, traced_outcome)
+  }
+
+  expect outcome == :out_of_steps and traced_outcome == :out_of_steps
+  expect_success(move.operation, plain, @model, predicted)
+  if culprit_of(@model, program, move.operation, plain.steps - 1) is some(culprit) {
+    @diary.note(@model, predicted, culprit, move.r0)
+  }
+
+  // The jump through r14 is just after this landing.
+  if plain.pc == address(program, "function") {
+    expect plain.run(1) == :out_of_steps and traced.run(1) == :out_of_steps
+  }
+
+  @machine = plain
+  @twin = traced
+  @model = predicted
+  none
+}
+
+// Returns a copy of the machine that's about to make the move.
+fn poised(machine: Machine, move: Move) -> Machine {
+  var trial = copy machine
+  trial.set_register(:r14, address(trial.program, move.operation.name))
+  trial.set_register(:r0, move.r0)
+  trial.set_register(:r1, move.r1)
+  expect trial.run(2) == :out_of_steps
+  trial
+}
+
 // What a host can see of a machine.
 fn visible(machine: Machine) -> (Int, Int, Int, Int, List<Int>, List<Int>, List<Int>) {
   (
@@ -427,139 +522,33 @@ fn visible(machine: Machine) -> (Int, Int, Int, Int, List<Int>, List<Int>, List<
   )
 }
 
-// Returns a copy of the machine that's about to run the operation. A refused instruction can't be
-// skipped, so each is tried on a copy.
-fn poised(machine: Machine, operation: Operation, r0: Int, r1: Int) -> Machine {
-  var trial = copy machine
-  trial.set_register(:r14, address(trial.program, operation.name))
-  trial.set_register(:r0, r0)
-  trial.set_register(:r1, r1)
-  expect trial.run(2) == :out_of_steps
-  trial
-}
-
-// Each operation with how it ended, each sort of cause, and which of a cause's instructions ran
-// before a restart.
-data Seen {
-  endings: Set<(Operation, Kind?)> = Set(),
-  causes: Set<Text> = Set(),
-  runs: Set<List<Bool>> = Set(),
-}
-
-// The instructions that a cause names, in the order of its text.
-fn culprits(cause: Cause) -> List<Culprit> {
-  match cause {
-    :overwritten(bad_return) | :sp_moved(bad_return) => {
-      if bad_return.writer is some(:instruction(writer)) { [writer] } else { [] }
-    }
-    :token(BadToken { made, ended: some(ending) }) => [made, ending.by]
-    :token(BadToken { made, ended: none }) | :restarted(made) => [made]
-    :forgotten => []
+fn expect_success(operation: Operation, machine: Machine, before: Model, after: Model) {
+  if operation is :mark | :other_mark | :new_stack | :swap_stack {
+    expect before.tokens().all(token => (machine.register(:r0) - token).abs() >= 256)
   }
+
+  stack = after.stacks[after.running]
+  expect machine.pc == stack.pc and machine.register(:sp) == stack.sp
+  expect machine.memory == after.memory
+  expect machine.calls().map(call => call.from.address + 1) == return_addresses(stack)
 }
 
-fn sort_of(cause: Cause) -> Text {
-  match cause {
-    :overwritten(bad_return) => "overwritten, {sort_of_writer(bad_return.writer)}"
-    :sp_moved(bad_return) => "sp moved, {sort_of_writer(bad_return.writer)}"
-    :token(token) => token.ended.map(end => "{end.by.kind.name}, {end.reason.name}") else "live"
-    :restarted(_) => "restarted"
-    :forgotten => "forgotten"
-  }
-}
-
-fn sort_of_writer(writer: Writer?) -> Str {
-  match writer {
-    some(:instruction(culprit)) => culprit.kind.name
-    some(:host) => "host"
-    some(:never_written) => "never written"
-    none => "no writer"
-  }
-}
-
-// Tries random operations on the model, a machine, and its twin that's tracing.
-fn compare(
-  seed: u64,
-  count: Int,
-  edit seen: Seen,
-  restarts: Bool = false,
-  limit: Size = 1_048_576,
-) {
-  program = puppet()
-  var rng = random.new(seed)
-  var machine = Machine.new(program, memory_words, history_size: 3, protected_limit: limit)
-  var model = Model { limit }, diary = Diary {}
-  tracing = Tracing { max_dead_tokens: if rng.chance(0.5) { rng.below(12) } else { 65_536 } }
-  var twin =
-    Machine.new(program, memory_words, history_size: 3, tracing: tracing, protected_limit: limit)
-  weights = Operation.all.map(_ => rng.float() + 0.1)
-  for _ in 0..count {
-    if rng.chance(0.04) {
-      meddle(edit rng, edit model)
-      machine.memory = model.memory
-      twin.memory = model.memory
-      machine.set_register(:sp, model.stacks[model.running].sp)
-      twin.set_register(:sp, model.stacks[model.running].sp)
-    }
-
-    if restarts and rng.chance(0.03) {
-      diary.note_restart(model)
-      model.restart()
-      machine.restart()
-      twin.restart()
-      expect visible(machine) == (0, twin.steps, 0, model.memory.size, model.memory, [], [])
-    }
-
-    operation = Operation.all[rng.weighted(weights) else panic("no weights")]
-    r0 = operand(edit rng, model, program, operation)
-    r1 = rng.below(memory_words + 2)
-    var trial = poised(machine, operation, r0, r1), traced = poised(twin, operation, r0, r1)
-    var predicted = copy model
-    before = visible(trial)
-    outcome = trial.run(1)
-    traced_outcome = traced.run(1)
-    expect visible(traced) == visible(trial)
-    given = trial.register(:r0)
-    predicted.apply(program, Move { operation, r0, r1 }, given) catch kind {
-      seen.endings.add((operation, kind))
-      expect_violation(outcome, kind, model)
-      expect visible(trial) == before and trial.run(1) == outcome
-      :violation(violation) = outcome else panic("it was refused")
-      if violation.actual is :too_many(what) { expect what == added_by(operation) }
-      explained = diary.with_cause(model, violation, program, tracing)
-      expect traced_outcome == :violation(explained) and traced.run(1) == traced_outcome
-      expect_true_text(violation, diary)
-      expect_true_text(explained, diary)
-      if explained.cause is some(cause) {
-        seen.causes.add(sort_of(cause))
-        seen.runs.add(culprits(cause).map(culprit => culprit.before_restart))
-      }
-
-      continue
-    }
-
-    seen.endings.add((operation, none))
-    expect outcome == :out_of_steps and traced_outcome == :out_of_steps
-    if culprit_of(model, program, operation, trial.steps - 1) is some(culprit) {
-      diary.note(model, predicted, culprit, r0)
-    }
-
-    if operation is :mark | :other_mark | :new_stack | :swap_stack {
-      expect model.tokens().all(token => (given - token).abs() >= 256)
-    }
-
-    stack = predicted.stacks[predicted.running]
-    expect trial.pc == stack.pc and trial.register(:sp) == stack.sp
-    expect trial.memory == predicted.memory
-    expect trial.calls().map(call => call.from.address + 1) == return_addresses(stack)
-    if trial.pc == address(program, "function") {
-      expect trial.run(1) == :out_of_steps and traced.run(1) == :out_of_steps
-    }
-
-    machine = trial
-    twin = traced
-    model = predicted
-  }
+// Returns the violation with its cause.
+fn Trio.expect_refusal(
+  self,
+  operation: Operation,
+  kind: Kind,
+  plain: Outcome,
+  traced: Outcome,
+) -> Violation {
+  :violation(violation) = plain else panic("the core allowed a {kind.name}")
+  expect_violation(violation, kind, @model)
+  if violation.actual is :too_many(what) { expect what == added_by(operation) }
+  explained = @diary.with_cause(@model, violation, @machine.program, @tracing)
+  expect traced == :violation(explained)
+  expect_true_text(violation, @diary)
+  expect_true_text(explained, @diary)
+  explained
 }
 
 table added_by(operation: Operation) -> Protected? {
@@ -573,8 +562,7 @@ fn return_addresses(stack: ModelStack) -> List<Int> {
   stack.frames[1..].reversed().map(frame => frame.return_to)
 }
 
-fn expect_violation(outcome: Outcome, kind: Kind, model: Model) {
-  :violation(violation) = outcome else panic("the core allowed a {kind.name}")
+fn expect_violation(violation: Violation, kind: Kind, model: Model) {
   stack = model.stacks[model.running]
   expect violation.kind == kind and violation.cause is none
   expect violation.stack == model.running - model.first_stack
@@ -626,6 +614,77 @@ fn expect_true_text(violation: Violation, diary: Diary) {
   if text.contains("isn't in the history") {
     expect violation.history.all(event => event.token != token)
     expect text.contains("a restart empties the history")
+  }
+}
+
+// The instructions that a cause names, in the order of its text.
+fn culprits(cause: Cause) -> List<Culprit> {
+  match cause {
+    :overwritten(bad_return) | :sp_moved(bad_return) => {
+      if bad_return.writer is some(:instruction(writer)) { [writer] } else { [] }
+    }
+    :token(BadToken { made, ended: some(ending) }) => [made, ending.by]
+    :token(BadToken { made, ended: none }) | :restarted(made) => [made]
+    :forgotten => []
+  }
+}
+
+// Tries random operations on the model, a machine, and its twin that's tracing.
+fn compare(
+  seed: u64,
+  count: Int,
+  edit seen: Seen,
+  restarts: Bool = false,
+  limit: Size = 1_048_576,
+) {
+  program = puppet()
+  var rng = random.new(seed)
+  var trio = Trio.new(program, limit, draw_tracing(edit rng))
+  weights = draw_weights(edit rng)
+  for _ in 0..count {
+    if rng.chance(0.04) {
+      meddle(edit rng, edit trio.model)
+      trio.copy_memory_and_sp()
+    }
+
+    if restarts and rng.chance(0.03) { trio.restart() }
+    move = draw_move(edit rng, weights, trio.model, program)
+    seen.note(move.operation, trio.attempt(move))
+  }
+}
+
+// Each operation with how it ended, each sort of cause, and which of a cause's instructions ran
+// before a restart.
+data Seen {
+  endings: Set<(Operation, Kind?)> = Set(),
+  causes: Set<Text> = Set(),
+  runs: Set<List<Bool>> = Set(),
+}
+
+fn Seen.note(edit self, operation: Operation, violation: Violation?) {
+  @endings.add((operation, violation?.kind))
+  if violation?.cause is some(cause) {
+    @causes.add(sort_of(cause))
+    @runs.add(culprits(cause).map(culprit => culprit.before_restart))
+  }
+}
+
+fn sort_of(cause: Cause) -> Text {
+  match cause {
+    :overwritten(bad_return) => "overwritten, {sort_of_writer(bad_return.writer)}"
+    :sp_moved(bad_return) => "sp moved, {sort_of_writer(bad_return.writer)}"
+    :token(token) => token.ended.map(end => "{end.by.kind.name}, {end.reason.name}") else "live"
+    :restarted(_) => "restarted"
+    :forgotten => "forgotten"
+  }
+}
+
+fn sort_of_writer(writer: Writer?) -> Str {
+  match writer {
+    some(:instruction(culprit)) => culprit.kind.name
+    some(:host) => "host"
+    some(:never_written) => "never written"
+    none => "no writer"
   }
 }
 
