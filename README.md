@@ -295,7 +295,7 @@ machine some other way.
 - That building a program or printing a violation never reaches a call of `panic`.
 
 The control flow and the causes are also compared with a plain model, on random operations, restarts
-and small limits (tests/model.tests). The core is tried at the default limit, and at half a million
+and small limits (tests/model/). The core is tried at the default limit, and at half a million
 places and millions of steps (tests/limit.tests, tests/scale.tests, tests/runs.tests).
 
 These are checked at run time, and would panic: that the 64-bit counts of steps and stacks don't

@@ -1,5 +1,5 @@
 // What the tests in this folder share. Each of the other files tests one behavior, which its first
-// line names.
+// line names, and model/ compares the whole core with a plain model.
 
 import shadowcore { Builder, Culprit, CulpritKind, Kind, Machine, Register, Tracing, Violation }
 
