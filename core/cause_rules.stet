@@ -77,7 +77,7 @@ spec fn notes_frames(before: Machine, after: Machine, was: Tracer, now: Tracer) 
 // lives.
 spec fn notes_births(before: Machine, after: Machine, was: Tracer, now: Tracer) -> Bool {
   every token: Word {
-    if token == new_token(before, after) {
+    if token == given_token(before, after) {
       now.live.get(token) is some(birth)
         and before.is_about_to(birth.by)
         and after.leads_to(token, birth.target)
@@ -113,34 +113,6 @@ spec fn notes_restart(before: Tracer?, after: Tracer?) -> Bool {
         death.fate is :restarted and identical(was.live.get(death.token), some(death.birth))
       }
     }
-}
-
-// The token that an instruction gave out.
-spec fn new_token(before: Machine, after: Machine) -> Word? {
-  match before.next_instruction() {
-    :mark(into, _) | :new_stack(into, _, _, _) | :swap_stack(into) => after.value(into)
-    else => none
-  }
-}
-
-// Why the next instruction ends this token, if it does. See `only_endings_end_tokens`.
-spec fn Machine.ending_of(self, token: Word) -> Reason? {
-  match @next_instruction() {
-    :unwind(used) if token == @value(used) => :used
-    :drop_mark(used) if token == @value(used) => :dropped
-    :unwind(used) | :drop_mark(used) if @stack.has_mark(token) and token > @value(used) => {
-      :earlier_mark
-    }
-    :ret if @stack.has_innermost_mark(token) => :frame_returned
-    :swap_stack(used) | :end_stack(used) if token == @value(used) => :resumed
-    :discard_stack(used) if token == @value(used) => :discarded
-    :end_stack(_) if @stack.has_mark(token) => :stack_ended
-    :discard_stack(used) => {
-      discarded = try @parking.stack_for(@value(used))
-      if discarded.stack.has_mark(token) { :stack_ended } else { none }
-    }
-    else => none
-  }
 }
 
 // Whether this describes the next instruction, and the innermost 8 calls in progress.
@@ -250,27 +222,8 @@ spec fn Machine.shows(self, culprit: Culprit, act: Act) -> Bool {
     }
 }
 
-// What `Machine` claims of every pub method.
-spec fn revives_nothing(before: Machine, after: Machine) -> Bool {
-  identical(after.program, before.program)
-    and after.protected_limit == before.protected_limit
-    and every token: Word {
-      (not before.has_ended(token) or after.has_ended(token))
-        and (not before.parking.is_spent(token) or after.parking.is_spent(token))
-    }
-}
-
-// A token lives from the instruction that gives it out to the one that `ending_of` names.
-pub proof fn only_endings_end_tokens(before: Machine, after: Machine, token: Word) {
-  require keeps_rules(before, after)
-
-  claim if before.ending_of(token) is not none { before.is_live(token) }
-  claim if token == new_token(before, after) { not before.is_live(token) }
-  claim after.is_live(token)
-    == (token == new_token(before, after)
-      or before.is_live(token) and before.ending_of(token) is none)
-}
-
+// `Machine` claims that its tracer is up to date, but `step_traced` only says what one instruction
+// adds to the notes. This gets from the one to the other, each time around `run_traced`'s loop.
 proof fn stays_up_to_date(before: Machine, after: Machine, was: Tracer, now: Tracer) {
   require keeps_rules(before, after), keeps_notes(before, after, was, now)
   require is_up_to_date(was, before.stack, before.parking)
@@ -282,6 +235,8 @@ proof fn stays_up_to_date(before: Machine, after: Machine, was: Tracer, now: Tra
   }
 }
 
+// An instruction runs with the tracer taken out of the machine, but `run` claims the rules of
+// states that have it in. No rule reads the tracer, so what holds without it holds with it.
 proof fn rules_ignore_tracing(before: Machine, after: Machine) {
   require keeps_rules(before.untraced(), after.untraced())
 

@@ -15,6 +15,7 @@ part mark_rules
 part ordinary_rules
 part rules
 part token_rules
+part token_terms
 part tracing
 part violation_rules
 

@@ -67,39 +67,25 @@ spec fn keeps_other_marks(before: Machine, after: Machine) -> Bool {
 spec fn ends_marks(before: Machine, after: Machine) -> Bool {
   match before.next_instruction() {
     :drop_mark(token) | :unwind(token) => {
-      after.has_ended(before.value(token)) and every mark in before.stack.marks {
+      after.mark_has_ended(before.value(token)) and every mark in before.stack.marks {
         if mark.token > before.value(token) or mark.depth > after.stack.frames.size {
-          after.has_ended(mark.token)
+          after.mark_has_ended(mark.token)
         }
       }
     }
     :ret => every mark in before.stack.marks {
-      if mark.depth == before.stack.frames.size { after.has_ended(mark.token) }
+      if mark.depth == before.stack.frames.size { after.mark_has_ended(mark.token) }
     }
-    :end_stack(_) => every mark in before.stack.marks { after.has_ended(mark.token) }
+    :end_stack(_) => every mark in before.stack.marks { after.mark_has_ended(mark.token) }
     :discard_stack(token) => {
       discarded = before.parking.stack_for(before.value(token)) else return false
-      every mark in discarded.stack.marks { after.has_ended(mark.token) }
+      every mark in discarded.stack.marks { after.mark_has_ended(mark.token) }
     }
     else => true
   }
 }
 
-spec fn Machine.has_ended(self, token: Word) -> Bool {
-  mark_has_ended(token, @stack, @parking, @next_mark)
-}
-
 // The rest are for the claims on Machine, which may only read its private fields.
-
-// Whether this word was given to a mark, which may have ended since.
-spec fn mark_was_given(token: Word, next_mark: Word) -> Bool {
-  tokens.first_mark <= token < next_mark and token % tokens.spacing == 0
-}
-
-// Whether this token was given to a mark that's no longer on any stack.
-spec fn mark_has_ended(token: Word, running: Stack, parking: Parking, next_mark: Word) -> Bool {
-  mark_was_given(token, next_mark) and not running.has_mark(token) and not parking.has_mark(token)
-}
 
 // No mark has a token that's still to be given out.
 spec fn marks_were_given(running: Stack, parking: Parking, next_mark: Word) -> Bool {

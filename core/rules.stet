@@ -103,20 +103,10 @@ spec fn spends_tokens(before: Machine, after: Machine) -> Bool {
 // An instruction only touches the token that it uses and the one that it gives out, which is new.
 // Every other suspended stack stays as it was, and no other token is spent or comes to life.
 spec fn keeps_other_stacks(before: Machine, after: Machine) -> Bool {
-  used: Word? = match before.next_instruction() {
-    :swap_stack(token) | :end_stack(token) | :discard_stack(token) => before.value(token)
-    else => none
-  }
-
-  given: Word? = match before.next_instruction() {
-    :swap_stack(into) | :new_stack(into, _, _, _) => after.value(into)
-    else => none
-  }
-
   every token: Word {
-    if token == given {
+    if token == given_token(before, after) {
       before.parking.stack_for(token) is none and not before.parking.is_spent(token)
-    } else if token != used {
+    } else if token != before.offered_token() {
       identical(after.parking.stack_for(token), before.parking.stack_for(token))
         and after.parking.is_spent(token) == before.parking.is_spent(token)
     }
@@ -136,6 +126,18 @@ spec fn resumes_as_left(before: Machine, after: Machine) -> Bool {
     and left.sp == before.value(:sp)
 }
 
+// What `Machine` claims of every pub method: no dead token comes back, and the program and the
+// limit stay as they were. Those claims don't reach private methods, so the ones that a traced run
+// goes through claim this, and `run` relies on them.
+spec fn revives_nothing(before: Machine, after: Machine) -> Bool {
+  identical(after.program, before.program)
+    and after.protected_limit == before.protected_limit
+    and every token: Word {
+      (not before.mark_has_ended(token) or after.mark_has_ended(token))
+        and (not before.parking.is_spent(token) or after.parking.is_spent(token))
+    }
+}
+
 // No stack holds more frames or more marks than the limit, and no more stacks are suspended.
 spec fn is_within_limit(running: Stack, parking: Parking, limit: Size) -> Bool {
   holds_at_most(running, limit) and parking.stack_count() <= limit and every token: Word {
@@ -148,7 +150,7 @@ spec fn holds_at_most(stack: Stack, limit: Size) -> Bool {
 }
 
 // Whether the next instruction keeps the rules and stays within the limit, and so has to be run.
-spec fn Machine.may_step(self) -> Bool { @is_allowed() and @overfilled() is none }
+spec fn Machine.may_step(self) -> Bool { @may_step_ignoring_limit() and @overfilled() is none }
 
 // What the next instruction would take past the limit, if anything.
 spec fn Machine.overfilled(self) -> Protected? {
@@ -160,8 +162,8 @@ spec fn Machine.overfilled(self) -> Protected? {
   }
 }
 
-// Whether the next instruction keeps the rules, leaving the limit aside.
-spec fn Machine.is_allowed(self) -> Bool {
+// Whether the next instruction would run on a machine that had no limit.
+spec fn Machine.may_step_ignoring_limit(self) -> Bool {
   match @next_instruction() {
     :halt => false
     :load(_, base, offset) | :store(_, base, offset) => @is_in_memory(@value(base) +% offset)

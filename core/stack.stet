@@ -29,10 +29,10 @@ pub type Stack {
   claim every mark in @marks {
     mark.depth <= @frames.size and @frames[..mark.depth] == mark.frames_then
   }
+  claim are_in_order(@marks)
+  // A newer mark never belongs to an outer frame.
   claim every j in 0..@marks.size {
-    every i in 0..j {
-      @marks[i].depth <= @marks[j].depth and @marks[i].token < @marks[j].token
-    }
+    every i in 0..j { @marks[i].depth <= @marks[j].depth }
   }
 
 pub fn Stack.new(number: Int) -> Stack { Stack { number } }
@@ -144,9 +144,7 @@ pub spec fn Stack.holds_same_as(self, other: Stack) -> Bool {
   identical((@number, @frames, @marks), (other.number, other.frames, other.marks))
 }
 
-pub spec fn Stack.has_mark(self, token: Word) -> Bool {
-  any mark in @marks { mark.token == token }
-}
+pub spec fn Stack.has_mark(self, token: Word) -> Bool { has_token(@marks, token) }
 
 pub spec fn Stack.has_handler(self, token: Word, handler: Int) -> Bool {
   any mark in @marks { mark.token == token and mark.handler == handler }
@@ -160,6 +158,7 @@ pub spec fn has_token(marks: [Mark], token: Word) -> Bool {
   any mark in marks { mark.token == token }
 }
 
+// Whether the oldest is first. A newer mark has a larger token.
 pub spec fn are_in_order(marks: [Mark]) -> Bool {
   every j in 0..marks.size {
     every i in 0..j { marks[i].token < marks[j].token }

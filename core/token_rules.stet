@@ -1,6 +1,6 @@
-// What becomes of a token that's slightly off. These lemmas don't say how tokens are written. They
-// apply to every run, since `Machine.run` claims `keeps_rules` of each instruction that it runs,
-// and `is_explained_by` of each violation.
+// How long a token lives, and what becomes of one that's slightly off. These lemmas don't say how
+// tokens are written. They apply to every run, since `Machine.run` claims `keeps_rules` of each
+// instruction that it runs, and `is_explained_by` of each violation.
 
 part of machine
 
@@ -28,12 +28,20 @@ pub proof fn tokens_stay_given(before: Machine, after: Machine, token: Word) {
   require keeps_rules(before, after)
 
   claim if before.has_given(token) { after.has_given(token) }
-  claim match before.next_instruction() {
-    :mark(into, _) | :new_stack(into, _, _, _) | :swap_stack(into) => {
-      after.has_given(after.value(into)) and not before.has_given(after.value(into))
-    }
-    else => true
+  claim if given_token(before, after) is some(given) {
+    after.has_given(given) and not before.has_given(given)
   }
+}
+
+// A token lives from the instruction that gives it out to the one that `ending_of` names.
+pub proof fn only_endings_end_tokens(before: Machine, after: Machine, token: Word) {
+  require keeps_rules(before, after)
+
+  claim if before.ending_of(token) is not none { before.is_live(token) }
+  claim if token == given_token(before, after) { not before.is_live(token) }
+  claim after.is_live(token)
+    == (token == given_token(before, after)
+      or before.is_live(token) and before.ending_of(token) is none)
 }
 
 // No instruction takes a word that's within 255 of a token for a token, or says where it leads.
@@ -45,26 +53,4 @@ pub proof fn near_misses_are_refused(machine: Machine, token: Word, word: Word, 
   claim if machine.is_explained_by(why) {
     why.kind == :not_a_token and why.actual == :never_a_token(word)
   }
-}
-
-// The word that the next instruction would use as a token.
-spec fn Machine.offered_token(self) -> Word? {
-  match @next_instruction() {
-    :unwind(token) | :drop_mark(token) => @value(token)
-    :swap_stack(token) | :end_stack(token) | :discard_stack(token) => @value(token)
-    else => none
-  }
-}
-
-// Whether the machine has ever given out this token.
-spec fn Machine.has_given(self, token: Word) -> Bool {
-  @has_given_to_mark(token) or @has_given_to_stack(token)
-}
-
-spec fn Machine.has_given_to_mark(self, token: Word) -> Bool {
-  @stack.has_mark(token) or @parking.has_mark(token) or @has_ended(token)
-}
-
-spec fn Machine.has_given_to_stack(self, token: Word) -> Bool {
-  @parking.stack_for(token) is not none or @parking.is_spent(token)
 }

@@ -100,7 +100,7 @@ spec fn Machine.gives_reason(self, violation: Violation) -> Bool {
   }
 
   // The limit is only blamed when nothing else is wrong.
-  if @is_allowed() {
+  if @may_step_ignoring_limit() {
     return violation.kind == :protected_full
       and violation.expected == :at_most(@protected_limit)
       and violation.actual is :too_many(what)
@@ -173,7 +173,7 @@ spec fn Machine.names(self, label: Label, name: Str) -> Bool {
 // It lists the running stack's marks, with the newest first.
 spec fn Machine.explains_mark(self, violation: Violation, token: Word) -> Bool {
   :marks(listed) = violation.expected else return false
-  kind: Kind = if @has_ended(token) {
+  kind: Kind = if @mark_has_ended(token) {
     :expired_mark
   } else if mark_was_given(token, @next_mark) {
     :foreign_mark
@@ -229,19 +229,9 @@ spec fn Machine.knows_target(self, token: Word, target: Site?) -> Bool {
   }
 }
 
-spec fn Machine.is_live(self, token: Word) -> Bool {
-  @stack.has_mark(token) or @parking.has_mark(token) or @parking.stack_for(token) is not none
-}
-
-spec fn Machine.leads_to(self, token: Word, address: Int) -> Bool {
-  @stack.has_handler(token, address)
-    or @parking.has_handler(token, address)
-    or @parking.stack_for(token)?.pc == address
-}
-
 // Whether this is why the next instruction can't run. `step` passes it to `outcome_of`.
 spec fn Machine.is_stopped_by(self, stop: Stop) -> Bool {
-  if @is_allowed() { return stop is :full(what) and @overfilled() == what }
+  if @may_step_ignoring_limit() { return stop is :full(what) and @overfilled() == what }
   stop == match @next_instruction() {
     :load(_, base, offset) | :store(_, base, offset) => Stop.bad_address(@value(base) +% offset)
     :push(_) | :call(_) => Stop.bad_address(@value(:sp) -% 1)
