@@ -82,75 +82,102 @@ fn Machine.refused_landing(self, target: Word, label: Label) -> Outcome {
   @refusal(:bad_landing, :landing(@program.label_name(label)), actual)
 }
 
-fn Machine.refused_mark(self, token: Word) -> Outcome {
-  kind: Kind = if not @is_mark_token(token) {
-    :not_a_token
-  } else if @parking.handler_of(token) is not none {
-    :foreign_mark
-  } else {
-    :expired_mark
+// What a word is to this machine. A live token has the address that it leads to.
+type TokenState =
+  | never_given
+  | own_mark(Address)  // It's on the running stack.
+  | foreign_mark(Address)
+  | ended_mark
+  | waiting_stack(Address)
+  | spent
+
+fn Machine.state_of(self, word: Word) -> TokenState {
+  claim (result is :never_given) == (not @has_given(word))
+  claim (result is :own_mark(_)) == @stack.has_mark(word)
+  claim (result is :foreign_mark(_)) == @parking.has_mark(word)
+  claim (result is :ended_mark) == @mark_has_ended(word)
+  claim (result is :spent) == @parking.is_spent(word)
+  claim match result.target() {
+    some(address) => @is_live(word) and @leads_to(word, address)
+    none => not @is_live(word)
+  }
+
+  if tokens.first_mark <= word < @next_mark and word % tokens.spacing == 0 {
+    if @stack.handler_of(word) is some(handler) { return :own_mark(handler) }
+    if @parking.handler_of(word) is some(handler) { return :foreign_mark(handler) }
+    return :ended_mark
+  }
+
+  if @parking.find(word) is some(suspended) { return :waiting_stack(suspended.pc) }
+  if @parking.look_up(word) == :spent { :spent } else { :never_given }
+}
+
+// Returns where a token leads, if it's live.
+fn TokenState.target(self) -> Address? {
+  match self {
+    :own_mark(address) | :foreign_mark(address) | :waiting_stack(address) => address
+    :never_given | :ended_mark | :spent => none
+  }
+}
+
+fn Machine.refused_mark(self, word: Word) -> Outcome {
+  state = @state_of(word)
+  kind: Kind = match state {
+    :foreign_mark(_) => :foreign_mark
+    :ended_mark => :expired_mark
+    else => :not_a_token
   }
 
   marks = @stack.marks.reversed().map(mark => {
     Waiting { token: mark.token, target: @program.site(mark.handler) }
   })
 
-  @refusal(kind, :marks(marks), @refused_word(token), @token_cause(token))
+  (actual, cause) = @describe_word(word, state)
+  @refusal(kind, :marks(marks), actual, cause)
 }
 
-fn Machine.refused_resume(self, token: Word) -> Outcome {
-  kind: Kind = if @parking.is_spent(token) { :spent_token } else { :not_a_token }
+fn Machine.refused_resume(self, word: Word) -> Outcome {
+  state = @state_of(word)
+  kind: Kind = if state == :spent { :spent_token } else { :not_a_token }
   stacks =
     @parking.waiting().map(((live, pc)) => Waiting { token: live, target: @program.site(pc) })
-  @refusal(kind, :suspended_stacks(stacks), @refused_word(token), @token_cause(token))
+  (actual, cause) = @describe_word(word, state)
+  @refusal(kind, :suspended_stacks(stacks), actual, cause)
 }
 
-fn Machine.refused_word(self, word: Word) -> Actual {
-  claim @describes_word(word, result)
+// Returns a refused word as a violation gives it, and its cause. A token may be live, but of the
+// wrong kind or on another stack.
+fn Machine.describe_word(self, word: Word, state: TokenState) -> (Actual, Cause?) {
+  proved require state == @state_of(word)
 
-  if @is_token(word) { :token(word, @target_of(word)) } else { :never_a_token(word) }
-}
-
-// Whether this word has been given out as a token of either kind. It may have died since.
-fn Machine.is_token(self, word: Word) -> Bool {
-  claim result == @has_given(word)
-
-  @is_mark_token(word) or @parking.is_spent(word) or @parking.pc_of(word) is not none
-}
-
-fn Machine.is_mark_token(self, word: Word) -> Bool {
-  tokens.first_mark <= word < @next_mark and word % tokens.spacing == 0
-}
-
-// Returns where a refused token led. It may be live, but of the wrong kind or on another stack. The
-// core forgets a token once it's dead, and then only the tracer or the history can say.
-fn Machine.target_of(self, token: Word) -> Site? {
-  proved require @has_given(token)
-
-  claim @knows_target(token, result)
-
-  live = @stack.handler_of(token) else @parking.handler_of(token) else @parking.pc_of(token)
-  if live is some(address) { return @program.site(address) }
-  if @tracer is some(tracer) and tracer.death_of(token) is some(death) {
-    return @program.site(death.birth.target)
+  claim @describes_word(word, result.0)
+  claim (result.1 is none) == (@tracer is none or not @has_given(word))
+  claim if @tracer is some(tracer) and result.1 is some(cause) {
+    @is_token_cause(tracer, word, cause)
   }
 
-  @history().last_where(event => event.token == token)?.to
+  if state == :never_given { return (:never_a_token(word), none) }
+  if state.target() is some(address) {
+    return (:token(word, @program.site(address)), @live_cause(word))
+  }
+
+  // The core forgets a token once it's dead, and then only the tracer or the history can say.
+  if @tracer is some(tracer) and tracer.death_of(word) is some(death) {
+    return (:token(word, @program.site(death.birth.target)), @dead_cause(death))
+  }
+
+  target = @history().last_where(event => event.token == word)?.to
+  (:token(word, target), if @tracer is none { none } else { :forgotten })
 }
 
-fn Machine.token_cause(self, token: Word) -> Cause? {
-  claim (result is none) == (@tracer is none or not @has_given(token))
-  claim if @tracer is some(tracer) and result is some(cause) {
-    @is_token_cause(tracer, token, cause)
-  }
+fn Machine.live_cause(self, token: Word) -> Cause? {
+  proved require @is_live(token)
 
   tracer = try @tracer
-  if not @is_token(token) { return none }
-  if tracer.live.get(token) is some(birth) {
-    return :token(BadToken { made: @culprit(birth.by), ended: none })
-  }
+  :token(BadToken { made: @culprit(tracer.live[token].by), ended: none })
+}
 
-  death = tracer.death_of(token) else return :forgotten
+fn Machine.dead_cause(self, death: Death) -> Cause {
   made = @culprit(death.birth.by)
   match death.fate {
     :ended(by, reason) => :token(BadToken { made, ended: Ending { by: @culprit(by), reason } })

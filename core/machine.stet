@@ -3,7 +3,7 @@
 import ./code { Address, Instruction, Label, Program, Register, Site, Word }
 import ./history { Action, Entry, History }
 import ./parking { Parking, Suspended }
-import ./stack { Frame, Stack }
+import ./stack { Frame, Mark, Stack }
 import ./token as tokens
 import ./tracer { Act, Death, Tracer, Tracing, max_calls }
 import ./violation { Actual, Call, Event, Expected, Kind, Protected, Violation, Waiting }

@@ -2,7 +2,7 @@
 // generation. Taking a stack out moves the generation on, which spends every copy of the token.
 
 import ./code { Address, Word }
-import ./stack { Mark, Stack }
+import ./stack { Stack }
 import ./token as tokens { Generation, SlotIndex }
 
 // A slot that reaches this generation is never filled again, since starting over at 0 would revive
@@ -13,6 +13,9 @@ const retired: Generation = tokens.generations - 1
 pub data Suspended { stack: Stack, pc: Address, sp: Word }
 
 type Slot { generation: Generation, suspended: Suspended? }
+
+// What a word is, as a token for one of these stacks.
+pub type Standing = waiting(SlotIndex) | spent | never_given
 
 pub type Parking {
   slots: List<Slot> = [],
@@ -76,6 +79,25 @@ fn Parking.add_slot(edit self) -> SlotIndex {
   index
 }
 
+// All of the running code looks a token up through this.
+pub inline fn Parking.look_up(self, token: Word) -> Standing {
+  claim (result is :spent) == @is_spent(token)
+  claim (result is :waiting(_)) == (@stack_for(token) is not none)
+
+  (index, generation) = tokens.slot_and_generation(token) else return :never_given
+  slot = @slots.get(index) else return :never_given
+  if generation == slot.generation and slot.suspended is not none { return :waiting(index) }
+  if generation < slot.generation { :spent } else { :never_given }
+}
+
+// Returns the stack that's waiting for a token, and leaves it here.
+pub inline fn Parking.find(self, token: Word) -> read Suspended? {
+  claim identical(result, @stack_for(token))
+
+  :waiting(index) = @look_up(token) else return none
+  @slots[index].suspended
+}
+
 // Spends a token and returns its stack, or returns none if no stack is waiting for that token.
 pub inline fn Parking.redeem(edit self, token: Word) -> Suspended? {
   claim identical(result, (old self).stack_for(token))
@@ -89,10 +111,9 @@ pub inline fn Parking.redeem(edit self, token: Word) -> Suspended? {
     other == token or @is_spent(other) == (old self).is_spent(other)
   }
 
-  (index, generation) = try tokens.slot_and_generation(token)
-  edit slot = try @slots.get(index)
-  if slot.generation != generation { return none }
-  suspended = try slot.suspended.take()
+  :waiting(index) = @look_up(token) else return none
+  edit slot = @slots[index]
+  suspended = slot.suspended.take()
   slot.generation += 1
   if slot.generation < retired { @vacant.push(index) }
   @size -= 1
@@ -115,13 +136,6 @@ pub fn Parking.clear(edit self) {
   @vacant.clear()
   @reached = 0
   @size = 0
-}
-
-pub fn Parking.is_spent(self, token: Word) -> Bool {
-  claim if result { @stack_for(token) is none }
-
-  (index, generation) = tokens.slot_and_generation(token) else return false
-  @slots.get(index) is some(slot) and generation < slot.generation
 }
 
 // Returns each token that can be redeemed, and the address where its stack carries on.
@@ -150,13 +164,6 @@ pub fn Parking.waiting(self) -> List<(Word, Address)> {
   waiting
 }
 
-// Returns the address where a token's stack carries on, if the token can be redeemed.
-pub fn Parking.pc_of(self, token: Word) -> Address? {
-  claim result == @stack_for(token)?.pc
-
-  @waiting().first_where(((live, _)) => live == token)?.1
-}
-
 // Returns the address of a mark's handler, if that mark is on one of these stacks.
 pub fn Parking.handler_of(self, mark_token: Word) -> Address? {
   claim (result is not none) == @has_mark(mark_token)
@@ -171,24 +178,19 @@ pub fn Parking.handler_of(self, mark_token: Word) -> Address? {
   none
 }
 
-// Returns the marks of the stack that a token would resume, if there is one.
-pub fn Parking.marks_of(self, token: Word) -> List<Mark> {
-  claim if @stack_for(token) is some(suspended) { identical(result, suspended.stack.marks) }
-
-  (index, generation) = tokens.slot_and_generation(token) else return []
-  slot = @slots.get(index) else return []
-  if slot.generation == generation and slot.suspended is some(suspended) {
-    suspended.stack.marks
-  } else {
-    []
-  }
-}
-
 // The stack that a token would resume.
 pub spec fn Parking.stack_for(self, token: Word) -> Suspended? {
   (index, generation) = try tokens.slot_and_generation(token)
   slot = try @slots.get(index)
   if slot.generation == generation { slot.suspended } else { none }
+}
+
+// Whether this token was given out, and its slot has since moved on to a later generation.
+pub spec fn Parking.is_spent(self, token: Word) -> Bool {
+  claim if result { @stack_for(token) is none }
+
+  (index, generation) = tokens.slot_and_generation(token) else return false
+  @slots.get(index) is some(slot) and generation < slot.generation
 }
 
 pub spec fn Parking.stack_count(self) -> Int {

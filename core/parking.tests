@@ -18,7 +18,7 @@ test "a slot is retired before its generation can wrap around" {
   expect parking.redeem(last) is not none
   next = parking.park(any_stack())
   expect tokens.slot_and_generation(next) == (1, 0)
-  expect parking.is_spent(last) and parking.is_spent(tokens.for_resuming(0, 0))
+  expect parking.look_up(last) == :spent and parking.look_up(tokens.for_resuming(0, 0)) == :spent
   expect parking.redeem(last) is none and parking.redeem(last + 1) is none
   expect parking.redeem(tokens.for_resuming(0, retired)) is none
 }
@@ -49,7 +49,7 @@ test "clearing spends just the live tokens, and starts again from the first slot
   after = List.filled_by(4, _ => parking.park(any_stack()))
   expect after.filter_map(tokens.slot_and_generation) == [(0, 1), (1, 1), (2, 1), (3, 0)]
   for token in before {
-    expect parking.is_spent(token) and parking.redeem(token) is none
+    expect parking.look_up(token) == :spent and parking.redeem(token) is none
   }
 }
 
@@ -59,6 +59,6 @@ test "clearing can retire a slot, which is then passed over" {
   for generation in 0..3 {
     parking.clear()
     expect tokens.slot_and_generation(parking.park(any_stack())) == (1, generation)
-    expect parking.is_spent(last) and parking.redeem(last) is none
+    expect parking.look_up(last) == :spent and parking.redeem(last) is none
   }
 }

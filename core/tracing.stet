@@ -139,7 +139,7 @@ inline fn Machine.trace_end_stack(edit self, edit tracer: Tracer, token: Word) f
 
 inline fn Machine.trace_discard_stack(edit self, edit tracer: Tracer, token: Word) fails Stop {
   by = @next_act(:discard_stack)
-  marks = @parking.marks_of(token)
+  marks: List<Mark> = @parking.find(token)?.stack.marks else []
   @advance()
   tracer.note_deaths(marks, :ended(by, :stack_ended))
   tracer.note_death(token, :ended(by, :discarded))
