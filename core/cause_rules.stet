@@ -28,7 +28,7 @@ fn stepped(machine: Machine) -> Machine {
 }
 
 spec fn keeps_notes(before: Machine, after: Machine, was: Tracer, now: Tracer) -> Bool {
-  now.max_dead_tokens == was.max_dead_tokens
+  now.dead.capacity == was.dead.capacity
     and notes_writes(before, after, was, now)
     and notes_frames(before, after, was, now)
     and notes_births(before, after, was, now)
@@ -92,7 +92,7 @@ spec fn notes_births(before: Machine, after: Machine, was: Tracer, now: Tracer) 
 // A death is only noted by the instruction that ends that token, and is never changed afterward.
 spec fn notes_deaths(before: Machine, was: Tracer, now: Tracer) -> Bool {
   every death: Death {
-    if now.remembers(death) and not was.remembers(death) {
+    if now.dead.has(death) and not was.dead.has(death) {
       death.fate is :ended(by, reason)
         and before.is_about_to(by)
         and before.ending_of(death.token) == reason
@@ -106,10 +106,10 @@ spec fn notes_deaths(before: Machine, was: Tracer, now: Tracer) -> Bool {
 spec fn notes_restart(before: Tracer?, after: Tracer?) -> Bool {
   was = before else return after is none
   now = after else return false
-  now.max_dead_tokens == was.max_dead_tokens
+  now.dead.capacity == was.dead.capacity
     and identical(now.writes, was.writes)
     and every death: Death {
-      if now.remembers(death) and not was.remembers(death) {
+      if now.dead.has(death) and not was.dead.has(death) {
         death.fate is :restarted and identical(was.live.get(death.token), some(death.birth))
       }
     }
@@ -194,7 +194,7 @@ spec fn Machine.is_token_cause(self, tracer: Tracer, token: Word, cause: Cause) 
     }
     :token(BadToken { made, ended: some(ending) }) => {
       not @is_live(token)
-        and tracer.death_of(token) is some(death)
+        and tracer.dead.find(token) is some(death)
         and @shows(made, death.birth.by)
         and death.fate is :ended(by, reason)
         and @shows(ending.by, by)
@@ -202,11 +202,11 @@ spec fn Machine.is_token_cause(self, tracer: Tracer, token: Word, cause: Cause) 
     }
     :restarted(made) => {
       not @is_live(token)
-        and tracer.death_of(token) is some(death)
+        and tracer.dead.find(token) is some(death)
         and @shows(made, death.birth.by)
         and death.fate is :restarted
     }
-    :forgotten => not @is_live(token) and tracer.death_of(token) is none
+    :forgotten => not @is_live(token) and tracer.dead.find(token) is none
     else => false
   }
 }

@@ -1,7 +1,15 @@
 // The tokens that died latest. Finding one takes the same time however many there are.
 
-import ./code { Word }
-import ./tracer { Death }
+import ./act { Act }
+import ./code { Address, Word }
+import ./violation { Reason }
+
+// Where a token leads, and what made it.
+pub data Birth { target: Address, by: Act }
+
+pub data Death { token: Word, birth: Birth, fate: Fate }
+
+pub type Fate = ended(Act, Reason) | restarted
 
 // A ring that grows until it reaches its capacity. The entries from `next` on are the older ones.
 pub type Deaths {

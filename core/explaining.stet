@@ -162,7 +162,7 @@ fn Machine.describe_word(self, word: Word, state: TokenState) -> (Actual, Cause?
   }
 
   // The core forgets a token once it's dead, and then only the tracer or the history can say.
-  if @tracer is some(tracer) and tracer.death_of(word) is some(death) {
+  if @tracer is some(tracer) and tracer.dead.find(word) is some(death) {
     return (:token(word, @program.site(death.birth.target)), @dead_cause(death))
   }
 

@@ -1,11 +1,13 @@
 // The core itself, which runs a program.
 
+import ./act { Act, max_calls }
 import ./code { Address, Instruction, Label, Program, Register, Site, Word }
+import ./deaths { Death }
 import ./history { Action, Entry, History }
 import ./parking { Parking, Suspended }
 import ./stack { Frame, Mark, Stack }
 import ./token as tokens
-import ./tracer { Act, Death, Tracer, Tracing, max_calls }
+import ./tracer { Tracer, Tracing }
 import ./violation { Actual, Call, Event, Expected, Kind, Protected, Violation, Waiting }
 import ./violation { BadReturn, BadToken, Cause, Culprit, CulpritKind, Ending, Reason, Writer }
 
@@ -106,7 +108,7 @@ pub fn Machine.new(
     result.parking.stack_for(token) is none and not result.parking.is_spent(token)
   }
 
-  claim result.tracer?.max_dead_tokens == tracing?.max_dead_tokens
+  claim result.tracer?.dead.capacity == tracing?.max_dead_tokens
   claim if result.tracer is some(tracer) { tracer.writes.size == 0 and tracer.dead.size() == 0 }
 
   claim result.memory.size == memory_words and result.memory.all(word => word == 0)

@@ -1,10 +1,10 @@
 // What a machine that's tracing remembers, so that a violation can give its cause. It's all kept
 // here, and none in a frame or a stack, so that a machine that isn't tracing doesn't pay for it.
 
+import ./act { Act }
 import ./code { Address, Word }
-import ./deaths { Deaths }
-import ./stack { Frame, Mark, are_in_order, has_token }
-import ./violation { CulpritKind, Reason }
+import ./deaths { Birth, Death, Deaths, Fate }
+import ./stack { Mark, are_in_order, has_token }
 
 // Turns tracing on, when it's passed to `Machine.new`.
 pub data Tracing {
@@ -12,32 +12,10 @@ pub data Tracing {
   max_dead_tokens: Size = 65_536,
 }
 
-// Keeping only this many calls is what stops a deep one from costing more.
-pub const max_calls = 8
-
-// A Culprit (see cause.stet) as plain numbers. The innermost of its frames is first, and any past
-// `depth` are blank. With a list of just the real ones, a deep call took up to twice as long.
-pub data Act {
-  kind: CulpritKind,
-  pc: Address,
-  step: Int,
-  stack: Int,
-  frames: [Frame; max_calls],
-  depth: Size,
-}
-
 // The value is kept to tell whether the host has changed the word since.
 pub data Write { value: Word, by: Act }
 
-// Where a token leads, and what made it.
-pub data Birth { target: Address, by: Act }
-
-pub data Death { token: Word, birth: Birth, fate: Fate }
-
-pub type Fate = ended(Act, Reason) | restarted
-
 pub type Tracer {
-  pub readonly max_dead_tokens: Size,
   // The last write to each address that has had one.
   pub readonly writes: Map<Word, Write> = Map(),
   // Where each frame of the running stack saved its return address, with the innermost last.
@@ -47,10 +25,9 @@ pub type Tracer {
   pub readonly live: Map<Word, Birth> = Map(),
   pub readonly dead: Deaths,
 }
-  claim @dead.capacity == @max_dead_tokens
 
 pub fn Tracer.new(tracing: Tracing) -> Tracer {
-  Tracer { max_dead_tokens: tracing.max_dead_tokens, dead: Deaths.new(tracing.max_dead_tokens) }
+  Tracer { dead: Deaths.new(tracing.max_dead_tokens) }
 }
 
 pub fn Tracer.note_write(edit self, address: Word, value: Word, by: Act) {
@@ -90,7 +67,7 @@ pub fn Tracer.note_death(edit self, token: Word, fate: Fate) {
   }
 
   claim every death: Death {
-    if @remembers(death) and not (old self).remembers(death) {
+    if @dead.has(death) and not (old self).dead.has(death) {
       death.token == token and (old self).would_note(death, fate)
     }
   }
@@ -115,11 +92,11 @@ pub fn Tracer.note_deaths(edit self, marks: [Mark], fate: Fate) {
 
 // Every frame and token ends. The writers are kept, since the words that they wrote are.
 pub fn Tracer.note_restart(edit self) {
-  claim @max_dead_tokens == old @max_dead_tokens and identical(@writes, old @writes)
+  claim @dead.capacity == old @dead.capacity and identical(@writes, old @writes)
   claim @saved_at.size == 0 and @suspended.size == 0
   claim every token: Word { not @live.has(token) }
   claim every death: Death {
-    if @remembers(death) and not (old self).remembers(death) {
+    if @dead.has(death) and not (old self).dead.has(death) {
       (old self).would_note(death, :restarted)
     }
   }
@@ -142,10 +119,6 @@ pub fn Tracer.note_restart(edit self) {
   @saved_at = []
 }
 
-pub fn Tracer.death_of(self, token: Word) -> Death? { @dead.find(token) }
-
-pub spec fn Tracer.remembers(self, death: Death) -> Bool { @dead.has(death) }
-
 // Where the frames of a token's stack saved their return addresses.
 pub spec fn Tracer.saved_by(self, token: Word) -> [Word] {
   if @suspended.get(token) is some(saved_at) { saved_at } else { [] }
@@ -157,8 +130,8 @@ pub spec fn Tracer.would_note(self, death: Death, fate: Fate) -> Bool {
 
 pub spec fn Tracer.has_only_tokens_changed(self, earlier: Tracer) -> Bool {
   identical(
-    (@max_dead_tokens, @writes, @saved_at, @suspended),
-    (earlier.max_dead_tokens, earlier.writes, earlier.saved_at, earlier.suspended),
+    (@dead.capacity, @writes, @saved_at, @suspended),
+    (earlier.dead.capacity, earlier.writes, earlier.saved_at, earlier.suspended),
   )
 }
 
@@ -171,7 +144,7 @@ pub spec fn Tracer.has_buried(self, earlier: Tracer, marks: [Mark], fate: Fate) 
     )
   }
     and every death: Death {
-      if @remembers(death) and not earlier.remembers(death) {
+      if @dead.has(death) and not earlier.dead.has(death) {
         has_token(marks, death.token) and earlier.would_note(death, fate)
       }
     }

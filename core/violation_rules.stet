@@ -217,7 +217,7 @@ spec fn Machine.knows_target(self, token: Word, target: Site?) -> Bool {
     return target is some(site) and @leads_to(token, site.address)
   }
 
-  if @tracer is some(tracer) and tracer.death_of(token) is some(death) {
+  if @tracer is some(tracer) and tracer.dead.find(token) is some(death) {
     return target is some(site) and site.address == death.birth.target
   }
 
