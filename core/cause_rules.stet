@@ -28,7 +28,7 @@ fn stepped(machine: Machine) -> Machine {
 }
 
 spec fn keeps_notes(before: Machine, after: Machine, was: Tracer, now: Tracer) -> Bool {
-  now.dead.capacity == was.dead.capacity
+  now.dead.capacity() == was.dead.capacity()
     and notes_writes(before, after, was, now)
     and notes_frames(before, after, was, now)
     and notes_births(before, after, was, now)
@@ -106,7 +106,7 @@ spec fn notes_deaths(before: Machine, was: Tracer, now: Tracer) -> Bool {
 spec fn notes_restart(before: Tracer?, after: Tracer?) -> Bool {
   was = before else return after is none
   now = after else return false
-  now.dead.capacity == was.dead.capacity
+  now.dead.capacity() == was.dead.capacity()
     and identical(now.writes, was.writes)
     and every death: Death {
       if now.dead.has(death) and not was.dead.has(death) {

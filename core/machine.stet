@@ -108,7 +108,7 @@ pub fn Machine.new(
     result.parking.stack_for(token) is none and not result.parking.is_spent(token)
   }
 
-  claim result.tracer?.dead.capacity == tracing?.max_dead_tokens
+  claim result.tracer?.dead.capacity() == tracing?.max_dead_tokens
   claim if result.tracer is some(tracer) { tracer.writes.size == 0 and tracer.dead.size() == 0 }
 
   claim result.memory.size == memory_words and result.memory.all(word => word == 0)

@@ -92,7 +92,7 @@ pub fn Tracer.note_deaths(edit self, marks: [Mark], fate: Fate) {
 
 // Every frame and token ends. The writers are kept, since the words that they wrote are.
 pub fn Tracer.note_restart(edit self) {
-  claim @dead.capacity == old @dead.capacity and identical(@writes, old @writes)
+  claim @dead.capacity() == old @dead.capacity() and identical(@writes, old @writes)
   claim @saved_at.size == 0 and @suspended.size == 0
   claim every token: Word { not @live.has(token) }
   claim every death: Death {
@@ -130,8 +130,8 @@ pub spec fn Tracer.would_note(self, death: Death, fate: Fate) -> Bool {
 
 pub spec fn Tracer.has_only_tokens_changed(self, earlier: Tracer) -> Bool {
   identical(
-    (@dead.capacity, @writes, @saved_at, @suspended),
-    (earlier.dead.capacity, earlier.writes, earlier.saved_at, earlier.suspended),
+    (@dead.capacity(), @writes, @saved_at, @suspended),
+    (earlier.dead.capacity(), earlier.writes, earlier.saved_at, earlier.suspended),
   )
 }
 

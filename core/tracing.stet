@@ -52,7 +52,7 @@ fn Machine.step_traced(edit self, edit tracer: Tracer) fails Stop {
   claim revives_nothing(old self, self) and identical(self, stepped(old self))
 
   // These make up `keeps_notes`, and are claimed one by one to keep each proof short.
-  claim tracer.dead.capacity == old tracer.dead.capacity
+  claim tracer.dead.capacity() == old tracer.dead.capacity()
   claim if succeeds { notes_writes(old self, self, old tracer, tracer) }
   claim if succeeds { notes_frames(old self, self, old tracer, tracer) }
   claim if succeeds { notes_births(old self, self, old tracer, tracer) }
