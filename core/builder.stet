@@ -285,7 +285,8 @@ pub fn Builder.jump_computed(edit self, target: Register, label: Str) {
 }
 
 // Begins a `try`: marks the current frame, and puts a token for unwinding to it in a register. The
-// mark ends when it's used or dropped, when an earlier mark is, or when its frame ends.
+// mark ends when it or an earlier mark of its stack is used or dropped, when its frame or its stack
+// ends, or at a restart.
 pub fn Builder.mark(edit self, into: Register, handler: Str) {
   claim @adds_referring(old self, :mark(into, 0), handler)
 

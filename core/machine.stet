@@ -270,12 +270,17 @@ inline fn Machine.step(edit self, pc: Address) -> Address fails Stop {
 // A machine would have to do nothing but make marks for months to get here.
 fn counter_is_full() -> never { panic("a count of steps, marks or stacks has overflowed") }
 
+inline fn Machine.check_address(self, address: Word) fails Stop {
+  if not 0 <= address < @memory.size { fail :bad_address(address) }
+}
+
 inline fn Machine.load(self, address: Word) -> Word fails Stop {
-  @memory.get(address) else fail :bad_address(address)
+  @check_address(address)
+  @memory[address]
 }
 
 inline fn Machine.store(edit self, address: Word, value: Word) fails Stop {
-  if not 0 <= address < @memory.size { fail :bad_address(address) }
+  @check_address(address)
   @memory[address] = value
 }
 
@@ -317,7 +322,8 @@ inline fn Machine.call(edit self, callee: Address) -> Address fails Stop {
   proved require @tracer is none
 
   if @stack.frames.size >= @protected_limit {
-    _ = @load(@register(:sp) -% 1)  // A bad address is reported first.
+    // The limit is only blamed when nothing else is wrong.
+    @check_address(@register(:sp) -% 1)
     fail :full(:frames)
   }
 
@@ -389,7 +395,7 @@ inline fn Machine.swap_stack(edit self, register: Register) -> Address fails Sto
   proved require @tracer is none
 
   Suspended { stack, pc, sp } = take @redeem(:swap_stack, @register(register))
-  if @stack.is_worth_trimming() { @stack.trim() }
+  @stack.trim_if_worthwhile()
   left = Suspended { stack: replace(edit @stack, stack), pc: @pc + 1, sp: @register(:sp) }
   @set_register(:sp, sp)
   @set_register(register, @parking.park(left))

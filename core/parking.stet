@@ -120,8 +120,8 @@ pub inline fn Parking.redeem(edit self, token: Word) -> Suspended? {
   suspended
 }
 
-// Ends every stack, and spends its token. The slots are then filled in the same order as new ones,
-// so that how two tokens compare doesn't depend on what came before.
+// Ends every stack, and spends its token. The slots are then filled from the first again, so that
+// the next `clear` or search only goes through those that have been needed since.
 pub fn Parking.clear(edit self) {
   claim every token: Word { @stack_for(token) is none }
   claim every token: Word {

@@ -22,8 +22,9 @@ pub type Stack {
   pub readonly number: Int,
   pub readonly frames: List<Frame> = [],
   pub readonly marks: List<Mark> = [],
-  // The most frames and marks that it has held at once since it was last trimmed.
-  peak: Int = 0,
+  // The most frames and marks that it has held at once since it was last trimmed. So it falls
+  // just when the stack is trimmed.
+  pub readonly peak: Int = 0,
 }
   // For as long as a mark exists, so does every frame that was live when it was made.
   claim every mark in @marks {
@@ -95,18 +96,20 @@ pub inline fn Stack.unwind(edit self, token: Word) -> Mark? {
   mark
 }
 
+// Trimming copies the lists, so it waits until more has ended than is left to copy. A little room
+// is always kept, so that a few calls between yields don't allocate.
+pub inline fn Stack.trim_if_worthwhile(edit self) {
+  if @peak > 2 * @held() + 16 { @trim() }
+}
+
 // Gives back the memory of the frames and marks that have ended.
-pub fn Stack.trim(edit self) {
+fn Stack.trim(edit self) {
   claim @holds_same_as(old self)
 
   @frames.shrink_to_fit()
   @marks.shrink_to_fit()
   @peak = @held()
 }
-
-// Trimming copies the lists, so it waits until more has ended than is left to copy. A little room
-// is always kept, so that a few calls between yields don't allocate.
-pub inline fn Stack.is_worth_trimming(self) -> Bool { @peak > 2 * @held() + 16 }
 
 inline fn Stack.held(self) -> Int { @frames.size + @marks.size }
 

@@ -72,8 +72,7 @@ pub fn Tracer.note_death(edit self, token: Word, fate: Fate) {
     }
   }
 
-  birth = @live[token]
-  @live.swap_remove(token)
+  birth = @live.swap_remove(token) else panic("only a live token can die")
   @dead.add(Death { token, birth, fate })
 }
 

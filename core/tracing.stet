@@ -61,7 +61,7 @@ fn Machine.step_traced(edit self, edit tracer: Tracer) fails Stop {
   match @program.instructions.get(@pc) else :halt {
     :store(_, base, offset) => @trace_write(edit tracer, :store, @register(base) +% offset)
     :push(_) => @trace_write(edit tracer, :push, @register(:sp) -% 1)
-    :call(_) | :call_computed(_, _) => @trace_write(edit tracer, :call, @register(:sp) -% 1)
+    :call(_) | :call_computed(_, _) => @trace_call(edit tracer)
     :ret => @trace_ret(edit tracer)
     :mark(into, handler) => @trace_birth(edit tracer, :mark, into, handler)
     :drop_mark(token) => @trace_mark_use(edit tracer, :drop_mark, @register(token), :dropped)
@@ -79,7 +79,12 @@ inline fn Machine.trace_write(edit self, edit tracer: Tracer, kind: CulpritKind,
   by = @next_act(kind)
   @advance()
   tracer.note_write(address, @memory[address], by)
-  if kind == :call { tracer.enter_frame(address) }
+}
+
+inline fn Machine.trace_call(edit self, edit tracer: Tracer) fails Stop {
+  saved_at = @register(:sp) -% 1
+  @trace_write(edit tracer, :call, saved_at)
+  tracer.enter_frame(saved_at)
 }
 
 inline fn Machine.trace_ret(edit self, edit tracer: Tracer) fails Stop {
@@ -120,12 +125,15 @@ inline fn Machine.trace_mark_use(
 inline fn Machine.trace_swap_stack(edit self, edit tracer: Tracer, register: Register) fails Stop {
   by = @next_act(:swap_stack)
   spent = @register(register)
-  is_trimmed = @stack.is_worth_trimming()
+  peak = @stack.peak
   @advance()
-  if is_trimmed { tracer.trim_frames() }
+  given = @register(register)
+
+  // If the swap trimmed the stack that it left, the notes for that stack are trimmed too.
+  if @parking.find(given) is some(left) and left.stack.peak < peak { tracer.trim_frames() }
   tracer.note_death(spent, :ended(by, :resumed))
-  tracer.note_birth(@register(register), by.pc + 1, by)
-  tracer.swap_frames(spent, @register(register))
+  tracer.note_birth(given, by.pc + 1, by)
+  tracer.swap_frames(spent, given)
 }
 
 inline fn Machine.trace_end_stack(edit self, edit tracer: Tracer, token: Word) fails Stop {
