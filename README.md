@@ -1,14 +1,24 @@
 # shadowcore
 
-An invented processor core that guards calls and returns, as a Stet package. Runtime authors can
-use it to check that their exceptions, coroutines and computed calls would work on such a processor.
+shadowcore is a Stet package that simulates an invented processor core, which guards calls and
+returns. If you write a language runtime, you can use it to check that your exceptions, coroutines
+and computed calls would work on such a processor.
 
 The core keeps a second copy of each return address on a protected stack that has no address.
 Computed calls have to land on a matching label. Unwinding and swapping stacks take single-use
 tokens. When a program breaks a rule, the core stops before that instruction and explains why.
 
-## Using it
-Add this folder to your project with `stet add PATH/TO/THIS/FOLDER local/shadowcore`.
+## A first program
+You write a program with a `Builder`, run it on a `Machine`, and read the `Violation` if the core
+refuses it. To try that, make a project and add this folder to it:
+
+```sh
+stet new trial tool empty
+cd trial
+stet add PATH/TO/THIS/FOLDER local/shadowcore
+```
+
+Put this in src/main.stet. It builds a function that overwrites its own return address.
 
 ```stet
 import local/shadowcore { Builder, Machine }
@@ -36,6 +46,8 @@ fn main() {
 }
 ```
 
+`stet run src/main.stet` then prints where the program was stopped, and how it got there:
+
 ```text
 return_mismatch at parse+2 (4), step 3, stack 0: the two copies of the return address differ
   expected: main+1 (1)
@@ -47,13 +59,37 @@ return_mismatch at parse+2 (4), step 3, stack 0: the two copies of the return ad
 ```
 
 A `Violation` has all of that as fields too: `kind`, `at`, `step`, `stack`, `expected`, `actual`,
-`calls` and `history`. It gives both the calls in progress and the latest events. With tracing on
-(see below), it can also have a `cause`.
+`calls` and `history`.
 
-demo/main.stet has a generator that throws, and four mistakes that the core catches. Build and run
-it with `stet build demo/main.stet -o tmp/demo && tmp/demo`.
+That shows where the damage was noticed. To see which instruction did it, turn tracing on: add
+`Tracing` to the import, and make the machine with
+`Machine.new(code.finish(), tracing: Tracing {})`. The violation then has a `cause` as well:
 
-## The core
+```text
+  cause:    overwritten: sp is 65535, and the return address was saved at 65535
+    the word at sp was written by the store at parse+1 (3), step 2, stack 0, inside 1 call:
+      parse (2), called from main (0)
+```
+
+demo/main.stet has a generator that throws, and four mistakes that the core catches. To see them,
+run `stet run demo/main.stet` in this folder.
+
+## What you can rely on
+The compiler proves these for every program, with tracing on or off:
+- No store can change a protected stack.
+- A return goes ahead only if both copies of its address agree, and a computed call or jump only
+  arrives at a landing with its label.
+- A token works at most once on a machine, and unwinding never brings back a frame that has ended.
+- An instruction is only refused if it breaks a rule, goes outside memory or the code, or would pass
+  the machine's limit. It then changes nothing.
+- A violation's fields have the right addresses, tokens, calls and history.
+- From the same state, an instruction does the same with tracing on as with it off.
+
+A violation's text, the names of its sites and the choice of which dead tokens tracing remembers are
+only tested. So is the use of time and memory. "What's proved, in full" and "What's only tested"
+have the whole lists.
+
+## The instructions
 There are 16 registers of 64 bits, `:r0` to `:r14` and `:sp`. Memory is addressed in words, and the
 ordinary stack grows down from its end. Code is kept apart from memory, and starts at its first
 instruction. Each of these is a method of `Builder`, and core/builder.stet has the details.
@@ -78,6 +114,7 @@ instruction. Each of these is a method of `Builder`, and core/builder.stet has t
 
 `place(name)` names the next instruction, and `finish()` fails if a name is missing or repeated.
 
+These choices may matter to your runtime:
 - A program can't read the protected stack.
 - A return compares the two addresses and doesn't check sp, since some runtimes move their stacks.
 - A jump ends no frame and no mark, even when it serves as a tail call. So drop a mark before you
@@ -87,6 +124,7 @@ instruction. Each of these is a method of `Builder`, and core/builder.stet has t
 - A swap or an `end_stack` accepts a token that's kept in sp, and leaves the new token or 0 there.
   The resumed stack's own sp is then lost.
 
+## Running a machine
 These are a machine's defaults:
 
 ```stet
@@ -97,39 +135,37 @@ Machine.new(program, memory_words: 65_536, history_size: 32, tracing: none, prot
 runs you can change `memory`, use `register` and `set_register`, and read `pc`, `steps`, `calls()`
 and `history()`.
 
-With tracing off, the core forgets a token once it's dead, so a violation says where that token led
-only if it's still in the history. If it isn't, run again with tracing, or a larger `history_size`,
-which won't help if a restart has emptied the history since. The first line of the text lists every
-way that such a token can end, and tracing says which it was. For a word that was never a token
-of either kind, `actual` is `never_a_token`.
+## Tracing
+With tracing on, a `return_mismatch` and a refused token have a `cause`, whatever the history's
+size. No other violation has one, and nor does a word that was never a token.
 
-### The limit
-`protected_limit` stops a leak in a runtime, and explains it. It's the most frames that one stack
-may hold, the most marks that one stack may hold, and the most suspended stacks. Each is counted
-apart, and it may be 0.
+A cause names each instruction as a `Culprit`: its `kind` (a computed call counts as a call), site,
+step and stack, the innermost 8 `calls` in progress just before it ran, and their full `depth`. If
+it ran before the latest restart, `before_restart` is true, and the text says so. core/cause.stet
+has all the fields.
 
-A call, a computed call, a `mark` or a `new_stack` that would pass it is refused as
-`protected_full`, unless it breaks another rule too, which is then reported. `expected` is
-`at_most(limit)`, and `actual` is `too_many` of `frames`, `marks` or `suspended_stacks`. There's no
-cause. Nothing else is refused for the limit, not even a swap.
+| Cause | What it says |
+|-|-|
+| `overwritten` | sp is where this frame's call saved its return address. It gives both, and the `writer` of the word at sp. |
+| `sp_moved` | The same, but sp is somewhere else. |
+| `token` | The `mark`, `new_stack` or `swap_stack` that `made` the token. If it's dead, also what `ended` it, and the reason. |
+| `restarted` | A restart ended the token. It gives the instruction that made it. |
+| `forgotten` | The token died too long ago. Run again with a larger `max_dead_tokens`. |
 
-**It isn't a limit on the host's memory.** It doesn't bound:
-- The total over all stacks. Each suspended stack may hold as many frames and marks as the limit
-  allows, so only `max_steps` bounds a program that leaks deep stacks.
-- `memory`, `output` or the history, or a violation's own lists of calls and tokens.
-- Tracing's records of written words and dead tokens (see "Speed and memory").
-- The slots that have given out all of their tokens, about 100 bytes for every 16 million swaps.
+The writer is the last store, push or call that wrote the word, on any stack, even if it left the
+value the same. If the word no longer holds what that wrote, the writer is the `host`. A word that
+no instruction wrote is `never_written` if it holds 0, and otherwise the host's. If sp is outside
+memory, there's no writer. **A change by the host that leaves a word as it was can't be seen.**
 
-### Tokens
-Any two tokens that a machine gives out differ by at least 256. So one that's off by 1 to 255, or
-has a flag left in its low 8 bits, is refused as `not_a_token`, and said to be never a token. A
-bigger slip may still hit another token.
+A mark ends for one of the reasons `used`, `dropped`, `earlier_mark` (one was used or dropped, even
+if that also ended this mark's frame), `frame_returned` and `stack_ended`. A stack's token is
+`resumed` or `discarded`.
 
-Tokens are ordinary words, and aren't secret. The same run always gives the same ones, and two
-machines may give out the same ones. A copy of a machine is a snapshot, with its own to spend.
-
-In its life, a machine can give out 2^53 tokens for marks, and 2^54 - 2^30 for stacks (2^24 - 1 from
-each of 2^30 slots, which each hold one suspended stack at a time). It panics if it needs more.
+Tracing remembers every live token, and the dead ones of both kinds that died latest:
+`Tracing { max_dead_tokens: 65_536 }` shows the default, and it may be 0. Of those that die in one
+step, marks die first, oldest first, and then the stack's token. A remembered token's target is
+given even if the history has lost it, and a forgotten one's is given if the history still has it.
+Tracing keeps its records across runs and restarts, and a copy of a machine has its own.
 
 ## Restarting
 `machine.restart()` begins the program again and keeps its memory, whether it has halted, been
@@ -155,49 +191,48 @@ So the program takes the path that it would on a new machine with that memory, u
 token or depends on a token's bits. The order of tokens isn't promised, either: which of two is
 smaller can change from one run to the next.
 
-## Tracing
-A violation shows where damage was noticed. To see which instruction did it, import `Tracing` and
-make the machine with `Machine.new(program, tracing: Tracing {})`. The example above then adds:
+## The limit
+`protected_limit` stops a leak in a runtime, and explains it. It's the most frames that one stack
+may hold, the most marks that one stack may hold, and the most suspended stacks. Each is counted
+apart, and it may be 0.
 
-```text
-  cause:    overwritten: sp is 65535, and the return address was saved at 65535
-    the word at sp was written by the store at parse+1 (3), step 2, stack 0, inside 1 call:
-      parse (2), called from main (0)
-```
+A call, a computed call, a `mark` or a `new_stack` that would pass it is refused as
+`protected_full`, unless it breaks another rule too, which is then reported. `expected` is
+`at_most(limit)`, and `actual` is `too_many` of `frames`, `marks` or `suspended_stacks`. There's no
+cause. Nothing else is refused for the limit, not even a swap.
 
-A `return_mismatch` and a refused token have a `cause`, whatever the history's size. No other
-violation has one, and nor does a word that was never a token. A cause names each instruction as a
-`Culprit`: its `kind` (a computed call counts as a call), site, step and stack, the innermost 8
-`calls` in progress just before it ran, and their full `depth`. If it ran before the latest restart,
-`before_restart` is true, and the text says so. core/cause.stet has all the fields.
+**It isn't a limit on the host's memory.** It doesn't bound:
+- The total over all stacks. Each suspended stack may hold as many frames and marks as the limit
+  allows, so only `max_steps` bounds a program that leaks deep stacks.
+- `memory`, `output` or the history, or a violation's own lists of calls and tokens.
+- Tracing's records of written words and dead tokens (see "Speed and memory").
+- The slots that have given out all of their tokens, about 100 bytes for every 16 million swaps.
 
-| Cause | What it says |
-|-|-|
-| `overwritten` | sp is where this frame's call saved its return address. It gives both, and the `writer` of the word at sp. |
-| `sp_moved` | The same, but sp is somewhere else. |
-| `token` | The `mark`, `new_stack` or `swap_stack` that `made` the token. If it's dead, also what `ended` it, and the reason. |
-| `restarted` | A restart ended the token. It gives the instruction that made it. |
-| `forgotten` | The token died too long ago. Run again with a larger `max_dead_tokens`. |
+## Tokens
+A token is a word that stands for a mark or a suspended stack, and works once.
 
-The writer is the last store, push or call that wrote the word, on any stack, even if it left the
-value the same. If the word no longer holds what that wrote, the writer is the `host`. A word that
-no instruction wrote is `never_written` if it holds 0, and otherwise the host's. If sp is outside
-memory, there's no writer. **A change by the host that leaves a word as it was can't be seen.**
+Any two tokens that a machine gives out differ by at least 256. So one that's off by 1 to 255, or
+has a flag left in its low 8 bits, is refused as `not_a_token`, and said to be never a token. A
+bigger slip may still hit another token.
 
-A mark ends for one of the reasons `used`, `dropped`, `earlier_mark` (one was used or dropped, even
-if that also ended this mark's frame), `frame_returned` and `stack_ended`. A stack's token is
-`resumed` or `discarded`.
+Tokens are ordinary words, and aren't secret. The same run always gives the same ones, and two
+machines may give out the same ones. A copy of a machine is a snapshot, with its own to spend.
 
-Tracing remembers every live token, and the dead ones of both kinds that died latest:
-`Tracing { max_dead_tokens: 65_536 }` shows the default, and it may be 0. Of those that die in one
-step, marks die first, oldest first, and then the stack's token. A remembered token's target is
-given even if the history has lost it. Tracing carries on across runs and restarts, and a copy of a
-machine has its own records.
+With tracing off, the core forgets a token once it's dead, so a violation says where that token led
+only if it's still in the history. If it isn't, run again with tracing, or a larger `history_size`,
+which won't help if a restart has emptied the history since. The first line of the text lists every
+way that such a token can end, and tracing says which it was. For a word that was never a token
+of either kind, `actual` is `never_a_token`.
 
-## What's proved
+In its life, a machine can give out 2^53 tokens for marks, and 2^54 - 2^30 for stacks (2^24 - 1 from
+each of 2^30 slots, which each hold one suspended stack at a time). It panics if it needs more.
+That many slots would take about 100 GB. A slot that has given out all of its tokens is never used
+again or freed.
+
+## What's proved, in full
 These hold for every program and every call of `run`, whatever is in memory and the registers, with
-tracing on or off. The rules are stated in the six files core/*rules.stet, and most are claimed in
-core/machine.stet.
+tracing on or off. The rules are stated in the six files core/*rules.stet, using the terms in
+core/token_terms.stet, and most are claimed in core/machine.stet.
 
 **Runs**
 - A new machine has no frames, marks or suspended stacks.
@@ -278,6 +313,7 @@ The proofs stop at one machine: a copy is a snapshot, whose tokens can be spent 
 machine some other way.
 
 ## What's only tested
+Tests check these, and no proof does:
 - That the offset of a `load` or a `store` is 0 when it's left out.
 - That `protected_limit` is 1,048,576 when it's left out.
 - That a machine can give out as many tokens as "Tokens" says, which is tried at each limit's edge.
@@ -303,8 +339,22 @@ overflow, that the machine hasn't run out of tokens for marks or slots for stack
 builder has kept track of each place and label.
 
 ## Speed and memory
-In bench/main.stet, on one server core, an instruction takes 3 to 5 ns and a swap about 20 ns. A
-million coroutines are started in 0.15 s, and a violation a million calls deep is gathered in 0.1 s.
+These are bench/main.stet's average times for an instruction, on one server core. Tracing costs
+nothing when it's off.
+
+| Program | Tracing off | Tracing on |
+|-|-:|-:|
+| Arithmetic | 1.2 ns | 4 ns |
+| Recursive calls | 2.3 ns | 10 ns |
+| Exceptions | 2.6 ns | 17 ns |
+| Swaps | 6.5 ns | 30 ns |
+| Going 10,000 calls deep between yields | 2.2 ns | 10 ns |
+| Starting a million coroutines | 19 ns | 240 ns |
+| Stores, inside no calls | 1.2 ns | 7 ns |
+| Stores, inside 100,000 calls | 1.3 ns | 8.5 ns |
+
+With tracing off, those million coroutines are started in about 0.15 s, and a violation a million
+calls deep is gathered in less than 0.1 s.
 
 A restart takes about 20 ns, with 200 words of memory or 10 million, plus the time to end the tokens
 that are live. A million stacks and a million marks take 4 ms, or 0.7 s with tracing on.
@@ -313,20 +363,12 @@ A suspended stack takes about 90 bytes, and 16 for each frame and 32 for each ma
 may have room for a few times that many, or a few dozen more, and a swap gives back the rest. So
 10,000 coroutines that each went 10,000 deep and returned take 2 MB, or 16 MB with tracing on.
 
-Tracing costs nothing when it's off. These are the benchmark's times for an instruction:
-
-| Program | Tracing off | Tracing on |
-|-|-:|-:|
-| Arithmetic | 2.5 ns | 5 ns |
-| Recursive calls | 3 ns | 12 ns |
-| Exceptions | 3 ns | 19 ns |
-| Swaps | 7 ns | 30 ns |
-| Going 10,000 calls deep between yields | 2 ns | 11 ns |
-| Starting a million coroutines | 12 ns | 120 ns |
-| Stores, inside no calls | 2 ns | 8 ns |
-| Stores, inside 100,000 calls | 2 ns | 9 to 11 ns |
-
 Tracing takes about 200 bytes for each word of memory that the program has written and each live
 token, 8 for each frame, and about 450 for each dead token that it remembers, which is 30 MB by
 default. A run that kept making and ending tokens took 30 MB after 600 million steps. Refusing a
 dead token takes the same time however many are remembered: 100,000 short refused runs take 0.04 s.
+
+## Working on the package
+shadowcore.stet lists what users can import. The code and its rules are in core/, where machine.stet
+is the place to start. Each file in tests/ is about one behavior, and begins by saying which. Run
+`stet test` as you work, and `stet prove` when a change is done. NOTES.md has the rules to keep.
